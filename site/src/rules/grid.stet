@@ -60,6 +60,12 @@ pub fn Court.lap(self) -> [Walk; 4] {
   ]
 }
 
+pub fn Grid.has_court(self, court: Court) -> Bool { court.row < @rows and court.column < @columns }
+
+pub fn Grid.has_landing(self, landing: Landing) -> Bool {
+  landing.row <= @rows and landing.column <= @columns
+}
+
 pub fn Grid.has_flight(self, flight: Flight) -> Bool {
   match flight.axis {
     :east => flight.row <= @rows and flight.column < @columns
@@ -69,6 +75,8 @@ pub fn Grid.has_flight(self, flight: Flight) -> Bool {
 
 // In reading order, as are the landings and the flights.
 pub fn Grid.courts(self) -> List<Court> {
+  claim every court: Court { result.has(court) == @has_court(court) }
+
   var courts = List<Court>()
   for row in 0..@rows {
     for column in 0..@columns { courts.push(Court { row, column }) }
@@ -78,6 +86,8 @@ pub fn Grid.courts(self) -> List<Court> {
 }
 
 pub fn Grid.landings(self) -> List<Landing> {
+  claim every landing: Landing { result.has(landing) == @has_landing(landing) }
+
   var landings = List<Landing>()
   for row in 0..=@rows {
     for column in 0..=@columns { landings.push(Landing { row, column }) }
@@ -87,6 +97,12 @@ pub fn Grid.landings(self) -> List<Landing> {
 }
 
 pub fn Grid.flights(self) -> List<Flight> {
+  claim every flight: Flight { result.has(flight) == @has_flight(flight) }
+
+  prove every flight: Flight {
+    if @has_flight(flight) { @landings().has(flight.start()) }
+  }
+
   @landings()
     .flat_map(landing => [east(landing.row, landing.column), south(landing.row, landing.column)])
     .filter(flight => @has_flight(flight))
@@ -94,6 +110,11 @@ pub fn Grid.flights(self) -> List<Flight> {
 
 // The two, three or four ways to leave a landing.
 pub fn Grid.exits(self, landing: Landing) -> List<Walk> {
+  require @has_landing(landing)
+  claim every walk: Walk {
+    result.has(walk) == (@has_flight(walk.flight) and walk.from() == landing)
+  }
+
   (row, column) = (landing.row, landing.column)
   var exits = List<Walk>()
   if column < @columns { exits.push(east(row, column).forward()) }
@@ -101,9 +122,4 @@ pub fn Grid.exits(self, landing: Landing) -> List<Walk> {
   if column > 0 { exits.push(east(row, column - 1).backward()) }
   if row > 0 { exits.push(south(row - 1, column).backward()) }
   exits
-}
-
-pub proof fn exits_are_the_walks_from_a_landing(grid: Grid, landing: Landing, walk: Walk) {
-  require landing.row <= grid.rows and landing.column <= grid.columns
-  claim grid.exits(landing).has(walk) == (grid.has_flight(walk.flight) and walk.from() == landing)
 }
