@@ -1,0 +1,130 @@
+// The two ways to be sure of a flight: a marked landing, and a lasso that leaves no slack.
+import ./grid { Flight, Landing, Walk }
+import ./lasso { Lasso }
+import ./plan { Plan, is_answer }
+import ./stairs { Slope, Stairs }
+
+// Some flights to set, each so that walking it this way meets the slope.
+pub data Move { walks: List<Walk>, slope: Slope }
+
+// The answer has every flight that these stairs have, at the same slope.
+pub spec fn leads_to(stairs: Stairs, answer: Stairs) -> Bool {
+  every flight: Flight {
+    stairs.is_open(flight) or stairs.slopes.get(flight) == answer.slopes.get(flight)
+  }
+}
+
+// The move sets open flights only, and there's no way to finish these stairs without it.
+pub spec fn is_forced(plan: Plan, stairs: Stairs, move: Move) -> Bool {
+  move.walks.size > 0
+    and (every walk in move.walks { stairs.is_open(walk.flight) })
+    and every answer: Stairs {
+      if is_answer(plan, answer) and leads_to(stairs, answer) {
+        every walk in move.walks { answer.slope(walk) == move.slope }
+      }
+    }
+}
+
+// A lasso's sums: what its clues add up to, what the flights that are set on its rim have gained,
+// and the ones that are still open.
+pub data Tally { total: Int, gained: Int, open: List<Walk> }
+
+pub fn Tally.missing(self) -> Int { @total - @gained }
+
+// The open flights can't make up the difference, even if they all go the same way.
+pub fn Tally.is_hopeless(self) -> Bool { @missing().abs() > @open.size }
+
+// The slope that every open flight has to take, if there's no choice.
+pub fn only_slope(missing: Int, open_flights: Int) -> Slope? {
+  if open_flights == 0 { return none }
+  if missing == open_flights { return :up }
+  if missing == -open_flights { return :down }
+  if missing == 0 and open_flights == 1 { return :level }
+  none
+}
+
+pub fn tally(plan: Plan, stairs: Stairs, lasso: Lasso) -> Tally {
+  require lasso.courts.all(court => plan.grid.has_court(court))
+  claim every walk in result.open { stairs.is_open(walk.flight) }
+
+  // In any answer, the open flights gain exactly what's missing.
+  claim every answer: Stairs {
+    if is_answer(plan, answer) and leads_to(stairs, answer) {
+      answer.gain(result.open) == result.total - result.gained
+    }
+  }
+
+  rim = lasso.rim()
+  prove every answer: Stairs {
+    if is_answer(plan, answer) {
+      answer.gain(rim) == lasso.courts.sum(court => plan.clue(court))
+    }
+  } by {
+    if is_answer(plan, answer) {
+      sum_same(lasso.courts, court => answer.gain_round(court), court => plan.clue(court))
+    }
+  }
+
+  prove every answer: Stairs {
+    if leads_to(stairs, answer) {
+      answer.gain(rim)
+        == stairs.gain(rim) + answer.gain(rim.filter(walk => stairs.is_open(walk.flight)))
+    }
+  } by {
+    if leads_to(stairs, answer) { gain_splits(stairs, answer, rim) }
+  }
+
+  Tally {
+    total: lasso.courts.sum(court => plan.clue(court)),
+    gained: stairs.gain(rim),
+    open: rim.filter(walk => stairs.is_open(walk.flight)),
+  }
+}
+
+// What an answer gains is what the set flights gain already, and what it adds on the open ones.
+proof fn gain_splits(stairs: Stairs, answer: Stairs, walks: [Walk]) {
+  require leads_to(stairs, answer)
+  claim answer.gain(walks)
+    == stairs.gain(walks) + answer.gain(walks.filter(walk => stairs.is_open(walk.flight)))
+
+  if walks.size > 0 { gain_splits(stairs, answer, walks[..walks.size - 1]) }
+}
+
+// Whether the flights that are set have already made this lasso's sum impossible.
+pub fn is_broken(plan: Plan, stairs: Stairs, lasso: Lasso) -> Bool {
+  require lasso.courts.all(court => plan.grid.has_court(court))
+  claim if result {
+    every answer: Stairs { not (is_answer(plan, answer) and leads_to(stairs, answer)) }
+  }
+
+  tally(plan, stairs, lasso).is_hopeless()
+}
+
+pub fn forced_by_lasso(plan: Plan, stairs: Stairs, lasso: Lasso) -> Move? {
+  require lasso.courts.all(court => plan.grid.has_court(court))
+  claim if result is some(move) { is_forced(plan, stairs, move) }
+
+  sums = tally(plan, stairs, lasso)
+  slope = try only_slope(sums.missing(), sums.open.size)
+  Move { walks: sums.open, slope }
+}
+
+pub fn forced_by_mark(plan: Plan, stairs: Stairs, landing: Landing) -> Move? {
+  claim if result is some(move) { is_forced(plan, stairs, move) }
+
+  mark = try plan.marks.get(landing)
+  walks = plan.grid.exits(landing).filter(walk => stairs.is_open(walk.flight))
+  if walks.is_empty() { none } else { Move { walks, slope: mark.slope } }
+}
+
+pub fn play(edit stairs: Stairs, move: Move) {
+  // An answer that has the stairs and the move still has the stairs afterward.
+  claim every answer: Stairs {
+    if leads_to(old stairs, answer)
+        and every walk in move.walks { answer.slope(walk) == move.slope } {
+      leads_to(stairs, answer)
+    }
+  }
+
+  for walk in move.walks { stairs.set(walk, move.slope) }
+}
