@@ -108,6 +108,21 @@ pub fn Grid.flights(self) -> List<Flight> {
     .filter(flight => @has_flight(flight))
 }
 
+// The court that's on a walker's right, which has this walk in its lap. There's none outside the
+// walls.
+pub fn Grid.court_beside(self, walk: Walk) -> Court? {
+  claim if result is some(court) { @has_court(court) and court.lap().has(walk) }
+
+  Flight { row, column, axis } = walk.flight
+  court = match (axis, walk.is_forward) {
+    (:east, false) => Court { row: try Index.of(row - 1), column: try Index.of(column) }
+    (:south, true) => Court { row: try Index.of(row), column: try Index.of(column - 1) }
+    else => Court { row: try Index.of(row), column: try Index.of(column) }
+  }
+
+  if @has_court(court) { court } else { none }
+}
+
 // The two, three or four ways to leave a landing.
 pub fn Grid.exits(self, landing: Landing) -> List<Walk> {
   require @has_landing(landing)

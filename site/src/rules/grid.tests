@@ -8,3 +8,9 @@ test "a corner has two exits, an edge three and a crossing four" {
   grid = Grid { rows: 2, columns: 2 }
   expect grid.landings().map(landing => grid.exits(landing).size) == [2, 3, 2, 3, 4, 3, 2, 3, 2]
 }
+
+test "a court is beside each walk of its own lap" (grid: Grid) {
+  for court in grid.courts() {
+    expect court.lap().all(walk => grid.court_beside(walk) == court)
+  }
+}
