@@ -1,0 +1,80 @@
+// The solver, and the puzzles that it vouches for.
+import ./deduction { Move, forced_by_lasso, forced_by_mark, is_forced, leads_to, play }
+import ./grid { Flight, Landing }
+import ./lasso { Lasso }
+import ./plan { Plan, is_answer }
+import ./search { smallest_forcing_lasso }
+import ./stairs { Stairs }
+
+// The solver looks no further than lassos of this many courts.
+pub const largest_lasso = 6
+
+pub type Reason = mark(Landing) | lasso(Lasso)
+pub data Deduction { reason: Reason, move: Move }
+
+// A plan that has exactly one answer.
+pub type Puzzle {
+  pub readonly plan: Plan,
+  pub readonly answer: Stairs,
+
+  // How many courts were in each lasso that the solver used, which is a measure of difficulty.
+  pub readonly lasso_sizes: List<Int>,
+}
+  claim is_answer(@plan, @answer)
+  claim every other: Stairs {
+    if is_answer(@plan, other) { leads_to(@answer, other) }
+  }
+
+// Returns none if the plan has no answer, has several, or needs too large a lasso.
+pub fn Puzzle.solve(take plan: Plan, max_courts: Int = largest_lasso) -> Puzzle? {
+  claim if result is some(puzzle) { identical(puzzle.plan, plan) }
+
+  var stairs = Stairs {}, lasso_sizes = List<Int>()
+  while next_deduction(plan, stairs, max_courts) is some(deduction) {
+    invariant every other: Stairs {
+      if is_answer(plan, other) { leads_to(stairs, other) }
+    }
+
+    if deduction.reason is :lasso(lasso) { lasso_sizes.push(lasso.courts.size) }
+    play(edit stairs, deduction.move)
+  }
+
+  if plan.is_solved_by(stairs) { Puzzle { plan, answer: stairs, lasso_sizes } } else { none }
+}
+
+// A mark needs no sums at all, so marks come before even the smallest lasso.
+pub fn next_deduction(plan: Plan, stairs: Stairs, max_courts: Int) -> Deduction? {
+  claim if result is some(deduction) { is_forced(plan, stairs, deduction.move) }
+
+  for landing, _ in plan.marks {
+    if forced_by_mark(plan, stairs, landing) is some(move) {
+      return Deduction { reason: :mark(landing), move }
+    }
+  }
+
+  lasso = try smallest_forcing_lasso(plan, stairs, max_courts)
+  move = try forced_by_lasso(plan, stairs, lasso)
+  Deduction { reason: :lasso(lasso), move }
+}
+
+pub type Hint = mistake(Flight) | deduction(Deduction)
+
+// Reasoning from a wrong flight would only mislead, so a mistake is pointed out first.
+pub fn Puzzle.hint(self, stairs: Stairs) -> Hint? {
+  claim if result is some(:mistake(flight)) {
+    not stairs.is_open(flight) and stairs.slopes.get(flight) != @answer.slopes.get(flight)
+  }
+
+  // Any other hint is given only if all is right so far, and taking it keeps all right.
+  claim if result is some(:deduction(deduction)) {
+    leads_to(stairs, @answer)
+      and is_forced(@plan, stairs, deduction.move)
+      and every walk in deduction.move.walks { @answer.slope(walk) == deduction.move.slope }
+  }
+
+  for flight, slope in stairs.slopes {
+    if @answer.slopes.get(flight) != slope { return :mistake(flight) }
+  }
+
+  :deduction(try next_deduction(@plan, stairs, largest_lasso))
+}
