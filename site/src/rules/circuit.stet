@@ -1,0 +1,60 @@
+// The endless stair that the monks walk once a puzzle is solved.
+import ./grid { Grid, Landing, Walk }
+import ./stairs { Stairs }
+
+// There can be very many paths, so the search settles for the best of this many from each landing.
+const tries_from_each_landing = 1500
+
+// The walks join up into a loop, which never goes down and yet gains height.
+pub fn is_endless(stairs: Stairs, walks: [Walk]) -> Bool {
+  stairs.gain(walks) > 0
+    and walks.all(walk => stairs.rise(walk) >= 0)
+    and walks.map(walk => walk.to()) == (walks[1..] + walks[..1]).map(walk => walk.from())
+}
+
+// A walk that doesn't descend, and the position of the landing that it leads to.
+data Way { walk: Walk, to: Int, rise: Int }
+
+data Search { path: List<Way> = [], best: List<Walk> = [], best_gain: Int = 0, tries_left: Int = 0 }
+
+// The highest endless stair that the search finds. It visits no landing twice, so monks never meet.
+pub fn highest_circuit(grid: Grid, stairs: Stairs) -> List<Walk>? {
+  claim if result is some(walks) { is_endless(stairs, walks) }
+
+  ways = grid.landings().map(landing => ways_from(grid, stairs, landing))
+  var search = Search {}
+  for home in 0..ways.size {
+    search.tries_left = tries_from_each_landing
+    search.explore(ways, home, home)
+  }
+
+  if is_endless(stairs, search.best) { search.best } else { none }
+}
+
+fn ways_from(grid: Grid, stairs: Stairs, landing: Landing) -> List<Way> {
+  grid.exits(landing).filter(walk => stairs.rise(walk) >= 0).map(walk => Way {
+    walk,
+    to: walk.to().row * (grid.columns + 1) + walk.to().column,
+    rise: stairs.rise(walk),
+  })
+}
+
+// A loop is sought only from its first landing, so the path keeps to landings after `home`.
+fn Search.explore(edit self, ways: [List<Way>], home: Int, at: Int) {
+  for way in ways[at] {
+    if @tries_left == 0 { return }
+    if way.to < home or @path.any(earlier => earlier.to == way.to) { continue }
+    @tries_left -= 1
+    @path.push(way)
+    if way.to == home { @keep_if_best() } else { @explore(ways, home, way.to) }
+    _ = @path.pop()
+  }
+}
+
+fn Search.keep_if_best(edit self) {
+  gain = @path.sum(way => way.rise)
+  if gain > @best_gain {
+    @best = @path.map(way => way.walk)
+    @best_gain = gain
+  }
+}
