@@ -3,10 +3,49 @@
 @palette { color: #f2b84b; gray: cool }
 
 :root {
+  --font-heading: "Iowan Old Style", "Palatino Linotype", Palatino, "Liberation Serif", serif;
+  --radius: 10px;
+
   --stone: #f3e0c3;
   --sunlit-wall: #dd8a70;
   --shaded-wall: #9c4f68;
   --floor: #353a72;
   --garden: #2d6b66;
   --ruin: #8e2440;
+  --ink: #3a1f45;
+  --gold: #f7c55c;
+  --alarm: #ff4d6a;
+
+  /* It's always dusk here, so the look's surfaces take their colors from the sky. */
+  --background: #14162e;
+  --card: #202347;
+  --popover: #202347;
+  --secondary: #2b2f5a;
+  --muted: #2b2f5a;
+  --accent: #363b6e;
+  --border: #3b4076;
+  --foreground: #f6eedf;
+  --muted-foreground: #b9bbdc;
 }
+
+/* The sky. */
+body {
+  min-height: 100dvh;
+  background: linear-gradient(#12142c, #23234f 50%, #4a2f60 85%, #6d3c62) var(--background);
+}
+
+.page { display: grid; grid-template-rows: auto 1fr; max-width: 88rem; height: 100dvh; min-height: 34rem; margin: auto }
+.page > header { display: flex; align-items: center; gap: 0.5rem; padding: 0.9rem 1.5rem }
+h1 { margin: 0 auto 0 0; font-size: 1.6rem; font-weight: 500 }
+
+main {
+  display: grid;
+  grid-template: "stage panel" minmax(0, 1fr) "tools panel" auto / minmax(0, 1fr) 23rem;
+  gap: 0.75rem 2rem;
+  min-height: 0;
+  padding: 0 1.5rem 1.25rem;
+}
+
+.stage { grid-area: stage; display: grid; place-items: center; grid-template: minmax(0, 1fr) / minmax(0, 1fr) }
+.board { width: 100%; height: 100%; user-select: none; -webkit-user-select: none; -webkit-tap-highlight-color: transparent }
+.tools { grid-area: tools; display: flex; justify-content: center; gap: 0.5rem }

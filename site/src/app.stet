@@ -1,24 +1,27 @@
-import ./drawing/camera { Camera }
-import ./drawing/layout { Layout }
-import ./rules/levels { Level }
-import ./views/building { Building }
+import icons { Icon }
+import ./game
+import ./views/board { Board }
 
 view Page() {
-  live puzzle = Level { wing: :priory, number: 1 }.puzzle()
+  <div class="page dark">
+    <header><h1>"Stairs That Never Add Up"</h1></header>
+    <main>
+      <div class="stage"><Board key={game.level.id()}/></div>
+      <Toolbar/>
+    </main>
+  </div>
+}
 
-  <main class="dark">
-    for tilt in [0, 1] {
-      camera = Camera { grid: @puzzle.plan.grid, tilt: F64(tilt) }
-      <svg viewBox={camera.frame().view_box()} width="620" role="img" aria-label="Endless stairs">
-        <g transform={camera.transform()}>
-          <Building
-            plan={@puzzle.plan}
-            stairs={@puzzle.answer}
-            layout={Layout.of(@puzzle.plan.grid, @puzzle.answer)}
-            plinth_height={camera.plinth_height()}
-          />
-        </g>
-      </svg>
-    }
-  </main>
+view Toolbar() {
+  <div class="tools">
+    <button disabled={not game.can_undo} on.click={game.go_back()}>
+      <Icon name={icons.undo_2}/>"Undo"
+    </button>
+    <button disabled={not game.can_redo} on.click={game.go_forward()}>
+      <Icon name={icons.redo_2}/>"Redo"
+    </button>
+    <button disabled={game.stairs.slopes.is_empty()} on.click={game.start_over()}>
+      <Icon name={icons.eraser}/>"Start over"
+    </button>
+  </div>
 }

@@ -17,9 +17,9 @@ pub const wall_height = 11.0
 
 // No landing strays further than this from its place in the grid, so that a court always has room
 // for its clue. A line of flights that would go further is drawn with gentler stairs.
-pub const max_drift = 14.0
+pub const max_drift = 10.0
 
-const full_rise = 14.0
+const full_rise = 10.0
 
 pub data Layout { grid: Grid, landings: List<Point> }
 
@@ -67,4 +67,10 @@ pub fn Layout.corners(self, court: Court) -> List<Point> {
 pub fn Layout.center(self, court: Court) -> Point {
   corners = @corners(court)
   ((corners[0] + corners[1] + corners[2] + corners[3]) * 0.25).lowered(wall_height / 2.0)
+}
+
+// Part of the way to another layout of the same grid, or beyond it if `share` is more than 1.
+pub fn Layout.toward(self, other: Layout, share: F64) -> Layout {
+  landings = List.filled_by(@landings.size, i => @landings[i].toward(other.landings[i], share))
+  Layout { grid: @grid, landings }
 }

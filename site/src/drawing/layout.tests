@@ -19,8 +19,8 @@ test "every flight is drawn at its own slope, however impossible the whole" (
   for flight in grid.flights() {
     drawn = Span.of(layout, flight).rise()
     match stairs.slope(flight.forward()) else :level {
-      :up => expect drawn >= 3.0
-      :down => expect drawn <= -3.0
+      :up => expect drawn >= full_rise / 5.0
+      :down => expect drawn <= -full_rise / 5.0
       :level => expect drawn == 0.0
     }
   }

@@ -1,3 +1,5 @@
+import math { pi }
+
 // A position in the picture, with y pointing down.
 pub data Point { x: F64 = 0.0, y: F64 = 0.0 }
 pub Point is vector
@@ -11,6 +13,7 @@ pub fn Point.lowered(self, depth: F64) -> Point { @raised(-depth) }
 pub fn Point.toward(self, other: Point, share: F64) -> Point { self + (other - self) * share }
 pub fn Point.dot(self, other: Point) -> F64 { @x * other.x + @y * other.y }
 pub fn Point.length(self) -> F64 { @dot(self).sqrt() }
+pub fn Point.degrees(self) -> F64 { @y.atan2(@x) * 180.0 / pi }
 
 pub fn Point.svg(self) -> Text { "{@x.to_fixed(1)} {@y.to_fixed(1)}" }
 

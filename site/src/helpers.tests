@@ -1,0 +1,23 @@
+// What the page tests share. Rows and columns count from 1 here, as they do in the labels.
+import test_tabs { BrowserTab, css }
+
+pub fn east_from(row: Int, column: Int) -> Text {
+  labeled("Flight east from landing {row}, {column}:")
+}
+
+pub fn south_from(row: Int, column: Int) -> Text {
+  labeled("Flight south from landing {row}, {column}:")
+}
+
+pub fn court(row: Int, column: Int) -> Text { labeled("Court {row}, {column}:") }
+pub fn landing(row: Int, column: Int) -> Text { labeled("Landing {row}, {column}") }
+
+fn labeled(start: Str) -> Text { css("[aria-label^='{start}']") }
+
+// What a place's label says after its name, such as "climbs east".
+pub fn state(tab: BrowserTab, place: Str) -> Text {
+  label = tab.attribute(place, "aria-label") else panic("every place has a label")
+  label.cut_text(": ").1 else ""
+}
+
+pub fn flights_set(tab: BrowserTab) -> Int { tab.count(css(".board .flight[data-slope]")) }

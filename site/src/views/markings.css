@@ -1,0 +1,20 @@
+.clue {
+  fill: #fff6e4;
+  font: 600 32px var(--font-heading);
+  text-anchor: middle;
+  dominant-baseline: central;
+  transition: fill 0.35s;
+}
+
+.clue.met { fill: #a5d9c0 }
+.clue.broken { fill: #ffd9d9; text-decoration: line-through }
+
+.uphill { fill: var(--ink); stroke: #fff7e2; stroke-width: 2.5; stroke-linejoin: round; paint-order: stroke }
+.level { stroke: var(--ink); stroke-width: 3; stroke-linecap: round }
+
+.peak { fill: #f2a72e; stroke: var(--ink); stroke-width: 2 }
+.star { fill: #fffbea }
+.pit { fill: #2f7fc1; stroke: var(--ink); stroke-width: 2 }
+.ripple { fill: #1c4a86 }
+.depths { fill: #0b1230 }
+.mark.broken :is(.peak, .pit) { stroke: var(--alarm); stroke-width: 6; stroke-dasharray: 6 3 }

@@ -1,0 +1,52 @@
+// What's painted on the building: its clues, its marks, and a sign on each flight that's set.
+import ../drawing/layout { Layout }
+import ../drawing/masonry { heading }
+import ../rules/plan { Mark, Plan }
+import ../rules/stairs { Stairs }
+import ../rules/status { court_status, mark_status }
+import ../words { signed }
+
+pub view Markings(plan: Plan, stairs: Stairs, layout: Layout) {
+  <g class="markings" aria-hidden="true">
+    for i, court in plan.grid.courts() key i {
+      center = layout.center(court)
+      <text class="clue {court_status(plan, stairs, court).name}" x={center.x} y={center.y}>
+        {signed(plan.clue(court))}
+      </text>
+    }
+    for i, flight in plan.grid.flights() key i {
+      slope = stairs.slope(flight.forward()) else continue
+      way = heading(if slope == :down { flight.backward() } else { flight.forward() })
+      <g class="sign" transform="translate({layout.middle(flight).svg()}) rotate({way.degrees()})">
+        if slope == :level { <LevelSign/> } else { <UphillSign/> }
+      </g>
+    }
+    for i, landing in plan.marks.keys() key i {
+      <g
+        class="mark {mark_status(plan, stairs, landing).name}"
+        transform="translate({layout.at(landing).svg()})"
+      >
+        <MarkSign mark={plan.marks[landing]}/>
+      </g>
+    }
+  </g>
+}
+
+// Each sign is drawn at the origin, and this one points east.
+pub view UphillSign() { <path class="uphill" d="M-10 -10L12 0L-10 10L-5 0Z"/> }
+
+pub view LevelSign() { <path class="level" d="M-9 -3.5H9M-9 3.5H9"/> }
+
+pub view MarkSign(mark: Mark) {
+  match mark {
+    :peak => {
+      <circle class="peak" r="17"/>
+      <path class="star" d="M0 -14L3.6 -3.6L14 0L3.6 3.6L0 14L-3.6 3.6L-14 0L-3.6 -3.6Z"/>
+    }
+    :pit => {
+      <circle class="pit" r="17"/>
+      <circle class="ripple" r="10"/>
+      <circle class="depths" r="4.5"/>
+    }
+  }
+}

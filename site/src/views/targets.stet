@@ -1,0 +1,47 @@
+// The clear shapes that lie over the building, and hear what the player does to each place.
+import ../drawing/layout { Layout, half_walkway }
+import ../drawing/masonry { Span, square }
+import ../drawing/point { polygon }
+import ../game
+import ../rules/place { Place, places }
+import ../words { describe }
+
+pub view Targets(layout: Layout) {
+  // Where two overlap, the smaller kind of place has to be on top.
+  live stacked = places(layout.grid).sorted_by(layer)
+
+  for i, place in @stacked key i { <Target place={place} layout={layout}/> }
+}
+
+table layer(place: Place) -> Int {
+  :court(_)   => 0
+  :flight(_)  => 1
+  :landing(_) => 2
+}
+
+view Target(place: Place, layout: Layout) {
+  <path
+    class="target"
+    role="button"
+    aria-label={describe(game.plan, game.stairs, place)}
+    d={outline(layout, place)}
+    on.click={press(place)}
+    on.contextmenu.prevent={if place is :flight(flight) { game.turn(flight, -1) }}
+  />
+}
+
+fn outline(layout: Layout, place: Place) -> Text {
+  match place {
+    :landing(landing) => square(layout.at(landing), half_walkway)
+    :flight(flight) => Span.of(layout, flight).outline()
+    :court(court) => polygon(layout.corners(court))
+  }
+}
+
+fn press(place: Place) {
+  match place {
+    :flight(flight) => game.turn(flight, 1)
+    :landing(landing) => game.obey_mark(landing)
+    :court(_) => {}
+  }
+}
