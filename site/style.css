@@ -34,7 +34,7 @@ body {
   background: linear-gradient(#12142c, #23234f 50%, #4a2f60 85%, #6d3c62) var(--background);
 }
 
-.page { display: grid; grid-template-rows: auto 1fr; max-width: 88rem; height: 100dvh; min-height: 34rem; margin: auto }
+.page { display: grid; grid-template-rows: auto 1fr; max-width: 88rem; height: 100dvh; min-height: 34rem; margin: auto; background: none }
 .page > header { display: flex; align-items: center; gap: 0.5rem; padding: 0.9rem 1.5rem }
 h1 { margin: 0 auto 0 0; font-size: 1.6rem; font-weight: 500 }
 
@@ -49,3 +49,17 @@ main {
 .stage { grid-area: stage; display: grid; place-items: center; grid-template: minmax(0, 1fr) / minmax(0, 1fr) }
 .board { width: 100%; height: 100%; user-select: none; -webkit-user-select: none; -webkit-tap-highlight-color: transparent }
 .tools { grid-area: tools; display: flex; justify-content: center; gap: 0.5rem }
+
+aside { grid-area: panel; display: flex; flex-direction: column; gap: 0.75rem; overflow-y: auto }
+
+.note {
+  display: grid;
+  gap: 0.65rem;
+  padding: 1rem 1.15rem;
+  border: 1px solid var(--border);
+  border-radius: 14px;
+  background: rgb(20 22 46 / 0.62);
+}
+
+.note h2 { margin: 0; font: 500 1.3rem var(--font-heading) }
+.note p { margin: 0; line-height: 1.5 }

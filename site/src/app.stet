@@ -1,6 +1,7 @@
 import icons { Icon }
 import ./game
 import ./views/board { Board }
+import ./views/reckoning { Reckoning }
 
 view Page() {
   <div class="page dark">
@@ -8,6 +9,9 @@ view Page() {
     <main>
       <div class="stage"><Board key={game.level.id()}/></div>
       <Toolbar/>
+      <aside>
+        if not game.lasso.courts.is_empty() { <Reckoning/> }
+      </aside>
     </main>
   </div>
 }

@@ -1,12 +1,15 @@
 // The puzzle that's being played, and every way to change its stairs.
 import extra/undo
-import ./rules/deduction { Move, forced_by_mark, play }
-import ./rules/grid { Flight, Landing }
+import ./rules/deduction { Move, forced_by_lasso, forced_by_mark, play, tally }
+import ./rules/grid { Court, Flight, Landing }
+import ./rules/lasso { Lasso }
 import ./rules/levels { Level }
 import ./rules/stairs { Slope, Stairs }
+import ./rules/status { tension_of }
 
 pub var level = Level { wing: :lesson, number: 3 }
 pub var stairs = Stairs {}
+pub var lasso = Lasso()
 
 var history = undo.History<Stairs>.new()
 
@@ -15,6 +18,10 @@ pub live plan = @puzzle.plan
 pub live is_solved = @plan.is_solved_by(@stairs)
 pub live can_undo = @history.can_undo()
 pub live can_redo = @history.can_redo()
+
+pub live sums = tally(@plan, @stairs, @lasso)
+pub live tension = tension_of(@sums)
+pub live forced = forced_by_lasso(@plan, @stairs, @lasso)
 
 const slopes_in_turn: List<Slope?> = [none, some(:up), some(:down), some(:level)]
 
@@ -33,7 +40,19 @@ pub fn set(flight: Flight, slope: Slope?) {
 // Sets all of a marked landing's flights, including any that were set the wrong way.
 pub fn obey_mark(landing: Landing) { make(forced_by_mark(@plan, Stairs {}, landing) else return) }
 
-pub fn make(move: Move) {
+pub fn toggle(court: Court) {
+  if @lasso.has(court) { @lasso.remove(court) } else { @lasso.add(court) }
+}
+
+pub fn drop_lasso() { @lasso = Lasso() }
+
+// Sets the flights that the lasso forces. It has nothing more to say after that, so it's dropped.
+pub fn pull_lasso() {
+  make(@forced else return)
+  drop_lasso()
+}
+
+fn make(move: Move) {
   var next = copy @stairs
   play(edit next, move)
   change_to(next)

@@ -13,7 +13,7 @@ fn Camera.angle(self) -> F64 { @tilt * pi / 4.0 }
 fn Camera.squash(self) -> F64 { 1.0 - 0.38 * @tilt }
 
 // The building stands taller once it's seen from the side.
-pub fn Camera.plinth_height(self) -> F64 { 14.0 + 62.0 * @tilt }
+pub fn Camera.plinth_height(self) -> F64 { 7.0 + 69.0 * @tilt }
 
 pub fn Camera.project(self, place: Point) -> Point {
   (sine, cosine) = (@angle().sin(), @angle().cos())

@@ -1,5 +1,5 @@
 // The outlines of the stonework, as SVG paths. Only tops, south faces and east faces can be seen.
-import ../rules/grid { Axis, Flight, Walk }
+import ../rules/grid { Axis, Court, Flight, Walk }
 import ./layout { Layout, half_walkway, wall_height }
 import ./point { Point, point, polygon }
 
@@ -87,6 +87,26 @@ pub fn face(edge: [Point], depth: F64) -> Text {
 pub fn near_edge(center: Point, axis: Axis) -> [Point; 2] {
   middle = center + across(axis) * half_walkway
   [middle - along(axis) * half_walkway, middle + along(axis) * half_walkway]
+}
+
+// The ground that lies under the flights, which shows until they're built.
+pub fn foundations(layout: Layout) -> Text {
+  footprints = layout.grid.flights().map(flight => {
+    span = Span.of(layout, flight)
+    span.strip(span.from.lowered(wall_height), span.to.lowered(wall_height))
+  })
+
+  footprints.join("")
+}
+
+// The space between a court's four flights.
+pub fn opening(layout: Layout, court: Court) -> Text {
+  corners = court.lap().map(walk => {
+    ahead = heading(walk)
+    layout.at(walk.from()) + (ahead + ahead.turned_right()) * half_walkway
+  })
+
+  polygon(corners)
 }
 
 // The top edge of the plinth's face that runs along this axis, with two points for each landing.

@@ -11,6 +11,7 @@ pub fn Point.raised(self, height: F64) -> Point { point(@x - height, @y - height
 pub fn Point.lowered(self, depth: F64) -> Point { @raised(-depth) }
 
 pub fn Point.toward(self, other: Point, share: F64) -> Point { self + (other - self) * share }
+pub fn Point.turned_right(self) -> Point { point(-@y, @x) }
 pub fn Point.dot(self, other: Point) -> F64 { @x * other.x + @y * other.y }
 pub fn Point.length(self) -> F64 { @dot(self).sqrt() }
 pub fn Point.degrees(self) -> F64 { @y.atan2(@x) * 180.0 / pi }

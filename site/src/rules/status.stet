@@ -1,6 +1,6 @@
-// How each clue and mark is faring. This goes by the flights round it alone, and never by the
-// answer, so it gives nothing away.
-import ./deduction { tally }
+// How each clue, mark and lasso is faring. This goes by the flights round it alone, and never by
+// the answer, so it gives nothing away.
+import ./deduction { Tally, only_slope, tally }
 import ./grid { Court, Landing }
 import ./lasso { Lasso }
 import ./plan { Plan }
@@ -8,9 +8,21 @@ import ./stairs { Stairs }
 
 pub type Status = open | met | broken
 
+// A rope is taut if it forces its open flights, and complete if it has none and adds up.
+pub type Tension = slack | taut | complete | hopeless
+
+pub fn tension_of(sums: Tally) -> Tension {
+  if sums.is_hopeless() { return :hopeless }
+  if sums.open.is_empty() { return :complete }
+  if only_slope(sums.missing(), sums.open.size) is none { :slack } else { :taut }
+}
+
 pub fn court_status(plan: Plan, stairs: Stairs, court: Court) -> Status {
-  sums = tally(plan, stairs, Lasso.of([court]))
-  if sums.is_hopeless() { :broken } else if sums.open.is_empty() { :met } else { :open }
+  match tension_of(tally(plan, stairs, Lasso.of([court]))) {
+    :hopeless => :broken
+    :complete => :met
+    :slack | :taut => :open
+  }
 }
 
 pub fn mark_status(plan: Plan, stairs: Stairs, landing: Landing) -> Status {

@@ -5,6 +5,7 @@ import ../game
 import ../motion { ease }
 import ./building { Building }
 import ./markings { Markings }
+import ./rope { Rope }
 import ./targets { Targets }
 
 // Give it the level as its key, since what it remembers suits only one grid.
@@ -24,7 +25,13 @@ pub view Board() {
     }
   }
 
-  <svg class="board" viewBox={@camera.frame().view_box()} role="group" aria-label="The courts">
+  <svg
+    class="board"
+    viewBox={@camera.frame().view_box()}
+    style.max-width="{@camera.frame().size.x * 2.0}px"
+    role="group"
+    aria-label="The courts"
+  >
     <g transform={@camera.transform()}>
       <Building
         plan={game.plan}
@@ -33,6 +40,7 @@ pub view Board() {
         plinth_height={@camera.plinth_height()}
       />
       <Markings plan={game.plan} stairs={game.stairs} layout={@layout}/>
+      <Rope layout={@layout}/>
       <Targets layout={@layout}/>
     </g>
   </svg>

@@ -3,7 +3,8 @@ path { stroke-linejoin: round }
 .landing { fill: var(--stone); stroke: var(--stone); stroke-width: 0.5 }
 .wall.runs-east, .risers.runs-south { fill: var(--sunlit-wall); stroke: var(--sunlit-wall); stroke-width: 0.5 }
 .wall.runs-south, .risers.runs-east { fill: var(--shaded-wall); stroke: var(--shaded-wall); stroke-width: 0.5 }
-.arcade { fill: #2a1c40; opacity: 0.85 }
+.arcade { fill: #2a1c40 }
+.foundations { fill: var(--floor) }
 
 .tread { stroke: #8a5560; stroke-width: 0.6 }
 .height-0 { fill: #cfa48f }
@@ -13,7 +14,7 @@ path { stroke-linejoin: round }
 .height-4 { fill: #fff7e2 }
 
 .scaffold {
-  fill: rgb(200 205 255 / 0.13);
+  fill: rgb(98 104 172 / 0.72);
   stroke: rgb(214 218 255 / 0.6);
   stroke-width: 1.2;
   stroke-dasharray: 4 4;

@@ -1,6 +1,8 @@
 // The building itself: floors, walls, stairs and landings. It's only a picture, and hears no input.
 import ../drawing/layout { Layout, half_walkway, wall_height }
-import ../drawing/masonry { Span, arcade, face, near_edge, plinth_edge, square, treads_in_a_flight }
+import ../drawing/masonry {
+  Span, arcade, face, foundations, near_edge, plinth_edge, square, treads_in_a_flight,
+}
 import ../drawing/point { Point, polygon }
 import ../rules/grid { Axis, east, south }
 import ../rules/plan { Plan }
@@ -9,10 +11,15 @@ import ../rules/status { Status, court_status }
 
 pub view Building(plan: Plan, stairs: Stairs, layout: Layout, plinth_height: F64) {
   <g class="building" aria-hidden="true">
+    <path class="foundations" d={foundations(layout)}/>
     for axis in Axis.all {
       edge = plinth_edge(layout, axis)
       <path class="wall runs-{axis.name}" d={face(edge, plinth_height)}/>
-      <path class="arcade" d={arcade(edge, plinth_height)}/>
+      <path
+        class="arcade"
+        d={arcade(edge, plinth_height)}
+        opacity={((plinth_height - 20.0) / 50.0).clamp(0.0, 0.85)}
+      />
     }
     for i, court in plan.grid.courts() key i {
       <Floor corners={layout.corners(court)} status={court_status(plan, stairs, court)}/>

@@ -14,7 +14,7 @@
 
 .peak { fill: #f2a72e; stroke: var(--ink); stroke-width: 2 }
 .star { fill: #fffbea }
-.pit { fill: #2f7fc1; stroke: var(--ink); stroke-width: 2 }
-.ripple { fill: #1c4a86 }
+.pit { fill: #4aa3dc; stroke: var(--ink); stroke-width: 2 }
+.ledge { fill: #235c9e }
 .depths { fill: #0b1230 }
 .mark.broken :is(.peak, .pit) { stroke: var(--alarm); stroke-width: 6; stroke-dasharray: 6 3 }

@@ -44,9 +44,9 @@ pub view MarkSign(mark: Mark) {
       <path class="star" d="M0 -14L3.6 -3.6L14 0L3.6 3.6L0 14L-3.6 3.6L-14 0L-3.6 -3.6Z"/>
     }
     :pit => {
-      <circle class="pit" r="17"/>
-      <circle class="ripple" r="10"/>
-      <circle class="depths" r="4.5"/>
+      <rect class="pit" x="-15" y="-15" width="30" height="30" rx="2"/>
+      <rect class="ledge" x="-9" y="-9" width="20" height="20"/>
+      <rect class="depths" x="-3" y="-3" width="11" height="11"/>
     }
   }
 }

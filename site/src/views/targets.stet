@@ -1,7 +1,6 @@
 // The clear shapes that lie over the building, and hear what the player does to each place.
 import ../drawing/layout { Layout, half_walkway }
-import ../drawing/masonry { Span, square }
-import ../drawing/point { polygon }
+import ../drawing/masonry { Span, opening, square }
 import ../game
 import ../rules/place { Place, places }
 import ../words { describe }
@@ -24,6 +23,7 @@ view Target(place: Place, layout: Layout) {
     class="target"
     role="button"
     aria-label={describe(game.plan, game.stairs, place)}
+    aria-pressed={if place is :court(court) { some(game.lasso.has(court)) } else { none }}
     d={outline(layout, place)}
     on.click={press(place)}
     on.contextmenu.prevent={if place is :flight(flight) { game.turn(flight, -1) }}
@@ -34,7 +34,7 @@ fn outline(layout: Layout, place: Place) -> Text {
   match place {
     :landing(landing) => square(layout.at(landing), half_walkway)
     :flight(flight) => Span.of(layout, flight).outline()
-    :court(court) => polygon(layout.corners(court))
+    :court(court) => opening(layout, court)
   }
 }
 
@@ -42,6 +42,6 @@ fn press(place: Place) {
   match place {
     :flight(flight) => game.turn(flight, 1)
     :landing(landing) => game.obey_mark(landing)
-    :court(_) => {}
+    :court(court) => game.toggle(court)
   }
 }

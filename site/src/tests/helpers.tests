@@ -1,5 +1,8 @@
 // What the page tests share. Rows and columns count from 1 here, as they do in the labels.
-import test_tabs { BrowserTab, css }
+import test_tabs { BrowserTab, css, open_tab }
+
+// Its clues are 0 and -2, over -1 and 4. Landing 1, 2 is a pit, and landing 2, 1 is a peak.
+pub fn open_marks_lesson() -> BrowserTab { open_tab("/") }
 
 pub fn east_from(row: Int, column: Int) -> Text {
   labeled("Flight east from landing {row}, {column}:")

@@ -1,10 +1,7 @@
-import test_tabs { BrowserTab, css, open_tab }
-import ./helpers { court, east_from, flights_set, landing, south_from, state }
+import test_tabs { css }
+import ./helpers { court, east_from, flights_set, landing, open_marks_lesson, south_from, state }
 
 with test_tabs
-
-// Its clues are 0 and -2, over -1 and 4. Landing 1, 2 is a pit, and landing 2, 1 is a peak.
-fn open_marks_lesson() -> BrowserTab { open_tab("/") }
 
 test "the clues are drawn in reading order, and the marks are named" {
   tab = open_marks_lesson()

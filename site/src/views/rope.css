@@ -1,0 +1,17 @@
+.rope { --cord: #8fd8ff; pointer-events: none }
+.rope.taut { --cord: var(--gold) }
+.rope.hopeless { --cord: var(--alarm) }
+.rope.complete { --cord: #8fe6b8 }
+
+.strand { fill: none; stroke: var(--cord); stroke-width: 4; stroke-linecap: round; stroke-dasharray: 5 7 }
+.taut .strand { stroke-dasharray: none }
+.awaited { fill: var(--cord); opacity: 0.28 }
+.direction { fill: var(--cord); stroke: var(--floor); stroke-width: 1.5 }
+.count circle { fill: var(--cord) }
+.count text { fill: #14162e; font-size: 11.5px; font-weight: 700; text-anchor: middle; dominant-baseline: central }
+
+@media (prefers-reduced-motion: no-preference) {
+  .strand { animation: creep 0.9s linear infinite }
+}
+
+@keyframes creep { to { stroke-dashoffset: -12 } }

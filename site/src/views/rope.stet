@@ -1,0 +1,31 @@
+// The lasso as it lies on the board, with what each flight on it counts for.
+import ../drawing/layout { Layout }
+import ../drawing/masonry { Span, heading }
+import ../drawing/point { line }
+import ../drawing/rope { Strand }
+import ../game
+import ../words { signed }
+
+pub view Rope(layout: Layout) {
+  live rim = game.lasso.rim()
+
+  <g class="rope {game.tension.name}" aria-hidden="true">
+    for i, walk in @rim key i {
+      strand = Strand.of(layout, @rim, walk)
+      <path class="strand" d={line([strand.from, strand.to])}/>
+      if game.stairs.is_open(walk.flight) {
+        <path class="awaited" d={Span.of(layout, walk.flight).outline()}/>
+        <path
+          class="direction"
+          d="M-6 -7L8 0L-6 7Z"
+          transform="translate({strand.middle().svg()}) rotate({heading(walk).degrees()})"
+        />
+      } else {
+        <g class="count" transform="translate({strand.middle().svg()})">
+          <circle r="10"/>
+          <text>{signed(game.stairs.rise(walk))}</text>
+        </g>
+      }
+    }
+  </g>
+}
