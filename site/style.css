@@ -47,7 +47,7 @@ main {
 }
 
 .stage { grid-area: stage; display: grid; place-items: center; grid-template: minmax(0, 1fr) / minmax(0, 1fr) }
-.board { width: 100%; height: 100%; user-select: none; -webkit-user-select: none; -webkit-tap-highlight-color: transparent }
+.board { width: 100%; height: 100%; touch-action: none; user-select: none; -webkit-user-select: none; -webkit-tap-highlight-color: transparent }
 .tools { grid-area: tools; display: flex; justify-content: center; gap: 0.5rem }
 
 aside { grid-area: panel; display: flex; flex-direction: column; gap: 0.75rem; overflow-y: auto }
@@ -63,3 +63,10 @@ aside { grid-area: panel; display: flex; flex-direction: column; gap: 0.75rem; o
 
 .note h2 { margin: 0; font: 500 1.3rem var(--font-heading) }
 .note p { margin: 0; line-height: 1.5 }
+
+@media (max-width: 56rem) {
+  .page { height: auto }
+  .page > header { padding: 0.6rem 0.75rem }
+  h1 { font-size: 1.2rem }
+  main { grid-template: "stage" min(100vw, 60dvh) "tools" auto "panel" auto / minmax(0, 1fr); padding: 0 0.5rem 1rem }
+}

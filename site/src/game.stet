@@ -1,9 +1,10 @@
 // The puzzle that's being played, and every way to change its stairs.
 import extra/undo
 import ./rules/deduction { Move, forced_by_lasso, forced_by_mark, play, tally }
-import ./rules/grid { Court, Flight, Landing }
+import ./rules/grid { Court, Flight, Landing, Walk }
 import ./rules/lasso { Lasso }
 import ./rules/levels { Level }
+import ./rules/place { Place }
 import ./rules/stairs { Slope, Stairs }
 import ./rules/status { tension_of }
 
@@ -12,6 +13,9 @@ pub var stairs = Stairs {}
 pub var lasso = Lasso()
 
 var history = undo.History<Stairs>.new()
+
+// All the flights of one drag are undone together. This is true once it has built its first.
+var is_mid_stroke = false
 
 pub live puzzle = @level.puzzle()
 pub live plan = @puzzle.plan
@@ -25,6 +29,15 @@ pub live forced = forced_by_lasso(@plan, @stairs, @lasso)
 
 const slopes_in_turn: List<Slope?> = [none, some(:up), some(:down), some(:level)]
 
+// What a click does.
+pub fn activate(place: Place) {
+  match place {
+    :flight(flight) => turn(flight, 1)
+    :landing(landing) => obey_mark(landing)
+    :court(court) => toggle(court)
+  }
+}
+
 // Moves a flight on to its next slope, or back to the one before if `turns` is -1.
 pub fn turn(flight: Flight, turns: Int) {
   now = slopes_in_turn.find(@stairs.slope(flight.forward())) else panic("every slope is listed")
@@ -37,13 +50,23 @@ pub fn set(flight: Flight, slope: Slope?) {
   change_to(next)
 }
 
-// Sets all of a marked landing's flights, including any that were set the wrong way.
-pub fn obey_mark(landing: Landing) { make(forced_by_mark(@plan, Stairs {}, landing) else return) }
+pub fn extend_stroke(walk: Walk) {
+  if @stairs.slope(walk) == :up { return }
+  if not @is_mid_stroke { @history.record(@stairs) }
+  @is_mid_stroke = true
+  @stairs.set(walk, :up)
+}
 
-pub fn toggle(court: Court) {
+pub fn end_stroke() { @is_mid_stroke = false }
+
+// Sets all of a marked landing's flights, including any that were set the wrong way.
+fn obey_mark(landing: Landing) { make(forced_by_mark(@plan, Stairs {}, landing) else return) }
+
+fn toggle(court: Court) {
   if @lasso.has(court) { @lasso.remove(court) } else { @lasso.add(court) }
 }
 
+pub fn throw_lasso(courts: [Court]) { @lasso = Lasso.of(courts) }
 pub fn drop_lasso() { @lasso = Lasso() }
 
 // Sets the flights that the lasso forces. It has nothing more to say after that, so it's dropped.
@@ -59,11 +82,17 @@ fn make(move: Move) {
 }
 
 pub fn start_over() { change_to(Stairs {}) }
-pub fn go_back() { @history.undo(edit @stairs) }
+
+pub fn go_back() {
+  end_stroke()
+  @history.undo(edit @stairs)
+}
+
 pub fn go_forward() { @history.redo(edit @stairs) }
 
 fn change_to(next: Stairs) {
   if next == @stairs { return }
+  end_stroke()
   @history.record(@stairs)
   @stairs = next
 }

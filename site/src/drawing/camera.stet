@@ -45,3 +45,10 @@ pub fn Camera.frame(self) -> Frame {
 }
 
 pub fn Frame.view_box(self) -> Text { "{@corner.svg()} {@size.svg()}" }
+
+// The point of the picture that's under a pixel of its element. The browser fits the frame into
+// the element and centers it, which may leave a margin on two sides.
+pub fn Frame.point_at(self, pixel: Point, element_size: Point) -> Point {
+  scale = min(element_size.x / @size.x, element_size.y / @size.y)
+  @corner + @size * 0.5 + (pixel - element_size * 0.5) * (1.0 / scale)
+}

@@ -3,6 +3,7 @@ import ../drawing/camera { Camera }
 import ../drawing/layout { Layout }
 import ../game
 import ../motion { ease }
+import ../pointer
 import ./building { Building }
 import ./markings { Markings }
 import ./rope { Rope }
@@ -26,11 +27,15 @@ pub view Board() {
   }
 
   <svg
+    id="board"
     class="board"
     viewBox={@camera.frame().view_box()}
     style.max-width="{@camera.frame().size.x * 2.0}px"
     role="group"
     aria-label="The courts"
+    on.pointermove={pointer.follow(event)}
+    on.pointerup={pointer.release(event)}
+    on.pointercancel={pointer.release(event)}
   >
     <g transform={@camera.transform()}>
       <Building

@@ -2,6 +2,7 @@
 import ../drawing/layout { Layout, half_walkway }
 import ../drawing/masonry { Span, opening, square }
 import ../game
+import ../pointer
 import ../rules/place { Place, places }
 import ../words { describe }
 
@@ -18,6 +19,7 @@ table layer(place: Place) -> Int {
   :landing(_) => 2
 }
 
+// Having a handler for moves makes it hold on to the pointer. They bubble up to the board.
 view Target(place: Place, layout: Layout) {
   <path
     class="target"
@@ -25,8 +27,10 @@ view Target(place: Place, layout: Layout) {
     aria-label={describe(game.plan, game.stairs, place)}
     aria-pressed={if place is :court(court) { some(game.lasso.has(court)) } else { none }}
     d={outline(layout, place)}
-    on.click={press(place)}
-    on.contextmenu.prevent={if place is :flight(flight) { game.turn(flight, -1) }}
+    on.pointerdown={pointer.press(place, event)}
+    on.pointermove={}
+    on.click={pointer.click(place, event)}
+    on.contextmenu.prevent={pointer.right_click(place)}
   />
 }
 
@@ -35,13 +39,5 @@ fn outline(layout: Layout, place: Place) -> Text {
     :landing(landing) => square(layout.at(landing), half_walkway)
     :flight(flight) => Span.of(layout, flight).outline()
     :court(court) => opening(layout, court)
-  }
-}
-
-fn press(place: Place) {
-  match place {
-    :flight(flight) => game.turn(flight, 1)
-    :landing(landing) => game.obey_mark(landing)
-    :court(court) => game.toggle(court)
   }
 }

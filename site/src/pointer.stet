@@ -1,0 +1,61 @@
+// Turns clicks and drags on the board into moves in the game.
+import page
+import ./drawing/camera { Camera }
+import ./drawing/drag { Drag }
+import ./drawing/point { Point, point }
+import ./game
+import ./rules/place { Place }
+
+data Hold { pointer_id: Int, drag: Drag }
+
+var hold: Hold? = none
+
+// The browser sends a click at the end of a drag too, which mustn't turn the flight again.
+var has_dragged = false
+
+// A new press takes over from any other, so a release that was never reported does no harm.
+pub fn press(place: Place, event: PointerEvent) {
+  let_go()
+  @has_dragged = false
+  if event.button != 0 { return }
+  start = position_of(event) else return
+  @hold = Hold { pointer_id: event.id, drag: Drag(game.plan.grid, place, start) }
+}
+
+pub fn follow(event: PointerEvent) {
+  var held = @hold else return
+  if event.id != held.pointer_id { return }
+  climbs = held.drag.move_to(position_of(event) else return)
+  @has_dragged = held.drag.has_moved
+  @hold = held
+  if held.drag.courts.size > 1 { game.throw_lasso(held.drag.courts) }
+  for walk in climbs { game.extend_stroke(walk) }
+}
+
+pub fn release(event: PointerEvent) {
+  if @hold?.pointer_id == event.id { let_go() }
+}
+
+pub fn let_go() {
+  @hold = none
+  game.end_stroke()
+}
+
+// A screen reader's click comes without a press, and its count is 0.
+pub fn click(place: Place, event: PointerEvent) {
+  if event.click_count == 0 or not @has_dragged { game.activate(place) }
+}
+
+pub fn right_click(place: Place) {
+  let_go()
+  if place is :flight(flight) { game.turn(flight, -1) }
+}
+
+fn position_of(event: PointerEvent) -> Point? {
+  box = try page.rect("#board")
+  frame = Camera { grid: game.plan.grid }.frame()
+  frame.point_at(
+    point(event.client_x - box.x, event.client_y - box.y),
+    point(box.width, box.height),
+  )
+}

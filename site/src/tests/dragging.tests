@@ -1,0 +1,78 @@
+import test_tabs { BrowserTab, css, open_blank_tab }
+import ./helpers { court, east_from, flights_set, landing, open_marks_lesson, south_from, state }
+
+with test_tabs
+
+fn move_over(tab: BrowserTab, place: Str) {
+  box = tab.bounding_box(place)
+  tab.point_at(place, box.width / 2.0, box.height / 2.0)
+}
+
+fn touch(tab: BrowserTab, place: Str, is_down: Bool, finger: Int = 1) {
+  box = tab.bounding_box(place)
+  (x, y) = (box.width / 2.0, box.height / 2.0)
+  if is_down {
+    tab.finger_down(place, x, y, finger: finger)
+  } else {
+    tab.finger_move(place, x, y, finger: finger)
+  }
+}
+
+test "a drag along the walkways builds a climb, which is undone in one step" {
+  tab = open_marks_lesson()
+  move_over(tab, landing(2, 2))
+  tab.pointer_down()
+  for next in [landing(2, 3), landing(3, 3), landing(3, 2), landing(2, 2)] { move_over(tab, next) }
+  tab.pointer_up()
+  expect state(tab, court(2, 2)) == "clue +4, met" and flights_set(tab) == 4
+  move_over(tab, landing(1, 2))
+  expect flights_set(tab) == 4
+  tab.drag(landing(3, 2), landing(3, 1))
+  tab.click("Undo")
+  expect flights_set(tab) == 4
+  tab.click("Undo")
+  expect flights_set(tab) == 0
+}
+
+test "the end of a swipe isn't taken for a click, but the next click is" {
+  tab = open_marks_lesson()
+  tab.drag(east_from(3, 1), landing(3, 1))
+  expect state(tab, east_from(3, 1)) == "climbs west"
+  tab.click(east_from(3, 1))
+  expect state(tab, east_from(3, 1)) == "level"
+}
+
+test "a drag across courts throws a new lasso, and builds nothing" {
+  tab = open_marks_lesson()
+  tab.click(court(1, 1))
+  tab.drag(court(2, 1), court(2, 2))
+  expect tab.is_visible("−1 + 4") and tab.is_visible("Lasso round 2 courts")
+  expect flights_set(tab) == 0
+}
+
+test "on a phone, a touch that's canceled keeps what it built, and ends its stroke" {
+  tab = open_blank_tab()
+  tab.add_touch_screen()
+  tab.resize(390, 800)
+  tab.visit("/")
+  touch(tab, landing(3, 1), true)
+  touch(tab, landing(3, 2), false)
+  tab.cancel_touch()
+  tab.tap(south_from(1, 3))
+  expect state(tab, east_from(3, 1)) == "climbs east" and flights_set(tab) == 2
+  tab.click("Undo")
+  expect flights_set(tab) == 1
+}
+
+test "a second finger takes over, and no flights are built between the two" {
+  tab = open_blank_tab()
+  tab.add_touch_screen()
+  tab.visit("/")
+  touch(tab, landing(3, 1), true)
+  touch(tab, landing(1, 3), true, finger: 2)
+  touch(tab, landing(3, 2), false)
+  tab.finger_up()
+  touch(tab, landing(2, 3), false, finger: 2)
+  tab.finger_up(finger: 2)
+  expect state(tab, south_from(1, 3)) == "climbs south" and flights_set(tab) == 1
+}
