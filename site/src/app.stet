@@ -1,10 +1,11 @@
 import icons { Icon }
+import ./commands
 import ./game
 import ./views/board { Board }
 import ./views/reckoning { Reckoning }
 
 view Page() {
-  <div class="page dark">
+  <div class="page dark" on.keydown={commands.hear(event)}>
     <header><h1>"Stairs That Never Add Up"</h1></header>
     <main>
       <div class="stage"><Board key={game.level.id()}/></div>

@@ -2,7 +2,9 @@
 import ../drawing/layout { Layout, half_walkway }
 import ../drawing/masonry { Span, opening, square }
 import ../game
+import ../keyboard
 import ../pointer
+import ../rules/grid { east }
 import ../rules/place { Place, places }
 import ../words { describe }
 
@@ -10,7 +12,12 @@ pub view Targets(layout: Layout) {
   // Where two overlap, the smaller kind of place has to be on top.
   live stacked = places(layout.grid).sorted_by(layer)
 
-  for i, place in @stacked key i { <Target place={place} layout={layout}/> }
+  // Tab stops at this place alone, and the arrow keys move it.
+  var cursor: Place = :flight(east(0, 0))
+
+  for i, place in @stacked key i {
+    <Target place={place} layout={layout} has_cursor={place == @cursor} on.focus={@cursor = place}/>
+  }
 }
 
 table layer(place: Place) -> Int {
@@ -20,18 +27,30 @@ table layer(place: Place) -> Int {
 }
 
 // Having a handler for moves makes it hold on to the pointer. They bubble up to the board.
-view Target(place: Place, layout: Layout) {
+view Target(place: Place, layout: Layout, has_cursor: Bool, on.focus) {
   <path
+    id={id_of(place)}
     class="target"
     role="button"
+    tabindex={if has_cursor { 0 } else { -1 }}
     aria-label={describe(game.plan, game.stairs, place)}
     aria-pressed={if place is :court(court) { some(game.lasso.has(court)) } else { none }}
     d={outline(layout, place)}
+    on.focus={on.focus()}
+    on.keydown={press_key(place, event)}
     on.pointerdown={pointer.press(place, event)}
     on.pointermove={}
     on.click={pointer.click(place, event)}
     on.contextmenu.prevent={pointer.right_click(place)}
   />
+}
+
+fn id_of(place: Place) -> HtmlName { "place-{place.on_lattice().0}-{place.on_lattice().1}" }
+
+fn press_key(place: Place, key: KeyEvent) {
+  next = keyboard.press(place, key) else return
+  key.prevent_default()
+  Window.focus(id_of(next))
 }
 
 fn outline(layout: Layout, place: Place) -> Text {

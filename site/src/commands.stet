@@ -1,0 +1,22 @@
+// The keys that work anywhere on the page.
+import widgets/shortcuts { Command }
+import ./game
+
+pub type Action = undo | redo | drop_lasso
+
+pub const commands: List<Command<Action>> = [
+  Command { id: :drop_lasso, label: "Drop the lasso", keys: "escape" },
+  Command { id: :undo, label: "Undo", keys: "mod+z" },
+  Command { id: :redo, label: "Redo", keys: "mod+shift+z" },
+]
+
+var listener = shortcuts.Listener()
+
+pub fn hear(key: KeyEvent) {
+  chosen = @listener.press(key, commands) else return
+  match chosen {
+    :undo => game.go_back()
+    :redo => game.go_forward()
+    :drop_lasso => game.drop_lasso()
+  }
+}

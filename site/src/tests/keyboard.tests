@@ -1,0 +1,53 @@
+import test_tabs { css }
+import ./helpers { court, east_from, flights_set, landing, open_marks_lesson, south_from, state }
+
+with test_tabs
+
+test "the arrows move over flights, landings and courts, and stop at the walls" {
+  tab = open_marks_lesson()
+  tab.focus(east_from(1, 1))
+  for (key, place) in [
+    ("up", east_from(1, 1)),
+    ("down", court(1, 1)),
+    ("right", south_from(1, 2)),
+    ("down", landing(2, 2)),
+    ("left", east_from(2, 1)),
+  ] {
+    tab.press(key)
+    expect tab.is_focused(place)
+  }
+
+  expect tab.count(css(".target[tabindex='0']")) == 1
+  expect tab.attribute(east_from(2, 1), "tabindex") == "0"
+}
+
+test "keys set a flight directly" {
+  tab = open_marks_lesson()
+  tab.focus(south_from(1, 3))
+  for (key, expected) in [
+    ("shift+up", "climbs north"),
+    ("shift+left", "climbs north"),
+    ("0", "level"),
+    ("backspace", "open"),
+    ("enter", "climbs south"),
+    ("space", "climbs north"),
+    ("ctrl+0", "climbs north"),
+    ("ctrl+z", "climbs south"),
+    ("ctrl+shift+z", "climbs north"),
+  ] {
+    tab.press(key)
+    expect state(tab, south_from(1, 3)) == expected
+  }
+}
+
+test "shift and an arrow climb from a landing, and spread a lasso from a court" {
+  tab = open_marks_lesson()
+  tab.focus(landing(2, 2))
+  for key in ["right", "right", "down", "left", "up"] { tab.press("shift+{key}") }
+  expect state(tab, court(2, 2)) == "clue +4, met" and tab.is_focused(landing(2, 2))
+  tab.focus(court(1, 1))
+  for key in ["up", "right", "down"] { tab.press("shift+{key}") }
+  expect tab.is_visible("0 − 2 + 4") and flights_set(tab) == 4
+  tab.press("escape")
+  expect not tab.is_visible("0 − 2 + 4")
+}
