@@ -1,6 +1,7 @@
 import icons { Icon }
 import ./commands
 import ./game
+import ./views/advice { Advice }
 import ./views/board { Board }
 import ./views/reckoning { Reckoning }
 
@@ -11,6 +12,7 @@ view Page() {
       <div class="stage"><Board key={game.level.id()}/></div>
       <Toolbar/>
       <aside>
+        if game.hint is some(hint) { <Advice hint={hint}/> }
         if not game.lasso.courts.is_empty() { <Reckoning/> }
       </aside>
     </main>
@@ -19,6 +21,9 @@ view Page() {
 
 view Toolbar() {
   <div class="tools">
+    <button disabled={game.is_solved} on.click={game.ask_for_hint()}>
+      <Icon name={icons.lightbulb}/>"Hint"
+    </button>
     <button disabled={not game.can_undo} on.click={game.go_back()}>
       <Icon name={icons.undo_2}/>"Undo"
     </button>

@@ -2,9 +2,10 @@
 import widgets/shortcuts { Command }
 import ./game
 
-pub type Action = undo | redo | drop_lasso
+pub type Action = hint | undo | redo | drop_lasso
 
 pub const commands: List<Command<Action>> = [
+  Command { id: :hint, label: "Hint", keys: "h" },
   Command { id: :drop_lasso, label: "Drop the lasso", keys: "escape" },
   Command { id: :undo, label: "Undo", keys: "mod+z" },
   Command { id: :redo, label: "Redo", keys: "mod+shift+z" },
@@ -15,6 +16,7 @@ var listener = shortcuts.Listener()
 pub fn hear(key: KeyEvent) {
   chosen = @listener.press(key, commands) else return
   match chosen {
+    :hint => game.ask_for_hint()
     :undo => game.go_back()
     :redo => game.go_forward()
     :drop_lasso => game.drop_lasso()

@@ -5,6 +5,7 @@ import ./rules/grid { Court, Flight, Landing, Walk }
 import ./rules/lasso { Lasso }
 import ./rules/levels { Level }
 import ./rules/place { Place }
+import ./rules/puzzle { Deduction, Hint }
 import ./rules/stairs { Slope, Stairs }
 import ./rules/status { tension_of }
 
@@ -13,6 +14,11 @@ pub var stairs = Stairs {}
 pub var lasso = Lasso()
 
 var history = undo.History<Stairs>.new()
+
+// A hint is shown only for as long as the stairs and the lasso stay as it left them.
+data GivenHint { hint: Hint, stairs: Stairs, lasso: Lasso }
+
+var last_hint: GivenHint? = none
 
 // All the flights of one drag are undone together. This is true once it has built its first.
 var is_mid_stroke = false
@@ -26,6 +32,14 @@ pub live can_redo = @history.can_redo()
 pub live sums = tally(@plan, @stairs, @lasso)
 pub live tension = tension_of(@sums)
 pub live forced = forced_by_lasso(@plan, @stairs, @lasso)
+
+pub live hint: Hint? = if @last_hint is some(given)
+    and given.stairs == @stairs
+    and given.lasso == @lasso {
+  given.hint
+} else {
+  none
+}
 
 const slopes_in_turn: List<Slope?> = [none, some(:up), some(:down), some(:level)]
 
@@ -73,6 +87,17 @@ pub fn drop_lasso() { @lasso = Lasso() }
 pub fn pull_lasso() {
   make(@forced else return)
   drop_lasso()
+}
+
+pub fn ask_for_hint() {
+  found = @puzzle.hint(@stairs) else return
+  @lasso = if found is :deduction(Deduction { reason: :lasso(thrown), .. }) {
+    thrown
+  } else {
+    Lasso()
+  }
+
+  @last_hint = GivenHint { hint: found, stairs: @stairs, lasso: @lasso }
 }
 
 fn make(move: Move) {

@@ -4,6 +4,7 @@ import ../drawing/layout { Layout }
 import ../game
 import ../motion { ease }
 import ../pointer
+import ./advice { Glow }
 import ./building { Building }
 import ./markings { Markings }
 import ./rope { Rope }
@@ -46,6 +47,7 @@ pub view Board() {
       />
       <Markings plan={game.plan} stairs={game.stairs} layout={@layout}/>
       <Rope layout={@layout}/>
+      if game.hint is some(hint) { <Glow hint={hint} layout={@layout}/> }
       <Targets layout={@layout}/>
     </g>
   </svg>

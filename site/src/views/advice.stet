@@ -1,0 +1,42 @@
+// A hint, in words beside the board and as a glow on it.
+import ../drawing/layout { Layout, half_walkway }
+import ../drawing/masonry { Span, square }
+import ../game
+import ../rules/puzzle { Deduction, Hint }
+
+pub view Advice(hint: Hint) {
+  <section class="note advice" role="status">
+    match hint {
+      :mistake(flight) => {
+        <p>"The flight that’s ringed in red is wrong, and anything built on it would be too."</p>
+        <button class="primary" on.click={game.set(flight, none)}>"Clear that flight"</button>
+      }
+      :deduction(Deduction { reason: :mark(landing), move }) => {
+        <p>
+          if move.slope == :down {
+            "The ringed landing is a peak, so every flight descends from it."
+          } else {
+            "The ringed landing is a pit, so every flight climbs out of it."
+          }
+        </p>
+        <button class="primary" on.click={game.activate(:landing(landing))}>
+          "Set its flights"
+        </button>
+      }
+      :deduction(Deduction { reason: :lasso(_), .. }) => {
+        <p>"All is right so far. No smaller lasso than this one forces a flight."</p>
+      }
+    }
+  </section>
+}
+
+// A lasso needs no glow, since it becomes the player's own.
+pub view Glow(hint: Hint, layout: Layout) {
+  match hint {
+    :mistake(flight) => <path class="glow mistake" d={Span.of(layout, flight).outline()}/>
+    :deduction(Deduction { reason: :mark(landing), .. }) => {
+      <path class="glow" d={square(layout.at(landing), half_walkway + 9.0)}/>
+    }
+    :deduction(_) => {}
+  }
+}
