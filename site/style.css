@@ -64,6 +64,9 @@ aside { grid-area: panel; display: flex; flex-direction: column; gap: 0.75rem; o
 .note h2 { margin: 0; font: 500 1.3rem var(--font-heading) }
 .note p { margin: 0; line-height: 1.5 }
 
+dialog > header { display: flex; align-items: center; justify-content: space-between; margin: 0 }
+dialog h2 { margin: 0; font: 500 1.5rem var(--font-heading) }
+
 @media (max-width: 56rem) {
   .page { height: auto }
   .page > header { padding: 0.6rem 0.75rem }

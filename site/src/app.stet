@@ -3,11 +3,23 @@ import ./commands
 import ./game
 import ./views/advice { Advice }
 import ./views/board { Board }
+import ./views/book { Book }
 import ./views/reckoning { Reckoning }
 
 view Page() {
+  var is_choosing = false
+
   <div class="page dark" on.keydown={commands.hear(event)}>
-    <header><h1>"Stairs That Never Add Up"</h1></header>
+    <header>
+      <h1>"Stairs That Never Add Up"</h1>
+      <button
+        aria-label="Choose a puzzle, now {game.level.title()}"
+        id="choose"
+        on.click={@is_choosing = true}
+      >
+        <Icon name={icons.layout_grid}/>{game.level.title()}
+      </button>
+    </header>
     <main>
       <div class="stage"><Board key={game.level.id()}/></div>
       <Toolbar/>
@@ -16,6 +28,7 @@ view Page() {
         if not game.lasso.courts.is_empty() { <Reckoning/> }
       </aside>
     </main>
+    if @is_choosing { <Book on.close={@is_choosing = false}/> }
   </div>
 }
 

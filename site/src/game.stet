@@ -1,16 +1,25 @@
 // The puzzle that's being played, and every way to change its stairs.
+import router
+import storage
 import extra/undo
 import ./rules/deduction { Move, forced_by_lasso, forced_by_mark, play, tally }
 import ./rules/grid { Court, Flight, Landing, Walk }
 import ./rules/lasso { Lasso }
 import ./rules/levels { Level }
 import ./rules/place { Place }
+import ./rules/progress { Progress }
 import ./rules/puzzle { Deduction, Hint }
 import ./rules/stairs { Slope, Stairs }
 import ./rules/status { tension_of }
 
-pub var level = Level { wing: :lesson, number: 3 }
-pub var stairs = Stairs {}
+live saved = storage.slot("progress", Progress {}, on.outside_change: catch_up())
+pub live progress = @saved.value
+
+pub var level = Level.from_id(router.query("puzzle") else "") else @progress.latest()
+pub live puzzle = @level.puzzle()
+pub live plan = @puzzle.plan
+
+pub var stairs = @progress.stairs(@level, @plan.grid)
 pub var lasso = Lasso()
 
 var history = undo.History<Stairs>.new()
@@ -23,8 +32,6 @@ var last_hint: GivenHint? = none
 // All the flights of one drag are undone together. This is true once it has built its first.
 var is_mid_stroke = false
 
-pub live puzzle = @level.puzzle()
-pub live plan = @puzzle.plan
 pub live is_solved = @plan.is_solved_by(@stairs)
 pub live can_undo = @history.can_undo()
 pub live can_redo = @history.can_redo()
@@ -42,6 +49,16 @@ pub live hint: Hint? = if @last_hint is some(given)
 }
 
 const slopes_in_turn: List<Slope?> = [none, some(:up), some(:down), some(:level)]
+
+pub fn open(chosen: Level) {
+  if chosen == @level { return }
+  drop_lasso()
+  @last_hint = none
+  @level = chosen
+  load_stairs()
+  save()
+  router.replace("?puzzle={chosen.id()}")
+}
 
 // What a click does.
 pub fn activate(place: Place) {
@@ -69,6 +86,7 @@ pub fn extend_stroke(walk: Walk) {
   if not @is_mid_stroke { @history.record(@stairs) }
   @is_mid_stroke = true
   @stairs.set(walk, :up)
+  save()
 }
 
 pub fn end_stroke() { @is_mid_stroke = false }
@@ -110,14 +128,33 @@ pub fn start_over() { change_to(Stairs {}) }
 
 pub fn go_back() {
   end_stroke()
-  @history.undo(edit @stairs)
+  if @history.undo(edit @stairs) { save() }
 }
 
-pub fn go_forward() { @history.redo(edit @stairs) }
+pub fn go_forward() {
+  if @history.redo(edit @stairs) { save() }
+}
 
 fn change_to(next: Stairs) {
   if next == @stairs { return }
   end_stroke()
   @history.record(@stairs)
   @stairs = next
+  save()
+}
+
+fn save() {
+  (shown, grid, built, is_done) = (@level, @plan.grid, copy @stairs, @is_solved)
+  @saved.change(it => it.record(shown, grid, built, is_done))
+}
+
+fn load_stairs() {
+  end_stroke()
+  @history.clear()
+  @stairs = @progress.stairs(@level, @plan.grid)
+}
+
+// Another tab has saved. If it changed this level, undoing here would erase its work.
+fn catch_up() {
+  if @progress.stairs(@level, @plan.grid) != @stairs { load_stairs() }
 }

@@ -54,7 +54,7 @@ test "on a phone, a touch that's canceled keeps what it built, and ends its stro
   tab = open_blank_tab()
   tab.add_touch_screen()
   tab.resize(390, 800)
-  tab.visit("/")
+  tab.visit("/?puzzle=lesson-3")
   touch(tab, landing(3, 1), true)
   touch(tab, landing(3, 2), false)
   tab.cancel_touch()
@@ -67,7 +67,7 @@ test "on a phone, a touch that's canceled keeps what it built, and ends its stro
 test "a second finger takes over, and no flights are built between the two" {
   tab = open_blank_tab()
   tab.add_touch_screen()
-  tab.visit("/")
+  tab.visit("/?puzzle=lesson-3")
   touch(tab, landing(3, 1), true)
   touch(tab, landing(1, 3), true, finger: 2)
   touch(tab, landing(3, 2), false)

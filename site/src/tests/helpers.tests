@@ -2,7 +2,7 @@
 import test_tabs { BrowserTab, css, open_tab }
 
 // Its clues are 0 and -2, over -1 and 4. Landing 1, 2 is a pit, and landing 2, 1 is a peak.
-pub fn open_marks_lesson() -> BrowserTab { open_tab("/") }
+pub fn open_marks_lesson() -> BrowserTab { open_tab("/?puzzle=lesson-3") }
 
 pub fn east_from(row: Int, column: Int) -> Text {
   labeled("Flight east from landing {row}, {column}:")
@@ -24,3 +24,11 @@ pub fn state(tab: BrowserTab, place: Str) -> Text {
 }
 
 pub fn flights_set(tab: BrowserTab) -> Int { tab.count(css(".board .flight[data-slope]")) }
+
+// The label ends with how far the level has got, as in "Abbey 3, new".
+pub fn choose(tab: BrowserTab, label: Str) {
+  tab.click(css("#choose"))
+  tab.click(label)
+}
+
+pub fn level_shown(tab: BrowserTab) -> Text { tab.texts(css("#choose")).join("") }

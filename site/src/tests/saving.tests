@@ -1,0 +1,62 @@
+import test_tabs { css, open_blank_tab, open_tab, wait }
+import ./helpers {
+  choose, court, east_from, flights_set, landing, level_shown, open_marks_lesson, state,
+}
+
+with test_tabs
+
+test "a first visit, or a link to no puzzle, opens the first lesson" {
+  for address in ["/", "/?puzzle=abbey-99"] { expect level_shown(open_tab(address)) == "Lesson 1" }
+}
+
+test "each level keeps its own stairs, and no lasso or undo comes along to another" {
+  tab = open_tab("/?puzzle=labyrinth-2")
+  tab.click(east_from(7, 6))
+  tab.click(court(6, 6))
+  choose(tab, "Lesson 1, new")
+  expect tab.texts(css(".board .clue")) == ["+4"] and tab.address().ends_with("?puzzle=lesson-1")
+  expect flights_set(tab) == 0 and tab.is_disabled("Undo") and tab.count(css(".strand")) == 0
+  choose(tab, "Labyrinth 2, begun")
+  expect state(tab, east_from(7, 6)) == "climbs east" and flights_set(tab) == 1
+}
+
+test "a later visit goes on where the last left off, after its drags and undos" {
+  tab = open_marks_lesson()
+  tab.drag(landing(3, 1), landing(3, 3))
+  tab.reload()
+  expect flights_set(tab) == 2
+  tab.click(landing(1, 2))
+  tab.click("Undo")
+  tab.visit("/")
+  expect level_shown(tab) == "Lesson 3" and flights_set(tab) == 2
+}
+
+test "a level that was solved stays ticked after starting over" {
+  tab = open_tab("/")
+  tab.click(court(1, 1))
+  tab.click("Set those 4 flights")
+  tab.click("Start over")
+  tab.click(css("#choose"))
+  expect tab.is_visible("Lesson 1, solved") and tab.is_visible("Lesson 2, new")
+  expect tab.texts(css(".score")) == ["1 of 5", "0 of 20", "0 of 20", "0 of 20", "0 of 20"]
+}
+
+test "two tabs on one level share its stairs, and one on another level is left alone" {
+  (first, second) = (open_marks_lesson(), open_marks_lesson())
+  other = open_tab("/?puzzle=cloister-1")
+  other.click(east_from(1, 1))
+  first.click(east_from(3, 1))
+  second.click(landing(1, 2))
+  wait(1s)
+  expect flights_set(first) == 4 and flights_set(second) == 4 and first.is_disabled("Undo")
+  expect level_shown(other) == "Cloister 1" and flights_set(other) == 1 and other.is_enabled("Undo")
+}
+
+test "the game plays on if what was saved is damaged, or nothing can be saved" {
+  tab = open_blank_tab()
+  tab.store(:local, "progress", "\{oops")
+  tab.visit("/")
+  tab.set_storage_full(true)
+  tab.click(east_from(1, 1))
+  expect level_shown(tab) == "Lesson 1" and flights_set(tab) == 1
+}

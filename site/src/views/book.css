@@ -1,0 +1,15 @@
+.book { width: min(38rem, 100vw - 1rem); max-width: none }
+section { margin-top: 1rem }
+h3 { display: flex; flex-wrap: wrap; align-items: baseline; gap: 0 0.6rem; margin: 0 0 0.45rem; font: 500 1.15rem var(--font-heading) }
+h3 small, .score { color: var(--muted-foreground); font: 400 0.85rem var(--font-sans) }
+.score { margin-left: auto }
+
+.levels { display: grid; grid-template-columns: repeat(10, 1fr); gap: 0.3rem }
+.levels button { min-width: 0; padding-inline: 0 }
+.levels .begun { box-shadow: inset 0 -3px var(--sunlit-wall) }
+.levels .solved { background: var(--gold); color: var(--ink) }
+.levels [aria-current="true"] { outline: 2px solid var(--foreground); outline-offset: 1px }
+
+@media (max-width: 32rem) {
+  .levels { grid-template-columns: repeat(5, 1fr) }
+}
