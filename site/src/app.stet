@@ -5,6 +5,7 @@ import ./views/advice { Advice }
 import ./views/board { Board }
 import ./views/book { Book }
 import ./views/reckoning { Reckoning }
+import ./views/triumph { Triumph }
 
 view Page() {
   var is_choosing = false
@@ -23,13 +24,19 @@ view Page() {
     <main>
       <div class="stage"><Board key={game.level.id()}/></div>
       <Toolbar/>
-      <aside>
-        if game.hint is some(hint) { <Advice hint={hint}/> }
-        if not game.lasso.courts.is_empty() { <Reckoning/> }
-      </aside>
+      <aside><Notes/></aside>
     </main>
     if @is_choosing { <Book on.close={@is_choosing = false}/> }
   </div>
+}
+
+view Notes() {
+  if game.is_solved {
+    <Triumph/>
+  } else {
+    if game.hint is some(hint) { <Advice hint={hint}/> }
+    if not game.lasso.courts.is_empty() { <Reckoning/> }
+  }
 }
 
 view Toolbar() {

@@ -15,3 +15,15 @@ pub fn ease(time: Duration, show: fn(F64)) {
 
   show(1.0)
 }
+
+// Calls `advance` once a frame for ever, with the seconds that have passed.
+pub fn keep_moving(advance: fn(F64)) {
+  var last_frame = await Window.next_frame()
+  loop {
+    now = await Window.next_frame()
+
+    // A hidden tab gets no frames, and shouldn't leap ahead when it's shown again.
+    advance(min(now - last_frame, 100.0) / 1000.0)
+    last_frame = now
+  }
+}

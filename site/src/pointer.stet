@@ -24,12 +24,16 @@ pub fn press(place: Place, event: PointerEvent) {
 
 pub fn follow(event: PointerEvent) {
   var held = @hold else return
-  if event.id != held.pointer_id { return }
+  if event.id != held.pointer_id or game.is_solved { return }
   climbs = held.drag.move_to(position_of(event) else return)
   @has_dragged = held.drag.has_moved
   @hold = held
   if held.drag.courts.size > 1 { game.throw_lasso(held.drag.courts) }
-  for walk in climbs { game.extend_stroke(walk) }
+
+  // The flight that solves the puzzle ends the drag, so that the rest of it can't spoil that.
+  for walk in climbs {
+    if not game.is_solved { game.extend_stroke(walk) }
+  }
 }
 
 pub fn release(event: PointerEvent) {

@@ -12,7 +12,8 @@ pub data Frame { corner: Point, size: Point }
 fn Camera.angle(self) -> F64 { @tilt * pi / 4.0 }
 fn Camera.squash(self) -> F64 { 1.0 - 0.38 * @tilt }
 
-// The building stands taller once it's seen from the side.
+// The building stands taller once it's seen from the side, and its stairs are steeper.
+pub fn Camera.relief(self) -> F64 { 1.0 + 0.8 * @tilt }
 pub fn Camera.plinth_height(self) -> F64 { 7.0 + 69.0 * @tilt }
 
 pub fn Camera.project(self, place: Point) -> Point {
@@ -25,7 +26,7 @@ pub fn Camera.transform(self) -> Text { "scale(1 {@squash()}) rotate({@tilt * 45
 
 // A box that holds the building however its flights are set, so it keeps still during play.
 pub fn Camera.frame(self) -> Frame {
-  margin = half_walkway + max_drift + 2.0
+  margin = half_walkway + max_drift * @relief() + 4.0
   (right, bottom) = (F64(@grid.columns) * pitch + margin, F64(@grid.rows) * pitch + margin)
   roof = [
     point(-margin, -margin),

@@ -74,3 +74,8 @@ pub fn Layout.toward(self, other: Layout, share: F64) -> Layout {
   landings = List.filled_by(@landings.size, i => @landings[i].toward(other.landings[i], share))
   Layout { grid: @grid, landings }
 }
+
+// The same layout with all of its heights multiplied.
+pub fn Layout.in_relief(self, relief: F64) -> Layout {
+  Layout.of(@grid, Stairs {}).toward(self, relief)
+}

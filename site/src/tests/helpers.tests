@@ -32,3 +32,10 @@ pub fn choose(tab: BrowserTab, label: Str) {
 }
 
 pub fn level_shown(tab: BrowserTab) -> Text { tab.texts(css("#choose")).join("") }
+
+pub fn solve_by_hints(tab: BrowserTab) {
+  while tab.is_enabled("Hint") {
+    tab.click("Hint")
+    tab.click(css("aside .primary"))
+  }
+}

@@ -1,39 +1,47 @@
 // The picture that's played on.
 import ../drawing/camera { Camera }
 import ../drawing/layout { Layout }
+import ../finale
 import ../game
 import ../motion { ease }
 import ../pointer
 import ./advice { Glow }
 import ./building { Building }
 import ./markings { Markings }
+import ./monks { Monks }
 import ./rope { Rope }
 import ./targets { Targets }
+
+// A small puzzle is drawn no larger than this many pixels to a unit.
+const largest_scale = 2.3
 
 // Give it the level as its key, since what it remembers suits only one grid.
 pub view Board() {
   live settled = Layout.of(game.plan.grid, game.stairs)
-  live camera = Camera { grid: game.plan.grid }
+  live camera = Camera { grid: game.plan.grid, tilt: finale.tilt }
+  live is_playable = not game.is_solved and finale.tilt == 0.0
 
-  var layout = Layout.of(game.plan.grid, game.stairs)
+  var sliding = Layout.of(game.plan.grid, game.stairs)
+  live layout = @sliding.in_relief(@camera.relief())
 
   // When a flight is set, the landings slide to where they have to be.
   task settle {
     restart on @settled
 
-    from = copy @layout
+    from = copy @sliding
     if from != @settled {
-      await ease(220ms, share => @layout = from.toward(@settled, share))
+      await ease(220ms, share => @sliding = from.toward(@settled, share))
     }
   }
 
   <svg
     id="board"
     class="board"
+    class.playable={@is_playable}
     viewBox={@camera.frame().view_box()}
-    style.max-width="{@camera.frame().size.x * 2.0}px"
-    role="group"
-    aria-label="The courts"
+    style.max-width="{@camera.frame().size.x * largest_scale}px"
+    role={if game.is_solved { "img" } else { "group" }}
+    aria-label={if game.is_solved { "The finished stairs" } else { "The courts" }}
     on.pointermove={pointer.follow(event)}
     on.pointerup={pointer.release(event)}
     on.pointercancel={pointer.release(event)}
@@ -45,10 +53,20 @@ pub view Board() {
         layout={@layout}
         plinth_height={@camera.plinth_height()}
       />
-      <Markings plan={game.plan} stairs={game.stairs} layout={@layout}/>
-      <Rope layout={@layout}/>
-      if game.hint is some(hint) { <Glow hint={hint} layout={@layout}/> }
-      <Targets layout={@layout}/>
+      <Markings
+        plan={game.plan}
+        stairs={game.stairs}
+        layout={@layout}
+        sign_opacity={1.0 - finale.tilt}
+      />
+      if @is_playable {
+        <Rope layout={@layout}/>
+        if game.hint is some(hint) { <Glow hint={hint} layout={@layout}/> }
+        <Targets layout={@layout}/>
+      }
     </g>
+    if finale.has_monks {
+      <Monks camera={@camera} layout={@layout} circuit={finale.circuit} walked={finale.walked}/>
+    }
   </svg>
 }

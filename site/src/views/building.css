@@ -1,9 +1,10 @@
 path { stroke-linejoin: round }
 
 .landing { fill: var(--stone); stroke: var(--stone); stroke-width: 0.5 }
-.wall.runs-east, .risers.runs-south { fill: var(--sunlit-wall); stroke: var(--sunlit-wall); stroke-width: 0.5 }
-.wall.runs-south, .risers.runs-east { fill: var(--shaded-wall); stroke: var(--shaded-wall); stroke-width: 0.5 }
-.arcade { fill: #2a1c40 }
+.wall.runs-east, .risers.runs-south { fill: var(--sunlit-wall); stroke: var(--sunlit-wall); stroke-width: 0.8 }
+.wall.runs-south, .risers.runs-east { fill: var(--shaded-wall); stroke: var(--shaded-wall); stroke-width: 0.8 }
+.arcade.runs-east { fill: #43244d }
+.arcade.runs-south { fill: #ffcf70 }
 .foundations { fill: var(--floor) }
 
 .tread { stroke: #8a5560; stroke-width: 0.6 }

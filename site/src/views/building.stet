@@ -16,7 +16,7 @@ pub view Building(plan: Plan, stairs: Stairs, layout: Layout, plinth_height: F64
       edge = plinth_edge(layout, axis)
       <path class="wall runs-{axis.name}" d={face(edge, plinth_height)}/>
       <path
-        class="arcade"
+        class="arcade runs-{axis.name}"
         d={arcade(edge, plinth_height)}
         opacity={((plinth_height - 20.0) / 50.0).clamp(0.0, 0.85)}
       />

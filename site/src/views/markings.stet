@@ -6,7 +6,7 @@ import ../rules/stairs { Stairs }
 import ../rules/status { court_status, mark_status }
 import ../words { signed }
 
-pub view Markings(plan: Plan, stairs: Stairs, layout: Layout) {
+pub view Markings(plan: Plan, stairs: Stairs, layout: Layout, sign_opacity: F64) {
   <g class="markings" aria-hidden="true">
     for i, court in plan.grid.courts() key i {
       center = layout.center(court)
@@ -17,7 +17,11 @@ pub view Markings(plan: Plan, stairs: Stairs, layout: Layout) {
     for i, flight in plan.grid.flights() key i {
       slope = stairs.slope(flight.forward()) else continue
       way = heading(if slope == :down { flight.backward() } else { flight.forward() })
-      <g class="sign" transform="translate({layout.middle(flight).svg()}) rotate({way.degrees()})">
+      <g
+        class="sign"
+        opacity={sign_opacity}
+        transform="translate({layout.middle(flight).svg()}) rotate({way.degrees()})"
+      >
         if slope == :level { <LevelSign/> } else { <UphillSign/> }
       </g>
     }

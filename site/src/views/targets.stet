@@ -15,6 +15,9 @@ pub view Targets(layout: Layout) {
   // Tab stops at this place alone, and the arrow keys move it.
   var cursor: Place = :flight(east(0, 0))
 
+  // If these shapes went away in the middle of a drag, its release may never have been heard.
+  task forget_any_drag { pointer.let_go() }
+
   for i, place in @stacked key i {
     <Target place={place} layout={layout} has_cursor={place == @cursor} on.focus={@cursor = place}/>
   }
