@@ -4,6 +4,7 @@
 
 :root {
   --font-heading: "Iowan Old Style", "Palatino Linotype", Palatino, "Liberation Serif", serif;
+  --font-size: 15px;
   --radius: 10px;
 
   --stone: #f3e0c3;
@@ -28,10 +29,14 @@
   --muted-foreground: #b9bbdc;
 }
 
-/* The sky. */
+/* The sky. Its stars are in tiles of unrelated sizes, so that no pattern shows. */
 body {
   min-height: 100dvh;
-  background: linear-gradient(#12142c, #23234f 50%, #4a2f60 85%, #6d3c62) var(--background);
+  background:
+    radial-gradient(circle at 23% 31%, #fff9 0.6px, transparent 1.5px) 0 0 / 263px 227px,
+    radial-gradient(circle at 71% 64%, #ffe9c488 0.9px, transparent 1.9px) 0 0 / 419px 331px,
+    radial-gradient(circle at 47% 88%, #fff5 0.5px, transparent 1.3px) 0 0 / 181px 293px,
+    linear-gradient(#12142c, #23234f 50%, #4a2f60 85%, #6d3c62) var(--background);
 }
 
 .page { display: grid; grid-template-rows: auto 1fr; max-width: 88rem; height: 100dvh; min-height: 34rem; margin: auto; background: none }
@@ -59,7 +64,7 @@ aside { grid-area: panel; display: flex; flex-direction: column; gap: 0.75rem; o
   padding: 1rem 1.15rem;
   border: 1px solid var(--border);
   border-radius: 14px;
-  background: rgb(20 22 46 / 0.62);
+  background: rgb(22 24 52 / 0.88);
 }
 
 .note h2 { margin: 0; font: 500 1.3rem var(--font-heading) }

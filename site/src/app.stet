@@ -1,41 +1,56 @@
 import icons { Icon }
 import ./commands
 import ./game
+import ./sheets
 import ./views/advice { Advice }
 import ./views/board { Board }
 import ./views/book { Book }
+import ./views/help { Help, Legend }
+import ./views/lessons { LessonNote }
 import ./views/reckoning { Reckoning }
 import ./views/triumph { Triumph }
 
 view Page() {
-  var is_choosing = false
-
   <div class="page dark" on.keydown={commands.hear(event)}>
-    <header>
-      <h1>"Stairs That Never Add Up"</h1>
-      <button
-        aria-label="Choose a puzzle, now {game.level.title()}"
-        id="choose"
-        on.click={@is_choosing = true}
-      >
-        <Icon name={icons.layout_grid}/>{game.level.title()}
-      </button>
-    </header>
+    <Masthead/>
     <main>
       <div class="stage"><Board key={game.level.id()}/></div>
       <Toolbar/>
-      <aside><Notes/></aside>
+      <aside>
+        if game.is_solved { <Triumph/> } else { <Notes/> }
+      </aside>
     </main>
-    if @is_choosing { <Book on.close={@is_choosing = false}/> }
+    match sheets.showing {
+      some(:book) => <Book on.close={sheets.close()}/>
+      some(:help) => <Help on.close={sheets.close()}/>
+      none => {}
+    }
   </div>
 }
 
+view Masthead() {
+  <header>
+    <h1>"Stairs That Never Add Up"</h1>
+    <button
+      id="choose"
+      aria-label="Choose a puzzle, now {game.level.title()}"
+      on.click={sheets.show(:book)}
+    >
+      <Icon name={icons.layout_grid}/>{game.level.title()}
+    </button>
+    <button class="ghost icon" aria-label="How to play" on.click={sheets.show(:help)}>
+      <Icon name={icons.circle_question_mark}/>
+    </button>
+  </header>
+}
+
 view Notes() {
-  if game.is_solved {
-    <Triumph/>
+  if game.hint is some(hint) { <Advice hint={hint}/> }
+  if not game.lasso.courts.is_empty() { <Reckoning/> }
+  if game.level.wing == :lesson {
+    <LessonNote number={game.level.number}/>
   } else {
-    if game.hint is some(hint) { <Advice hint={hint}/> }
-    if not game.lasso.courts.is_empty() { <Reckoning/> }
+    <section class="note"><Legend/></section>
   }
 }
 

@@ -1,14 +1,16 @@
 // The keys that work anywhere on the page.
 import widgets/shortcuts { Command }
 import ./game
+import ./sheets
 
-pub type Action = hint | undo | redo | drop_lasso
+pub type Action = hint | undo | redo | drop_lasso | help
 
 pub const commands: List<Command<Action>> = [
   Command { id: :hint, label: "Hint", keys: "h" },
   Command { id: :drop_lasso, label: "Drop the lasso", keys: "escape" },
   Command { id: :undo, label: "Undo", keys: "mod+z" },
   Command { id: :redo, label: "Redo", keys: "mod+shift+z" },
+  Command { id: :help, label: "How to play", keys: "?" },
 ]
 
 var listener = shortcuts.Listener()
@@ -20,5 +22,6 @@ pub fn hear(key: KeyEvent) {
     :undo => game.go_back()
     :redo => game.go_forward()
     :drop_lasso => game.drop_lasso()
+    :help => sheets.show(:help)
   }
 }

@@ -1,0 +1,8 @@
+// Which of the page's dialogs is open.
+
+pub type Sheet = book | help
+
+pub var showing: Sheet? = none
+
+pub fn show(sheet: Sheet) { @showing = sheet }
+pub fn close() { @showing = none }

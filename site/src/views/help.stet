@@ -1,0 +1,63 @@
+// The rules at a glance, and the fuller help behind the question mark.
+import icons { Icon }
+import widgets/dialog { Dialog }
+import widgets/shortcuts
+import ../commands { commands }
+import ./markings { LevelSign, MarkSign, UphillSign }
+
+pub view Legend() {
+  <ul class="legend">
+    <Entry words="A clue is the height gained by one clockwise lap of its court.">
+      <path class="lap" d="M8 -15A17 17 0 1 1 -9 -14.5M-16 -16L-8 -15.5L-10 -7"/>
+      <text>"+2"</text>
+    </Entry>
+    <Entry words="An arrow points uphill. A flight counts +1 that way, and −1 the other.">
+      <rect x="-19" y="-14" width="38" height="28" rx="3"/>
+      <UphillSign/>
+    </Entry>
+    <Entry words="A level flight counts 0.">
+      <rect x="-19" y="-14" width="38" height="28" rx="3"/>
+      <LevelSign/>
+    </Entry>
+    <Entry words="Every flight descends from a peak."><MarkSign mark={:peak}/></Entry>
+    <Entry words="Every flight climbs out of a pit."><MarkSign mark={:pit}/></Entry>
+    <Entry words="Drag across courts to lasso them. A lap of the rope gains the sum of the clues inside.">
+      <path class="cord" d="M-17 -17H17V1H1V17H-17Z"/>
+    </Entry>
+  </ul>
+}
+
+view Entry(words: Str, children: view()) {
+  <li><svg viewBox="-20 -20 40 40" aria-hidden="true">children()</svg>{words}</li>
+}
+
+pub view Help(on.close) {
+  <Dialog class="help" aria-label="How to play" on.close={on.close()}>
+    <header>
+      <h2>"How to play"</h2>
+      <button class="ghost icon" aria-label="Close" on.click={on.close()}>
+        <Icon name={icons.x}/>
+      </button>
+    </header>
+    <p>
+      "Set every flight so that every clue and mark holds. Each puzzle has one answer, and needs no guessing."
+    </p>
+    <div class="halves">
+      <Legend/>
+      <div>
+        <h3>"Mouse or finger"</h3>
+        <p>
+          "Tap a flight to turn it: uphill one way, uphill the other, level, and open again. "
+          "A right click turns it back. Or drag along the walkways, and they climb as you go. "
+          "Tap a mark to set its flights, and a court to put it in the lasso or take it out."
+        </p>
+        <h3>"Keyboard"</h3>
+        <p>
+          "Tab to the board, and move with the arrows. Enter taps, and Shift with an arrow drags. "
+          "0 levels a flight, and Backspace clears it."
+        </p>
+        <shortcuts.Sheet commands={commands}/>
+      </div>
+    </div>
+  </Dialog>
+}

@@ -1,0 +1,7 @@
+.miniature { width: 100%; height: 16rem; margin-bottom: -0.75rem }
+.task { color: var(--gold) }
+
+/* On a phone the words come first, so that they're in sight along with the board. */
+@media (max-width: 56rem) {
+  .miniature { order: 1 }
+}
