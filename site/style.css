@@ -29,15 +29,8 @@
   --muted-foreground: #b9bbdc;
 }
 
-/* The sky. Its stars are in tiles of unrelated sizes, so that no pattern shows. */
-body {
-  min-height: 100dvh;
-  background:
-    radial-gradient(circle at 23% 31%, #fff9 0.6px, transparent 1.5px) 0 0 / 263px 227px,
-    radial-gradient(circle at 71% 64%, #ffe9c488 0.9px, transparent 1.9px) 0 0 / 419px 331px,
-    radial-gradient(circle at 47% 88%, #fff5 0.5px, transparent 1.3px) 0 0 / 181px 293px,
-    linear-gradient(#12142c, #23234f 50%, #4a2f60 85%, #6d3c62) var(--background);
-}
+html { background: linear-gradient(#12142c, #23234f 50%, #4a2f60 85%, #6d3c62) var(--background) }
+body { min-height: 100dvh; background: none }
 
 .page { display: grid; grid-template-rows: auto 1fr; max-width: 88rem; height: 100dvh; min-height: 34rem; margin: auto; background: none }
 .page > header { display: flex; align-items: center; gap: 0.5rem; padding: 0.9rem 1.5rem }
@@ -58,6 +51,8 @@ main {
 
 aside { grid-area: panel; display: flex; flex-direction: column; gap: 0.75rem; overflow-y: auto }
 
+.announced { display: contents }
+
 .note {
   display: grid;
   gap: 0.65rem;
@@ -73,9 +68,20 @@ aside { grid-area: panel; display: flex; flex-direction: column; gap: 0.75rem; o
 dialog > header { display: flex; align-items: center; justify-content: space-between; margin: 0 }
 dialog h2 { margin: 0; font: 500 1.5rem var(--font-heading) }
 
+/* On a narrow screen the notes go below the board, and the page scrolls. */
 @media (max-width: 56rem) {
   .page { height: auto }
-  .page > header { padding: 0.6rem 0.75rem }
-  h1 { font-size: 1.2rem }
-  main { grid-template: "stage" min(100vw, 60dvh) "tools" auto "panel" auto / minmax(0, 1fr); padding: 0 0.5rem 1rem }
+  .page > header { gap: 0.2rem; padding: 0.5rem 0.5rem 0.25rem 0.75rem }
+  h1 { font-size: 1.15rem; line-height: 1.1 }
+
+  main {
+    grid-template: "stage" min(100vw - 1rem, 58dvh) "tools" auto "panel" auto / minmax(0, 1fr);
+    gap: 0.5rem;
+    padding: 0 0.5rem 1rem;
+  }
+
+  .tools { gap: 0.3rem }
+  .tools button { flex: 1 1 auto; max-width: 9rem; min-height: 2.6rem; padding-inline: 0.3rem }
+  aside { gap: 0.5rem; width: min(100%, 38rem); margin-inline: auto }
+  .note { gap: 0.45rem; padding: 0.7rem 0.9rem }
 }

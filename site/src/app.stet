@@ -8,17 +8,18 @@ import ./views/book { Book }
 import ./views/help { Help, Legend }
 import ./views/lessons { LessonNote }
 import ./views/reckoning { Reckoning }
+import ./views/sky { Sky }
 import ./views/triumph { Triumph }
 
 view Page() {
   <div class="page dark" on.keydown={commands.hear(event)}>
+    <title>"{game.level.title()} · Stairs That Never Add Up"</title>
+    <Sky/>
     <Masthead/>
     <main>
       <div class="stage"><Board key={game.level.id()}/></div>
       <Toolbar/>
-      <aside>
-        if game.is_solved { <Triumph/> } else { <Notes/> }
-      </aside>
+      <Notes/>
     </main>
     match sheets.showing {
       some(:book) => <Book on.close={sheets.close()}/>
@@ -45,13 +46,24 @@ view Masthead() {
 }
 
 view Notes() {
-  if game.hint is some(hint) { <Advice hint={hint}/> }
-  if not game.lasso.courts.is_empty() { <Reckoning/> }
-  if game.level.wing == :lesson {
-    <LessonNote number={game.level.number}/>
-  } else {
-    <section class="note"><Legend/></section>
-  }
+  <aside>
+    // A screen reader only announces changes in a region that was there already.
+    <div class="announced" aria-live="polite">
+      if game.is_solved {
+        <p class="sr-only">"Solved."</p>
+      } else {
+        if game.hint is some(hint) { <Advice hint={hint}/> }
+        if not game.lasso.courts.is_empty() { <Reckoning/> }
+      }
+    </div>
+    if game.is_solved {
+      <Triumph/>
+    } else if game.level.wing == :lesson {
+      <LessonNote number={game.level.number}/>
+    } else {
+      <section class="note"><Legend/></section>
+    }
+  </aside>
 }
 
 view Toolbar() {

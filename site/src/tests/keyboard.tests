@@ -51,3 +51,12 @@ test "shift and an arrow climb from a landing, and spread a lasso from a court" 
   tab.press("escape")
   expect not tab.is_visible("0 − 2 + 4")
 }
+
+test "S sets what a taut lasso forces, and leaves a slack one alone" {
+  tab = open_marks_lesson()
+  tab.press_in(court(1, 2), "enter")
+  tab.press("s")
+  expect flights_set(tab) == 0 and tab.count(css(".rope.slack .strand")) == 4
+  for key in ["enter", "down", "down", "enter", "s"] { tab.press(key) }
+  expect state(tab, court(2, 2)) == "clue +4, met" and tab.is_focused(court(2, 2))
+}

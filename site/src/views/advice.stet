@@ -5,7 +5,7 @@ import ../game
 import ../rules/puzzle { Deduction, Hint }
 
 pub view Advice(hint: Hint) {
-  <section class="note advice" role="status">
+  <section class="note advice">
     match hint {
       :mistake(flight) => {
         <p>"The flight that’s ringed in red is wrong, and anything built on it would be too."</p>

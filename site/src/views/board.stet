@@ -58,6 +58,7 @@ pub view Board() {
         stairs={game.stairs}
         layout={@layout}
         sign_opacity={1.0 - finale.tilt}
+        shows_laps={game.level.wing == :lesson}
       />
       if @is_playable {
         <Rope layout={@layout}/>

@@ -3,11 +3,10 @@ li { display: grid; grid-template-columns: 2.3rem 1fr; gap: 0.8rem; align-items:
 li svg { width: 2.3rem; height: 2.3rem }
 rect { fill: var(--stone) }
 text { fill: var(--foreground); font: 600 17px var(--font-heading); text-anchor: middle; dominant-baseline: central }
-.lap, .cord { fill: none; stroke-width: 2; stroke-linecap: round; stroke-linejoin: round }
-.lap { stroke: var(--muted-foreground) }
-.cord { stroke: #8fd8ff; stroke-width: 3; stroke-dasharray: 3 5.5 }
+.cord { fill: none; stroke-linecap: round; stroke: #8fd8ff; stroke-width: 3; stroke-dasharray: 3 5.5 }
 
 .help { width: min(48rem, 100vw - 1rem); max-width: none }
 .halves { display: grid; grid-template-columns: repeat(auto-fit, minmax(16rem, 1fr)); gap: 1.25rem 2.5rem }
 h3 { margin: 0 0 0.25rem; font: 500 1.15rem var(--font-heading) }
 .help p { margin: 0 0 1rem }
+.help > p { margin-top: 0.5rem }

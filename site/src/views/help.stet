@@ -3,12 +3,12 @@ import icons { Icon }
 import widgets/dialog { Dialog }
 import widgets/shortcuts
 import ../commands { commands }
-import ./markings { LevelSign, MarkSign, UphillSign }
+import ./markings { LapSign, LevelSign, MarkSign, UphillSign }
 
 pub view Legend() {
   <ul class="legend">
     <Entry words="A clue is the height gained by one clockwise lap of its court.">
-      <path class="lap" d="M8 -15A17 17 0 1 1 -9 -14.5M-16 -16L-8 -15.5L-10 -7"/>
+      <LapSign/>
       <text>"+2"</text>
     </Entry>
     <Entry words="An arrow points uphill. A flight counts +1 that way, and −1 the other.">

@@ -1,4 +1,4 @@
-.miniature { width: 100%; height: 16rem; margin-bottom: -0.75rem }
+.miniature { width: 100%; height: 19rem; margin-block: -0.5rem -1rem }
 .task { color: var(--gold) }
 
 /* On a phone the words come first, so that they're in sight along with the board. */

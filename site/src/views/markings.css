@@ -18,3 +18,6 @@
 .ledge { fill: #235c9e }
 .depths { fill: #0b1230 }
 .mark.broken :is(.peak, .pit) { stroke: var(--alarm); stroke-width: 6; stroke-dasharray: 6 3 }
+
+.circling { fill: none; stroke: var(--muted-foreground); stroke-width: 1.5; stroke-linecap: round; stroke-linejoin: round }
+.lap .circling { stroke-width: 0.8; opacity: 0.6 }

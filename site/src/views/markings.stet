@@ -6,10 +6,15 @@ import ../rules/stairs { Stairs }
 import ../rules/status { court_status, mark_status }
 import ../words { signed }
 
-pub view Markings(plan: Plan, stairs: Stairs, layout: Layout, sign_opacity: F64) {
+pub view Markings(plan: Plan, stairs: Stairs, layout: Layout, sign_opacity: F64, shows_laps: Bool) {
   <g class="markings" aria-hidden="true">
     for i, court in plan.grid.courts() key i {
       center = layout.center(court)
+      if shows_laps {
+        <g class="lap" opacity={sign_opacity} transform="translate({center.svg()}) scale(1.65)">
+          <LapSign/>
+        </g>
+      }
       <text class="clue {court_status(plan, stairs, court).name}" x={center.x} y={center.y}>
         {signed(plan.clue(court))}
       </text>
@@ -38,6 +43,11 @@ pub view Markings(plan: Plan, stairs: Stairs, layout: Layout, sign_opacity: F64)
 
 // Each sign is drawn at the origin, and this one points east.
 pub view UphillSign() { <path class="uphill" d="M-10 -10L12 0L-10 10L-5 0Z"/> }
+
+// A clockwise arrow that goes nearly all the way round.
+pub view LapSign() {
+  <path class="circling" d="M8 -15A17 17 0 1 1 -9 -14.5M-14 -15.3L-8.6 -14.7L-10.4 -9.6"/>
+}
 
 pub view LevelSign() { <path class="level" d="M-9 -3.5H9M-9 3.5H9"/> }
 

@@ -1,6 +1,6 @@
 .monks { animation: appear 0.7s }
-.carpet { fill: none; stroke: #c2263f; stroke-width: 12; opacity: 0.5 }
-.robe { fill: #3a1f45; stroke: #f8e8cc; stroke-width: 0.7; stroke-linejoin: round }
+.footprints { fill: none; stroke: #a3203c; stroke-width: 4; stroke-linecap: round; stroke-dasharray: 0 9; opacity: 0.75 }
+.robe { fill: #b82844; stroke: #47132d; stroke-width: 0.9; stroke-linejoin: round }
 .face { fill: #f0bf98 }
 .cord { fill: none; stroke: var(--gold); stroke-width: 1.1 }
 .lamplight { fill: #ffb43c; opacity: 0.3 }

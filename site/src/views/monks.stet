@@ -7,12 +7,12 @@ import ../drawing/procession { procession, trail }
 import ../rules/grid { Walk }
 
 pub view Monks(camera: Camera, layout: Layout, circuit: [Walk], walked: F64) {
-  live carpet = trail(layout, circuit)
+  live route = trail(layout, circuit)
   live far_to_near =
     procession(layout, circuit, walked).sorted_by(monk => monk.feet.x + monk.feet.y)
 
   <g class="monks" aria-hidden="true">
-    <path class="carpet" d={@carpet} transform={camera.transform()}/>
+    <path class="footprints" d={@route} transform={camera.transform()}/>
     for i, monk in @far_to_near key i {
       <Monk feet={camera.project(monk.feet)} faces_left={camera.project(monk.heading).x < 0.0}/>
     }

@@ -11,3 +11,8 @@ dt { margin: 0; color: var(--foreground); font-size: 1em; font-weight: 400 }
 dt small { margin-left: 0.6rem; color: var(--muted-foreground) }
 dd { margin: 0; font: 600 1.3rem var(--font-heading) }
 .reckoning .verdict { color: var(--cord) }
+
+/* On a phone, the verdict and its button go first, where they're in sight along with the board. */
+@media (max-width: 56rem) {
+  dl { order: 1 }
+}

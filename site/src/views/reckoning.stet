@@ -28,7 +28,7 @@ pub view Reckoning() {
         <dd>{signed(game.sums.missing())}</dd>
       </div>
     </dl>
-    <p class="verdict" role="status">{verdict(@open)}</p>
+    <p class="verdict">{verdict(@open)}</p>
     if game.forced is not none {
       <button class="primary" on.click={game.pull_lasso()}>
         if @open == 1 { "Set that flight" } else { "Set those {@open} flights" }

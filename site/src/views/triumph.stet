@@ -8,7 +8,7 @@ pub view Triumph() {
   live gain = game.stairs.gain(finale.circuit)
 
   <section class="note triumph">
-    <h2 role="status">"Solved. It can’t be built."</h2>
+    <h2>"Solved. It can’t be built."</h2>
     <p>
       "The monks have found a loop of {finale.circuit.size} flights that never goes down. "
       "Each lap takes them {@gain} higher, and back to where they began."
