@@ -16,8 +16,10 @@
   --ink: #3a1f45;
   --gold: #f7c55c;
   --alarm: #ff4d6a;
+}
 
-  /* It's always dusk here, so the look's surfaces take their colors from the sky. */
+/* It's always dusk here, so the look's surfaces take their colors from the sky. */
+.page {
   --background: #14162e;
   --card: #202347;
   --popover: #202347;
@@ -29,7 +31,7 @@
   --muted-foreground: #b9bbdc;
 }
 
-html { background: linear-gradient(#12142c, #23234f 50%, #4a2f60 85%, #6d3c62) var(--background) }
+html { background: linear-gradient(#12142c, #23234f 50%, #4a2f60 85%, #6d3c62) #14162e }
 body { min-height: 100dvh; background: none }
 
 .page { display: grid; grid-template-rows: auto 1fr; max-width: 88rem; height: 100dvh; min-height: 34rem; margin: auto; background: none }

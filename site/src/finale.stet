@@ -21,6 +21,7 @@ pub live circuit: List<Walk> = if game.is_solved {
   []
 }
 
+pub live is_on_show = game.is_solved and not @shows_plan
 pub live has_monks = @tilt == 1.0 and not @circuit.is_empty()
 
 live flights_walked = whole_flights(@walked)
@@ -48,10 +49,10 @@ task begin_again {
 }
 
 task swing {
-  restart on game.level, game.is_solved, @shows_plan
+  restart on game.level, @is_on_show
 
   from = @tilt
-  if game.is_solved and not @shows_plan {
+  if @is_on_show {
     // The player gets a moment to see the last flight go in.
     await sleep(350ms)
     await ease(1400ms, share => @tilt = 1.0 - (1.0 - from) * (1.0 - share))

@@ -1,7 +1,7 @@
 // The point of view, which swings from the plan that's played on to a corner of the building.
 import math { pi }
 import ../rules/grid { Grid }
-import ./layout { half_walkway, max_drift, pitch, wall_height }
+import ./layout { half_walkway, high_relief, max_drift, pitch, wall_height }
 import ./point { Point, point }
 
 // `tilt` goes from 0, where the grid is square, to 1, where straight up is the top of the screen.
@@ -12,8 +12,7 @@ pub data Frame { corner: Point, size: Point }
 fn Camera.angle(self) -> F64 { @tilt * pi / 4.0 }
 fn Camera.squash(self) -> F64 { 1.0 - 0.38 * @tilt }
 
-// The building stands taller once it's seen from the side, and its stairs are steeper.
-pub fn Camera.relief(self) -> F64 { 1.0 + 0.8 * @tilt }
+// The building stands taller once it's seen from the side.
 pub fn Camera.plinth_height(self) -> F64 { 7.0 + 69.0 * @tilt }
 
 pub fn Camera.project(self, place: Point) -> Point {
@@ -26,7 +25,7 @@ pub fn Camera.transform(self) -> Text { "scale(1 {@squash()}) rotate({@tilt * 45
 
 // A box that holds the building however its flights are set, so it keeps still during play.
 pub fn Camera.frame(self) -> Frame {
-  margin = half_walkway + max_drift * @relief() + 4.0
+  margin = half_walkway + max_drift * (1.0 + (high_relief - 1.0) * @tilt) + 4.0
   (right, bottom) = (F64(@grid.columns) * pitch + margin, F64(@grid.rows) * pitch + margin)
   roof = [
     point(-margin, -margin),

@@ -21,6 +21,9 @@ pub const max_drift = 10.0
 
 const full_rise = 10.0
 
+// A finished building is shown with its heights multiplied by this.
+pub const high_relief = 1.8
+
 pub data Layout { grid: Grid, landings: List<Point> }
 
 pub fn Layout.of(grid: Grid, stairs: Stairs) -> Layout {
@@ -75,7 +78,6 @@ pub fn Layout.toward(self, other: Layout, share: F64) -> Layout {
   Layout { grid: @grid, landings }
 }
 
-// The same layout with all of its heights multiplied.
-pub fn Layout.in_relief(self, relief: F64) -> Layout {
-  Layout.of(@grid, Stairs {}).toward(self, relief)
+pub fn Layout.in_high_relief(self) -> Layout {
+  Layout.of(@grid, Stairs {}).toward(self, high_relief)
 }

@@ -6,7 +6,7 @@ import ../game
 import ../motion { ease }
 import ../pointer
 import ./advice { Glow }
-import ./building { Building }
+import ./building { Building, Plinth }
 import ./markings { Markings }
 import ./monks { Monks }
 import ./rope { Rope }
@@ -17,26 +17,27 @@ const largest_scale = 2.3
 
 // Give it the level as its key, since what it remembers suits only one grid.
 pub view Board() {
-  live settled = Layout.of(game.plan.grid, game.stairs)
+  live gentle = Layout.of(game.plan.grid, game.stairs)
+  live settled = if finale.is_on_show { @gentle.in_high_relief() } else { @gentle }
   live camera = Camera { grid: game.plan.grid, tilt: finale.tilt }
   live is_playable = not game.is_solved and finale.tilt == 0.0
 
-  var sliding = Layout.of(game.plan.grid, game.stairs)
-  live layout = @sliding.in_relief(@camera.relief())
+  var layout = Layout.of(game.plan.grid, game.stairs)
 
   // When a flight is set, the landings slide to where they have to be.
   task settle {
     restart on @settled
 
-    from = copy @sliding
+    from = copy @layout
     if from != @settled {
-      await ease(220ms, share => @sliding = from.toward(@settled, share))
+      await ease(220ms, share => @layout = from.toward(@settled, share))
     }
   }
 
   <svg
     id="board"
     class="board"
+    class.on-show={finale.is_on_show}
     class.playable={@is_playable}
     viewBox={@camera.frame().view_box()}
     style.max-width="{@camera.frame().size.x * largest_scale}px"
@@ -47,17 +48,12 @@ pub view Board() {
     on.pointercancel={pointer.release(event)}
   >
     <g transform={@camera.transform()}>
-      <Building
-        plan={game.plan}
-        stairs={game.stairs}
-        layout={@layout}
-        plinth_height={@camera.plinth_height()}
-      />
+      <Plinth layout={@layout} height={@camera.plinth_height()}/>
+      <Building plan={game.plan} stairs={game.stairs} layout={@layout}/>
       <Markings
         plan={game.plan}
         stairs={game.stairs}
         layout={@layout}
-        sign_opacity={1.0 - finale.tilt}
         shows_laps={game.level.wing == :lesson}
       />
       if @is_playable {

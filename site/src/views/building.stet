@@ -9,18 +9,9 @@ import ../rules/plan { Plan }
 import ../rules/stairs { Slope, Stairs }
 import ../rules/status { Status, court_status }
 
-pub view Building(plan: Plan, stairs: Stairs, layout: Layout, plinth_height: F64) {
+pub view Building(plan: Plan, stairs: Stairs, layout: Layout) {
   <g class="building" aria-hidden="true">
     <path class="foundations" d={foundations(layout)}/>
-    for axis in Axis.all {
-      edge = plinth_edge(layout, axis)
-      <path class="wall runs-{axis.name}" d={face(edge, plinth_height)}/>
-      <path
-        class="arcade runs-{axis.name}"
-        d={arcade(edge, plinth_height)}
-        opacity={((plinth_height - 20.0) / 50.0).clamp(0.0, 0.85)}
-      />
-    }
     for i, court in plan.grid.courts() key i {
       <Floor corners={layout.corners(court)} status={court_status(plan, stairs, court)}/>
     }
@@ -36,6 +27,20 @@ pub view Building(plan: Plan, stairs: Stairs, layout: Layout, plinth_height: F64
       }
     }
   </g>
+}
+
+// Draw this before the building. It's a view of its own because it alone grows as the camera
+// swings.
+pub view Plinth(layout: Layout, height: F64) {
+  for axis in Axis.all {
+    edge = plinth_edge(layout, axis)
+    <path class="wall runs-{axis.name}" d={face(edge, height)}/>
+    <path
+      class="arcade runs-{axis.name}"
+      d={arcade(edge, height)}
+      opacity={((height - 20.0) / 50.0).clamp(0.0, 0.85)}
+    />
+  }
 }
 
 view Floor(corners: [Point], status: Status) {

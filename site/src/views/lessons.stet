@@ -5,7 +5,7 @@ import ../finale { flights_a_second }
 import ../motion { keep_moving, prefers_stillness }
 import ../rules/grid { Court }
 import ../rules/levels { first_level }
-import ./building { Building }
+import ./building { Building, Plinth }
 import ./monks { Monks }
 
 data Lesson { title: Text, idea: Text, advice: Text }
@@ -51,7 +51,7 @@ pub view LessonNote(number: Int) {
 
 const endless = first_level.puzzle()
 const corner_view = Camera { grid: endless.plan.grid, tilt: 1.0 }
-const steep = Layout.of(endless.plan.grid, endless.answer).in_relief(corner_view.relief())
+const steep = Layout.of(endless.plan.grid, endless.answer).in_high_relief()
 const lap = Court { row: 0, column: 0 }.lap()
 
 view Miniature() {
@@ -70,12 +70,8 @@ view Miniature() {
     aria-label="Monks climb a square of stairs that has no top"
   >
     <g transform={corner_view.transform()}>
-      <Building
-        plan={endless.plan}
-        stairs={endless.answer}
-        layout={steep}
-        plinth_height={corner_view.plinth_height()}
-      />
+      <Plinth layout={steep} height={corner_view.plinth_height()}/>
+      <Building plan={endless.plan} stairs={endless.answer} layout={steep}/>
     </g>
     <Monks camera={corner_view} layout={steep} circuit={lap} walked={@walked}/>
   </svg>

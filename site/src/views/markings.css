@@ -21,3 +21,7 @@
 
 .circling { fill: none; stroke: var(--muted-foreground); stroke-width: 1.5; stroke-linecap: round; stroke-linejoin: round }
 .lap .circling { stroke-width: 0.8; opacity: 0.6 }
+
+/* Once the puzzle is solved, the stairs speak for themselves. */
+.sign, .lap { transition: opacity 0.6s }
+:global(.on-show) .sign, :global(.on-show) .lap { opacity: 0 }

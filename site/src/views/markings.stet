@@ -6,12 +6,12 @@ import ../rules/stairs { Stairs }
 import ../rules/status { court_status, mark_status }
 import ../words { signed }
 
-pub view Markings(plan: Plan, stairs: Stairs, layout: Layout, sign_opacity: F64, shows_laps: Bool) {
+pub view Markings(plan: Plan, stairs: Stairs, layout: Layout, shows_laps: Bool) {
   <g class="markings" aria-hidden="true">
     for i, court in plan.grid.courts() key i {
       center = layout.center(court)
       if shows_laps {
-        <g class="lap" opacity={sign_opacity} transform="translate({center.svg()}) scale(1.65)">
+        <g class="lap" transform="translate({center.svg()}) scale(1.65)">
           <LapSign/>
         </g>
       }
@@ -22,11 +22,7 @@ pub view Markings(plan: Plan, stairs: Stairs, layout: Layout, sign_opacity: F64,
     for i, flight in plan.grid.flights() key i {
       slope = stairs.slope(flight.forward()) else continue
       way = heading(if slope == :down { flight.backward() } else { flight.forward() })
-      <g
-        class="sign"
-        opacity={sign_opacity}
-        transform="translate({layout.middle(flight).svg()}) rotate({way.degrees()})"
-      >
+      <g class="sign" transform="translate({layout.middle(flight).svg()}) rotate({way.degrees()})">
         if slope == :level { <LevelSign/> } else { <UphillSign/> }
       </g>
     }

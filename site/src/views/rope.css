@@ -9,9 +9,3 @@
 .direction { fill: var(--cord); stroke: var(--floor); stroke-width: 1.5 }
 .count circle { fill: var(--cord) }
 .count text { fill: #14162e; font-size: 11.5px; font-weight: 700; text-anchor: middle; dominant-baseline: central }
-
-@media (prefers-reduced-motion: no-preference) {
-  .strand { animation: creep 0.9s linear infinite }
-}
-
-@keyframes creep { to { stroke-dashoffset: -12 } }
