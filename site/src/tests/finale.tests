@@ -86,3 +86,14 @@ test "for someone who wants less motion, the monks wait to be asked" {
   wait(2s)
   expect climbed(tab) == "+1"
 }
+
+test "the bells are silent until they're asked for, and can be stopped" {
+  tab = open_tab("/?puzzle=lesson-4")
+  tab.set_frame_rate(10)
+  solve_by_hints(tab)
+  tab.click("Ring a scale that rises for ever")
+  wait(4s)
+  expect climbed(tab) == "+1"
+  tab.click("Still the bells")
+  expect tab.is_visible("Ring a scale that rises for ever") and tab.browser_messages().is_empty()
+}

@@ -5,3 +5,4 @@ dl > div { display: flex; flex-direction: column-reverse }
 dt { margin: 0; color: var(--muted-foreground); font-weight: 400 }
 dd { margin: 0; font: 500 2.3rem var(--font-heading) }
 .choices { display: grid; grid-template-columns: 1fr 1fr; gap: 0.4rem }
+.bells { grid-column: 1 / -1 }

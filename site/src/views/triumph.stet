@@ -1,5 +1,6 @@
 // What the page says beside a solved puzzle.
 import icons { Icon }
+import ../bells
 import ../finale
 import ../game
 import ../words { signed }
@@ -30,6 +31,13 @@ pub view Triumph() {
       </button>
       <button class="ghost" disabled={finale.shows_plan} on.click={finale.toggle_rest()}>
         if finale.is_resting { "Let them walk" } else { "Let them rest" }
+      </button>
+      <button class="ghost bells" on.click={bells.toggle()}>
+        if bells.is_on {
+          <Icon name={icons.bell_off}/>"Still the bells"
+        } else {
+          <Icon name={icons.bell}/>"Ring a scale that rises for ever"
+        }
       </button>
     </div>
   </section>
