@@ -37,7 +37,7 @@ pub live can_undo = @history.can_undo()
 pub live can_redo = @history.can_redo()
 
 pub live sums = tally(@plan, @stairs, @lasso)
-pub live tension = tension_of(@sums)
+pub live tension = tension_of(@plan, @stairs, @lasso)
 pub live forced = forced_by_lasso(@plan, @stairs, @lasso)
 
 pub live hint: Hint? = if @last_hint is some(given)
@@ -124,7 +124,10 @@ fn make(move: Move) {
   change_to(next)
 }
 
-pub fn start_over() { change_to(Stairs {}) }
+pub fn start_over() {
+  drop_lasso()
+  change_to(Stairs {})
+}
 
 pub fn go_back() {
   end_stroke()

@@ -14,6 +14,11 @@ pub spec fn leads_to(stairs: Stairs, answer: Stairs) -> Bool {
   }
 }
 
+// No answer can be reached from these stairs without changing one of them.
+pub spec fn is_dead_end(plan: Plan, stairs: Stairs) -> Bool {
+  every answer: Stairs { not (is_answer(plan, answer) and leads_to(stairs, answer)) }
+}
+
 // The move sets open flights only, and there's no way to finish these stairs without it.
 pub spec fn is_forced(plan: Plan, stairs: Stairs, move: Move) -> Bool {
   move.walks.size > 0
@@ -88,16 +93,6 @@ proof fn gain_splits(stairs: Stairs, answer: Stairs, walks: [Walk]) {
     == stairs.gain(walks) + answer.gain(walks.filter(walk => stairs.is_open(walk.flight)))
 
   if walks.size > 0 { gain_splits(stairs, answer, walks[..walks.size - 1]) }
-}
-
-// Whether the flights that are set have already made this lasso's sum impossible.
-pub fn is_broken(plan: Plan, stairs: Stairs, lasso: Lasso) -> Bool {
-  require lasso.courts.all(court => plan.grid.has_court(court))
-  claim if result {
-    every answer: Stairs { not (is_answer(plan, answer) and leads_to(stairs, answer)) }
-  }
-
-  tally(plan, stairs, lasso).is_hopeless()
 }
 
 pub fn forced_by_lasso(plan: Plan, stairs: Stairs, lasso: Lasso) -> Move? {

@@ -19,12 +19,12 @@ test "a tally counts the flights that are set in the direction of the rim" {
   expect (sums.total, sums.gained, sums.open.size, sums.missing()) == (-1, 2, 4, -3)
 }
 
-test "a lasso is broken once its open flights can't make up the difference" {
+test "a lasso is hopeless once its open flights can't make up the difference" {
   var stairs = Stairs {}
   stairs.set(east(0, 0).forward(), :level)
-  expect not is_broken(Plan([[3]]), stairs, Lasso.of([west_court]))
+  expect not tally(Plan([[3]]), stairs, Lasso.of([west_court])).is_hopeless()
   stairs.set(south(0, 1).forward(), :level)
-  expect is_broken(Plan([[3]]), stairs, Lasso.of([west_court]))
+  expect tally(Plan([[3]]), stairs, Lasso.of([west_court])).is_hopeless()
 }
 
 test "a mark forces only the flights that are still open" {

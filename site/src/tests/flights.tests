@@ -71,7 +71,9 @@ test "undo takes back one change at a time, even a start over" {
   expect tab.is_disabled("Undo") and tab.is_disabled("Start over")
   tab.click(east_from(3, 1))
   tab.double_click(landing(1, 2))
+  tab.click(court(1, 1))
   tab.click("Start over")
+  expect tab.attribute(court(1, 1), "aria-pressed") == "false"
   for expected in [4, 1, 0] {
     tab.click("Undo")
     expect flights_set(tab) == expected
