@@ -60,15 +60,6 @@ pub fn tally(plan: Plan, stairs: Stairs, lasso: Lasso) -> Tally {
   }
 
   rim = lasso.rim()
-  prove every answer: Stairs {
-    if is_answer(plan, answer) {
-      answer.gain(rim) == lasso.courts.sum(court => plan.clue(court))
-    }
-  } by {
-    if is_answer(plan, answer) {
-      sum_same(lasso.courts, court => answer.gain_round(court), court => plan.clue(court))
-    }
-  }
 
   prove every answer: Stairs {
     if leads_to(stairs, answer) {

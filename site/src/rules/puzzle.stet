@@ -31,6 +31,7 @@ pub fn Puzzle.solve(take plan: Plan, max_courts: Int = largest_lasso) -> Puzzle?
 
   var stairs = Stairs {}, lasso_sizes = List<Int>()
   while next_deduction(plan, stairs, max_courts) is some(deduction) {
+    // Every answer has all that's been set so far, which is why there can't be two.
     invariant every other: Stairs {
       if is_answer(plan, other) { leads_to(stairs, other) }
     }
