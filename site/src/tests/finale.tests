@@ -30,6 +30,11 @@ test "the last flight brings out the monks, who climb until they're told to rest
   tab.click("See the plan")
   wait(1s)
   expect monks(tab) == 0 and tab.attribute(css(".board > g"), "transform") == "scale(1 1) rotate(0)"
+
+  // Solving it afresh starts the count afresh.
+  tab.click("Undo")
+  tab.click("Redo")
+  expect climbed(tab) == "0" and tab.is_visible("See the plan")
 }
 
 test "stairs that are all set, but break a clue, aren't a solution" {
@@ -66,6 +71,10 @@ test "hints alone solve a puzzle, and the next one starts flat and empty" {
   tab = open_tab("/?puzzle=lesson-5")
   tab.set_frame_rate(10)
   solve_by_hints(tab)
+
+  // Two flights of this loop are level.
+  expect tab.has_text(css(".triumph"), "a loop of 8 flights")
+  expect tab.has_text(css(".triumph"), "Each lap takes them 6 higher")
   wait(1s)
   tab.click("On to Cloister 1")
   expect level_shown(tab) == "Cloister 1" and flights_set(tab) == 0

@@ -20,7 +20,7 @@ test "each level keeps its own stairs, and no lasso or undo comes along to anoth
   expect state(tab, east_from(7, 6)) == "climbs east" and flights_set(tab) == 1
 }
 
-test "a later visit goes on where the last left off, after its drags and undos" {
+test "a later visit goes on where the last left off, after its drags, undos and redos" {
   tab = open_marks_lesson()
   tab.drag(landing(3, 1), landing(3, 3))
   tab.reload()
@@ -29,6 +29,9 @@ test "a later visit goes on where the last left off, after its drags and undos" 
   tab.click("Undo")
   tab.visit("/")
   expect level_shown(tab) == "Lesson 3" and flights_set(tab) == 2
+  for target in [landing(1, 2), "Undo", "Redo"] { tab.click(target) }
+  tab.reload()
+  expect flights_set(tab) == 5
 }
 
 test "a level that was solved stays ticked after starting over" {
