@@ -5,7 +5,7 @@
 
 .strand { fill: none; stroke: var(--cord); stroke-width: 4; stroke-linecap: round; stroke-dasharray: 5 7 }
 .taut .strand { stroke-dasharray: none }
-.awaited { fill: var(--cord); opacity: 0.42 }
+.awaited { fill: #fff; fill-opacity: 0.16; stroke: var(--cord); stroke-width: 1.6 }
 .direction { fill: var(--cord); stroke: var(--floor); stroke-width: 1.5 }
 .count circle { fill: var(--cord) }
 .count text { fill: #14162e; font-size: 11.5px; font-weight: 700; text-anchor: middle; dominant-baseline: central }
