@@ -3,6 +3,7 @@ import random
 import sha256
 import ./circuit { highest_circuit }
 import ./deduction { play }
+import ./notation { write_stairs }
 import ./stairs { Stairs }
 
 test "every level can be finished by hints, from a start where some flights are right" {
@@ -47,6 +48,20 @@ test "the puzzles are all different, and stay the same" {
 
   expect Set.of(clues).size == 85
   expect codec.hex(sha256.sha256(clues.join("\n"))[..8]) == "92b5686a92289022"
+}
+
+// The same clues with other marks are another puzzle. The ids are here too, since links use them.
+test "each level's id keeps its grid, its peaks and pits, and its answer" {
+  set_time_limit(120s)
+  lines = every_level().map(level => {
+    puzzle = level.puzzle()
+    grid = puzzle.plan.grid
+    marks = grid.landings().map(landing => puzzle.plan.marks.get(landing)?.name else ".").join("")
+    "{level.id()} {grid.rows}x{grid.columns} {marks} {write_stairs(grid, puzzle.answer)}"
+  })
+
+  expect lines[2] == "lesson-3 2x2 .pit.peak..... duuuddduduld"
+  expect codec.hex(sha256.sha256(lines.join("\n"))[..8]) == "587e4e010214354e"
 }
 
 test "a level is found by its id" {

@@ -1,6 +1,6 @@
 import test_tabs { css, open_blank_tab, open_tab, wait }
 import ./helpers {
-  choose, court, east_from, flights_set, landing, level_shown, open_marks_lesson, state,
+  choose, court, east_from, flights_set, landing, level_shown, open_marks_lesson, south_from, state,
 }
 
 with test_tabs
@@ -53,6 +53,21 @@ test "two tabs on one level share its stairs, and one on another level is left a
   wait(1s)
   expect flights_set(first) == 4 and flights_set(second) == 4 and first.is_disabled("Undo")
   expect level_shown(other) == "Cloister 1" and flights_set(other) == 1 and other.is_enabled("Undo")
+}
+
+// Players' browsers hold text like this. Writing and reading could change together, and still pass
+// every round trip.
+test "a game that's already in a player's browser opens as it was left" {
+  tab = open_blank_tab()
+  saved = `{"boards":{"lesson-3":"du.u.....dl."},"solved":["abbey-2"],"last_level":"lesson-3"}`
+  tab.store(:local, "progress", saved)
+  tab.visit("/")
+  expect level_shown(tab) == "Lesson 3" and flights_set(tab) == 5
+  flights = [east_from(1, 1), south_from(1, 1), south_from(1, 2), south_from(2, 3), east_from(3, 1)]
+  expect flights.map(flight => state(tab, flight))
+    == ["climbs west", "climbs south", "climbs south", "climbs north", "level"]
+  tab.click(css("#choose"))
+  expect tab.is_visible("Abbey 2, solved") and tab.is_visible("Lesson 3, begun")
 }
 
 test "the game plays on if what was saved is damaged, or nothing can be saved" {
