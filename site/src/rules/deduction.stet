@@ -1,6 +1,6 @@
 // The two ways to be sure of a flight: a marked landing, and a lasso that leaves no slack.
 import ./grid { Flight, Landing, Walk }
-import ./lasso { Lasso }
+import ./lasso { Lasso, is_on_rim }
 import ./plan { Plan, is_answer }
 import ./stairs { Slope, Stairs }
 
@@ -34,7 +34,11 @@ pub spec fn is_forced(plan: Plan, stairs: Stairs, move: Move) -> Bool {
 // and the ones that are still open.
 pub data Tally { total: Int, gained: Int, open: List<Walk> }
 
-pub fn Tally.missing(self) -> Int { @total - @gained }
+pub fn Tally.missing(self) -> Int {
+  claim @gained + result == @total
+
+  @total - @gained
+}
 
 // The open flights can't make up the difference, even if they all go the same way.
 pub fn Tally.is_hopeless(self) -> Bool { @missing().abs() > @open.size }
@@ -50,6 +54,16 @@ pub fn only_slope(missing: Int, open_flights: Int) -> Slope? {
 
 pub fn tally(plan: Plan, stairs: Stairs, lasso: Lasso) -> Tally {
   require lasso.courts.all(court => plan.grid.has_court(court))
+
+  // The page shows each of the three by itself.
+  claim result.total == lasso.courts.sum(court => plan.clues[court.row][court.column])
+  claim result.gained == stairs.gain(lasso.rim())
+  claim result.gained == lasso.courts.sum(court => stairs.gain_round(court))
+  claim every walk: Walk {
+    result.open.has(walk) == (is_on_rim(lasso.courts, walk) and stairs.is_open(walk.flight))
+  }
+
+  claim result.open.all_distinct(walk => walk)
   claim every walk in result.open { stairs.is_open(walk.flight) }
 
   // In any answer, the open flights gain exactly what's missing.

@@ -8,6 +8,8 @@ pub type Lasso { pub readonly courts: List<Court> }
 pub fn Lasso.new() -> Lasso { Lasso { courts: [] } }
 
 pub fn Lasso.of(courts: [Court]) -> Lasso {
+  claim every court: Court { result.has(court) == courts.has(court) }
+
   var lasso = Lasso()
   for court in courts { lasso.add(court) }
   lasso
@@ -16,10 +18,16 @@ pub fn Lasso.of(courts: [Court]) -> Lasso {
 pub fn Lasso.has(self, court: Court) -> Bool { @courts.has(court) }
 
 pub fn Lasso.add(edit self, court: Court) {
+  claim every other: Court { @has(other) == (other == court or (old self).has(other)) }
+
   if not @has(court) { @courts.push(court) }
 }
 
-pub fn Lasso.remove(edit self, court: Court) { @courts.retain(other => other != court) }
+pub fn Lasso.remove(edit self, court: Court) {
+  claim every other: Court { @has(other) == (other != court and (old self).has(other)) }
+
+  @courts.retain(other => other != court)
+}
 
 // The walks that go round the lasso with its courts on their right, which is clockwise round the
 // outside. They're what is left of the courts' own laps, once each flight that two courts share
@@ -31,16 +39,17 @@ pub fn Lasso.rim(self) -> List<Walk> {
   }
 
   // It has each side of a court inside that isn't also a side of another, once, and nothing else.
-  claim every walk: Walk {
-    result.has(walk) == (is_side(@courts, walk) and not is_side(@courts, walk.reversed()))
-  }
-
+  claim every walk: Walk { result.has(walk) == is_on_rim(@courts, walk) }
   claim result.all_distinct(walk => walk)
 
   cancel_pairs(@sides())
 }
 
-spec fn is_side(courts: [Court], walk: Walk) -> Bool {
+pub spec fn is_on_rim(courts: [Court], walk: Walk) -> Bool {
+  is_side(courts, walk) and not is_side(courts, walk.reversed())
+}
+
+pub spec fn is_side(courts: [Court], walk: Walk) -> Bool {
   any court in courts { court.lap().has(walk) }
 }
 

@@ -30,6 +30,8 @@ pub fn Stairs.slope(self, walk: Walk) -> Slope? {
 // An open flight counts for nothing yet.
 pub fn Stairs.rise(self, walk: Walk) -> Int {
   claim -1 <= result <= 1
+  claim (result == 1) == (@slope(walk) == :up)
+  claim (result == -1) == (@slope(walk) == :down)
 
   (@slope(walk) else :level).rise
 }
@@ -47,7 +49,14 @@ pub fn Stairs.set(edit self, walk: Walk, slope: Slope) {
   @slopes[walk.flight] = if walk.is_forward { slope } else { slope.opposite() }
 }
 
-pub fn Stairs.clear(edit self, flight: Flight) { @slopes.swap_remove(flight) }
+pub fn Stairs.clear(edit self, flight: Flight) {
+  claim @is_open(flight)
+  claim every other: Flight {
+    other == flight or @slopes.get(other) == (old @slopes).get(other)
+  }
+
+  @slopes.swap_remove(flight)
+}
 
 pub proof fn backward_counts_oppositely(stairs: Stairs, walk: Walk) {
   claim stairs.rise(walk.reversed()) == -stairs.rise(walk)
