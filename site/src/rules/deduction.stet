@@ -43,8 +43,23 @@ pub fn Tally.missing(self) -> Int {
 // The open flights can't make up the difference, even if they all go the same way.
 pub fn Tally.is_hopeless(self) -> Bool { @missing().abs() > @open.size }
 
+// If one of the open flights takes this slope, the others can still make up what's missing.
+pub spec fn is_choice(slope: Slope, missing: Int, open_flights: Int) -> Bool {
+  (missing - slope.rise).abs() <= open_flights - 1
+}
+
+pub spec fn choices(missing: Int, open_flights: Int) -> Int {
+  Int(is_choice(:up, missing, open_flights))
+    + Int(is_choice(:down, missing, open_flights))
+    + Int(is_choice(:level, missing, open_flights))
+}
+
 // The slope that every open flight has to take, if there's no choice.
 pub fn only_slope(missing: Int, open_flights: Int) -> Slope? {
+  claim if open_flights >= 0 {
+    (result is not none) == (choices(missing, open_flights) == 1)
+  }
+
   if open_flights == 0 { return none }
   if missing == open_flights { return :up }
   if missing == -open_flights { return :down }
@@ -103,6 +118,9 @@ proof fn gain_splits(stairs: Stairs, answer: Stairs, walks: [Walk]) {
 pub fn forced_by_lasso(plan: Plan, stairs: Stairs, lasso: Lasso) -> Move? {
   require lasso.courts.all(court => plan.grid.has_court(court))
   claim if result is some(move) { is_forced(plan, stairs, move) }
+
+  // The move is all of the rope's open flights, and each is walked the way that the rope goes.
+  claim if result is some(move) { move.walks == tally(plan, stairs, lasso).open }
 
   sums = tally(plan, stairs, lasso)
   slope = try only_slope(sums.missing(), sums.open.size)

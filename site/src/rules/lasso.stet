@@ -9,6 +9,7 @@ pub fn Lasso.new() -> Lasso { Lasso { courts: [] } }
 
 pub fn Lasso.of(courts: [Court]) -> Lasso {
   claim every court: Court { result.has(court) == courts.has(court) }
+  claim if courts.all_distinct(court => court) { result.courts == courts }
 
   var lasso = Lasso()
   for court in courts { lasso.add(court) }
