@@ -2,7 +2,7 @@
 import router
 import storage
 import extra/undo
-import ./rules/deduction { Move, forced_by_lasso, forced_by_mark, play, tally }
+import ./rules/deduction { Move, forced_by_lasso, obey_mark, play, tally }
 import ./rules/grid { Court, Flight, Landing, Walk }
 import ./rules/lasso { Lasso }
 import ./rules/levels { Level }
@@ -64,7 +64,7 @@ pub fn open(chosen: Level) {
 pub fn activate(place: Place) {
   match place {
     :flight(flight) => turn(flight, 1)
-    :landing(landing) => obey_mark(landing)
+    :landing(landing) => obey(landing)
     :court(court) => toggle(court)
   }
 }
@@ -91,8 +91,11 @@ pub fn extend_stroke(walk: Walk) {
 
 pub fn end_stroke() { @is_mid_stroke = false }
 
-// Sets all of a marked landing's flights, including any that were set the wrong way.
-fn obey_mark(landing: Landing) { make(forced_by_mark(@plan, Stairs {}, landing) else return) }
+fn obey(landing: Landing) {
+  var next = copy @stairs
+  obey_mark(@plan, edit next, landing)
+  change_to(next)
+}
 
 fn toggle(court: Court) {
   if @lasso.has(court) { @lasso.remove(court) } else { @lasso.add(court) }

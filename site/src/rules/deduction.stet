@@ -127,15 +127,63 @@ pub fn forced_by_lasso(plan: Plan, stairs: Stairs, lasso: Lasso) -> Move? {
   Move { walks: sums.open, slope }
 }
 
+pub spec fn is_unfinished_mark(plan: Plan, stairs: Stairs, landing: Landing) -> Bool {
+  plan.marks.has(landing) and any walk: Walk {
+    plan.grid.has_flight(walk.flight) and walk.from() == landing and stairs.is_open(walk.flight)
+  }
+}
+
 pub fn forced_by_mark(plan: Plan, stairs: Stairs, landing: Landing) -> Move? {
   claim if result is some(move) { is_forced(plan, stairs, move) }
+  claim (result is not none) == is_unfinished_mark(plan, stairs, landing)
+
+  // The move is all of the mark's open flights, as they leave it.
+  claim if result is some(move) {
+    move.slope == plan.marks[landing].slope and every walk: Walk {
+      move.walks.has(walk)
+        == (plan.grid.has_flight(walk.flight)
+          and walk.from() == landing
+          and stairs.is_open(walk.flight))
+    }
+  }
 
   mark = try plan.marks.get(landing)
   walks = plan.grid.exits(landing).filter(walk => stairs.is_open(walk.flight))
   if walks.is_empty() { none } else { Move { walks, slope: mark.slope } }
 }
 
+// Sets all of a marked landing's flights, including any that were set the wrong way.
+pub fn obey_mark(plan: Plan, edit stairs: Stairs, landing: Landing) {
+  claim every walk: Walk {
+    if plan.marks.has(landing) and plan.grid.has_flight(walk.flight) and walk.from() == landing {
+      stairs.slope(walk) == plan.marks[landing].slope
+    }
+  }
+
+  claim every flight: Flight {
+    (plan.marks.has(landing)
+        and plan.grid.has_flight(flight)
+        and (flight.start() == landing or flight.end() == landing))
+      or stairs.slopes.get(flight) == (old stairs).slopes.get(flight)
+  }
+
+  play(edit stairs, forced_by_mark(plan, Stairs {}, landing) else return)
+}
+
+// The stairs have changed by this move, and in no other way.
+pub spec fn is_played(before: Stairs, move: Move, after: Stairs) -> Bool {
+  (every walk in move.walks { after.slope(walk) == move.slope }) and every flight: Flight {
+    move.walks.has(flight.forward())
+      or move.walks.has(flight.backward())
+      or after.slopes.get(flight) == before.slopes.get(flight)
+  }
+}
+
 pub fn play(edit stairs: Stairs, move: Move) {
+  claim if every walk in move.walks { not move.walks.has(walk.reversed()) } {
+    is_played(old stairs, move, stairs)
+  }
+
   // An answer that has the stairs and the move still has the stairs afterward.
   claim every answer: Stairs {
     if leads_to(old stairs, answer)

@@ -1,5 +1,8 @@
 // The solver, and the puzzles that it vouches for.
-import ./deduction { Move, forced_by_lasso, forced_by_mark, is_forced, leads_to, play }
+import ./deduction {
+  Move, forced_by_lasso, forced_by_mark, is_forced, is_played, is_unfinished_mark, leads_to,
+  obey_mark, play,
+}
 import ./grid { Flight, Landing }
 import ./lasso { Lasso }
 import ./plan { Plan, is_answer }
@@ -11,6 +14,15 @@ pub const largest_lasso = 6
 
 pub type Reason = mark(Landing) | lasso(Lasso)
 pub data Deduction { reason: Reason, move: Move }
+
+// The page shows a hint's reason, and works the move out again from that, so the two have to agree.
+pub spec fn is_explained(plan: Plan, stairs: Stairs, deduction: Deduction) -> Bool {
+  match deduction.reason {
+    :mark(landing) => forced_by_mark(plan, stairs, landing) == deduction.move
+    :lasso(lasso) => lasso.courts.all(court => plan.grid.has_court(court))
+      and forced_by_lasso(plan, stairs, lasso) == deduction.move
+  }
+}
 
 // A plan that has exactly one answer.
 pub type Puzzle {
@@ -45,7 +57,12 @@ pub fn Puzzle.solve(take plan: Plan, max_courts: Int = largest_lasso) -> Puzzle?
 
 // A mark needs no sums at all, so marks come before even the smallest lasso.
 pub fn next_deduction(plan: Plan, stairs: Stairs, max_courts: Int) -> Deduction? {
-  claim if result is some(deduction) { is_forced(plan, stairs, deduction.move) }
+  claim if result is some(deduction) {
+    is_forced(plan, stairs, deduction.move) and is_explained(plan, stairs, deduction)
+  }
+
+  claim (result is some(Deduction { reason: :mark(_), .. }))
+    == any landing: Landing { is_unfinished_mark(plan, stairs, landing) }
 
   for landing, _ in plan.marks {
     if forced_by_mark(plan, stairs, landing) is some(move) {
@@ -66,11 +83,19 @@ pub fn Puzzle.hint(self, stairs: Stairs) -> Hint? {
     not stairs.is_open(flight) and stairs.slopes.get(flight) != @answer.slopes.get(flight)
   }
 
+  claim (result is some(:mistake(_))) == not leads_to(stairs, @answer)
+
   // Any other hint is given only if all is right so far, and taking it keeps all right.
   claim if result is some(:deduction(deduction)) {
     leads_to(stairs, @answer)
       and is_forced(@plan, stairs, deduction.move)
+      and is_explained(@plan, stairs, deduction)
       and every walk in deduction.move.walks { @answer.slope(walk) == deduction.move.slope }
+  }
+
+  claim if leads_to(stairs, @answer) {
+    (result is some(:deduction(Deduction { reason: :mark(_), .. })))
+      == any landing: Landing { is_unfinished_mark(@plan, stairs, landing) }
   }
 
   for flight, slope in stairs.slopes {
@@ -78,4 +103,26 @@ pub fn Puzzle.hint(self, stairs: Stairs) -> Hint? {
   }
 
   :deduction(try next_deduction(@plan, stairs, largest_lasso))
+}
+
+// Whoever presses a hint's button gets the hint's move, and is then nearer to the answer. These are
+// the calls that game.stet makes, which go by the reason alone. Only the prover uses this.
+pub fn taking_a_hint_helps(puzzle: Puzzle, stairs: Stairs) -> ProofOnly<Bool> {
+  claim result
+
+  :deduction(deduction) =
+    (puzzle.hint(stairs) else return proof_only(true)) else return proof_only(true)
+  var after = copy stairs
+  match deduction.reason {
+    :mark(landing) => obey_mark(puzzle.plan, edit after, landing)
+    :lasso(lasso) =>
+      play(edit after, forced_by_lasso(puzzle.plan, stairs, lasso) else return proof_only(false))
+  }
+
+  proof_only(
+    is_played(stairs, deduction.move, after)
+      and leads_to(stairs, after)
+      and leads_to(after, puzzle.answer)
+      and any flight: Flight { stairs.is_open(flight) and not after.is_open(flight) }
+  )
 }
