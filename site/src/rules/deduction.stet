@@ -1,5 +1,5 @@
 // The two ways to be sure of a flight: a marked landing, and a lasso that leaves no slack.
-import ./grid { Flight, Landing, Walk }
+import ./grid { Court, Flight, Landing, Walk }
 import ./lasso { Lasso, is_on_rim }
 import ./plan { Plan, is_answer }
 import ./stairs { Slope, Stairs }
@@ -75,7 +75,7 @@ pub fn tally(plan: Plan, stairs: Stairs, lasso: Lasso) -> Tally {
   claim result.gained == stairs.gain(lasso.rim())
   claim result.gained == lasso.courts.sum(court => stairs.gain_round(court))
   claim every walk: Walk {
-    result.open.has(walk) == (is_on_rim(lasso.courts, walk) and stairs.is_open(walk.flight))
+    result.open.has(walk) == is_awaited(stairs, lasso.courts, walk)
   }
 
   claim result.open.all_distinct(walk => walk)
@@ -107,12 +107,48 @@ pub fn tally(plan: Plan, stairs: Stairs, lasso: Lasso) -> Tally {
 }
 
 // What an answer gains is what the set flights gain already, and what it adds on the open ones.
-proof fn gain_splits(stairs: Stairs, answer: Stairs, walks: [Walk]) {
+pub proof fn gain_splits(stairs: Stairs, answer: Stairs, walks: [Walk]) {
   require leads_to(stairs, answer)
   claim answer.gain(walks)
     == stairs.gain(walks) + answer.gain(walks.filter(walk => stairs.is_open(walk.flight)))
 
   if walks.size > 0 { gain_splits(stairs, answer, walks[..walks.size - 1]) }
+}
+
+// What makes a rope taut, in terms of the answer and without any sums: it has just one open flight,
+// or else its open flights all climb or all descend.
+pub spec fn is_taut(stairs: Stairs, answer: Stairs, courts: [Court]) -> Bool {
+  (any walk: Walk { is_awaited(stairs, courts, walk) }) and every a: Walk {
+    every b: Walk {
+      if is_awaited(stairs, courts, a) and is_awaited(stairs, courts, b) {
+        go_together(answer, a, b)
+      }
+    }
+  }
+}
+
+pub spec fn is_awaited(stairs: Stairs, courts: [Court], walk: Walk) -> Bool {
+  is_on_rim(courts, walk) and stairs.is_open(walk.flight)
+}
+
+pub spec fn go_together(answer: Stairs, a: Walk, b: Walk) -> Bool {
+  a == b or (answer.rise(a) == answer.rise(b) and answer.rise(a) != 0)
+}
+
+pub proof fn taut_means_one_choice(stairs: Stairs, answer: Stairs, courts: [Court], open: [Walk]) {
+  require open.all_distinct(walk => walk)
+  require every walk: Walk { open.has(walk) == is_awaited(stairs, courts, walk) }
+  claim is_taut(stairs, answer, courts)
+    == (choices(open.sum(walk => answer.rise(walk)), open.size) == 1)
+
+  spec gain = open.sum(walk => answer.rise(walk))
+  prove -open.size <= gain <= open.size
+  prove (gain == open.size) == every walk in open { answer.rise(walk) == 1 }
+  prove (gain == -open.size) == every walk in open { answer.rise(walk) == -1 }
+  if open.size > 0 { prove is_awaited(stairs, courts, open[0]) }
+  if open.size > 1 {
+    prove is_awaited(stairs, courts, open[1]) and open[0] != open[1]
+  }
 }
 
 pub fn forced_by_lasso(plan: Plan, stairs: Stairs, lasso: Lasso) -> Move? {
@@ -122,7 +158,20 @@ pub fn forced_by_lasso(plan: Plan, stairs: Stairs, lasso: Lasso) -> Move? {
   // The move is all of the rope's open flights, and each is walked the way that the rope goes.
   claim if result is some(move) { move.walks == tally(plan, stairs, lasso).open }
 
+  claim every answer: Stairs {
+    if is_answer(plan, answer) and leads_to(stairs, answer) {
+      (result is not none) == is_taut(stairs, answer, lasso.courts)
+    }
+  }
+
   sums = tally(plan, stairs, lasso)
+  prove every answer: Stairs {
+    is_taut(stairs, answer, lasso.courts)
+      == (choices(sums.open.sum(walk => answer.rise(walk)), sums.open.size) == 1)
+  } by {
+    taut_means_one_choice(stairs, answer, lasso.courts, sums.open)
+  }
+
   slope = try only_slope(sums.missing(), sums.open.size)
   Move { walks: sums.open, slope }
 }

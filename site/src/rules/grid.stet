@@ -76,6 +76,7 @@ pub fn Grid.has_flight(self, flight: Flight) -> Bool {
 // In reading order, as are the landings and the flights.
 pub fn Grid.courts(self) -> List<Court> {
   claim every court: Court { result.has(court) == @has_court(court) }
+  claim every at, court in result { at == court.row * @columns + court.column }
 
   var courts = List<Court>()
   for row in 0..@rows {
@@ -111,7 +112,9 @@ pub fn Grid.flights(self) -> List<Flight> {
 // The court that's on a walker's right, which has this walk in its lap. There's none outside the
 // walls.
 pub fn Grid.court_beside(self, walk: Walk) -> Court? {
-  claim if result is some(court) { @has_court(court) and court.lap().has(walk) }
+  claim every court: Court {
+    (result == court) == (@has_court(court) and court.lap().has(walk))
+  }
 
   Flight { row, column, axis } = walk.flight
   court = match (axis, walk.is_forward) {

@@ -6,7 +6,7 @@ import ./deduction {
 import ./grid { Flight, Landing }
 import ./lasso { Lasso }
 import ./plan { Plan, is_answer }
-import ./search { smallest_forcing_lasso }
+import ./search { none_is_taut, smallest_forcing_lasso }
 import ./stairs { Stairs }
 
 // The solver looks no further than lassos of this many courts.
@@ -64,6 +64,17 @@ pub fn next_deduction(plan: Plan, stairs: Stairs, max_courts: Int) -> Deduction?
   claim (result is some(Deduction { reason: :mark(_), .. }))
     == any landing: Landing { is_unfinished_mark(plan, stairs, landing) }
 
+  claim every answer: Stairs {
+    if is_answer(plan, answer) and leads_to(stairs, answer) {
+      match result {
+        some(Deduction { reason: :lasso(lasso), .. }) =>
+          none_is_taut(plan, stairs, answer, lasso.courts.size - 1)
+        some(_) => true
+        none => none_is_taut(plan, stairs, answer, max_courts)
+      }
+    }
+  }
+
   for landing, _ in plan.marks {
     if forced_by_mark(plan, stairs, landing) is some(move) {
       return Deduction { reason: :mark(landing), move }
@@ -96,6 +107,16 @@ pub fn Puzzle.hint(self, stairs: Stairs) -> Hint? {
   claim if leads_to(stairs, @answer) {
     (result is some(:deduction(Deduction { reason: :mark(_), .. })))
       == any landing: Landing { is_unfinished_mark(@plan, stairs, landing) }
+  }
+
+  // "No smaller lasso than this one forces a flight", whichever courts the player might choose.
+  claim if result is some(:deduction(Deduction { reason: :lasso(thrown), .. })) {
+    every other: Lasso {
+      if other.courts.all(court => @plan.grid.has_court(court))
+          and forced_by_lasso(@plan, stairs, other) returns some(_) {
+        thrown.courts.size <= other.courts.size
+      }
+    }
   }
 
   for flight, slope in stairs.slopes {
