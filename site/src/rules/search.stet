@@ -1,8 +1,7 @@
 // Looks for the smallest lasso that forces a flight. The search only proposes a lasso, and
 // deduction.stet decides what that forces, so a slip here can't set a flight wrongly.
 import ./deduction {
-  choices, gain_splits, go_together, is_awaited, is_taut, leads_to, only_slope,
-  taut_means_one_choice,
+  choices, gain_splits, is_awaited, is_taut, leads_to, only_slope, taut_means_one_choice,
 }
 import ./grid { Court, Walk }
 import ./lasso { Lasso, is_side }
@@ -11,6 +10,7 @@ import ./stairs { Stairs }
 
 part proofs/growth
 part proofs/patches
+part proofs/smallest
 
 // What the search needs to know of a court. `links` has the positions of the courts that share an
 // open flight with it.
@@ -101,6 +101,8 @@ fn cell_of(plan: Plan, stairs: Stairs, court: Court) -> Cell {
 fn grow(cells: [Cell], patch: Patch, candidates: [Int], size: Int) -> Patch? {
   proved require are_linked(cells) and is_counted(cells, patch) and patch.members.size < size
   proved require is_frontier(cells, patch.members, candidates)
+
+  // Only cells that no real board has could give a count below zero.
   claim if result is some(found) {
     is_counted(cells, found)
       and found.members.size == size

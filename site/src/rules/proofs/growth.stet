@@ -18,6 +18,7 @@ spec fn touches(cell: Cell, members: [Int]) -> Bool {
   any at in cell.links { members.has(at) }
 }
 
+// These two are what `Patch.plus` comes to, if the members are added in order.
 spec fn missing_from(cells: [Cell], members: [Int]) -> Int {
   require every at in members { 0 <= at < cells.size }
 
@@ -116,7 +117,6 @@ proof fn frontier_moves_on(
       is_within_reach(cells, larger, next, target)
     }
   } by {
-    prove is_piece_of(cells, target, larger)
     prove leads_on(cells, target, larger)
     prove every at in target {
       if not larger.has(at) and touches(cells[at], larger) { next.has(at) }
@@ -124,6 +124,7 @@ proof fn frontier_moves_on(
   }
 }
 
+// A patch that has taken in all of a target forces a flight.
 proof fn a_whole_target_forces(
   cells: [Cell],
   members: [Int],

@@ -1,6 +1,7 @@
-// Why a patch's running sums are those of its lasso, and why the smallest taut lasso is joined up.
+// Why a patch's running sums say whether its lasso is taut.
 part of search
 
+// What the search works from. Only proofs build one.
 data Board { plan: Plan, stairs: Stairs, courts: List<Court>, cells: List<Cell> }
 
 spec fn position(plan: Plan, court: Court) -> Int { court.row * plan.grid.columns + court.column }
@@ -13,6 +14,7 @@ spec fn share_an_open_flight(stairs: Stairs, a: Court, b: Court) -> Bool {
   any walk in a.lap() { stairs.is_open(walk.flight) and b.lap().has(walk.reversed()) }
 }
 
+// The cell has the court's own sums, and a link to each court that shares an open flight.
 spec fn describes(plan: Plan, stairs: Stairs, court: Court, cell: Cell) -> Bool {
   plan.grid.has_court(court)
     and cell.missing == plan.clue(court) - stairs.gain_round(court)
@@ -28,6 +30,7 @@ spec fn describes(plan: Plan, stairs: Stairs, court: Court, cell: Cell) -> Bool 
     }
 }
 
+// Each court of the grid is at its position, and so is the cell that describes it.
 spec fn is_surveyed(board: Board) -> Bool {
   board.cells.size == board.courts.size
     and (every court: Court { board.courts.has(court) == board.plan.grid.has_court(court) })
@@ -41,20 +44,26 @@ spec fn is_finished_by(board: Board, answer: Stairs) -> Bool {
   is_answer(board.plan, answer) and leads_to(board.stairs, answer)
 }
 
-spec fn can_be_finished(board: Board) -> Bool {
-  any answer: Stairs { is_finished_by(board, answer) }
-}
-
-spec fn none_forces(cells: [Cell], max_size: Int) -> Bool {
-  every members: List<Int> {
-    if members.size <= max_size { not forces(cells, members) }
-  }
-}
-
 spec fn courts_at(board: Board, members: [Int]) -> [Court] {
   require every at in members { 0 <= at < board.courts.size }
 
   members.map(at => board.courts[at])
+}
+
+// Different courts have different positions.
+proof fn links_to_neighbors(plan: Plan, neighbors: [Court], links: [Int]) {
+  require neighbors.all_distinct(other => other)
+    and every other in neighbors { plan.grid.has_court(other) }
+  require links.size == neighbors.size
+    and every i, other in neighbors { links[i] == position(plan, other) }
+  claim links.all_distinct(at => at)
+  claim every at in links {
+    any other: Court { plan.grid.has_court(other) and at == position(plan, other) }
+  }
+
+  claim every other: Court {
+    if plan.grid.has_court(other) { links.has(position(plan, other)) == neighbors.has(other) }
+  }
 }
 
 proof fn cells_are_linked(board: Board) {
@@ -62,37 +71,18 @@ proof fn cells_are_linked(board: Board) {
   claim are_linked(board.cells)
 }
 
-// Adds walks to a rim, where each cancels its own reverse.
-spec fn joined(rim: [Walk], walks: [Walk]) -> [Walk] {
-  last = walks.last() else return rim
-  kept = joined(rim, walks[..walks.size - 1])
-  if kept.find(last.reversed()) is some(twin) { kept.without(twin) } else { kept + [last] }
+proof fn links_are_open_flights(board: Board, at: Int, other: Int) {
+  require is_surveyed(board) and 0 <= at < board.cells.size and 0 <= other < board.cells.size
+  claim board.cells[at].links.has(other)
+    == share_an_open_flight(board.stairs, board.courts[at], board.courts[other])
 }
 
-proof fn joining(answer: Stairs, rim: [Walk], walks: [Walk]) {
-  require rim.all_distinct(walk => walk) and walks.all_distinct(walk => walk)
-  require every walk in walks { not rim.has(walk) and not walks.has(walk.reversed()) }
-
-  spec both = joined(rim, walks)
-  claim both.all_distinct(walk => walk)
-  claim every walk: Walk {
-    both.has(walk)
-      == ((rim.has(walk) and not walks.has(walk.reversed()))
-        or (walks.has(walk) and not rim.has(walk.reversed())))
-  }
-
-  claim both.size == rim.size + walks.size - 2 * walks.count(walk => rim.has(walk.reversed()))
-  claim both.sum(walk => answer.rise(walk))
-    == rim.sum(walk => answer.rise(walk)) + walks.sum(walk => answer.rise(walk))
-
-  if walks.size > 0 { joining(answer, rim, walks[..walks.size - 1]) }
-}
-
-spec fn open_rim(board: Board, members: [Int]) -> [Walk] {
+proof fn sides_of(board: Board, members: [Int]) {
   require every at in members { 0 <= at < board.courts.size }
-
-  last = members.last() else return []
-  joined(open_rim(board, members[..members.size - 1]), open_sides(board.stairs, board.courts[last]))
+  claim every walk: Walk {
+    is_side(courts_at(board, members), walk)
+      == any at in members { board.courts[at].lap().has(walk) }
+  }
 }
 
 proof fn sides_grow(board: Board, members: [Int]) {
@@ -102,20 +92,34 @@ proof fn sides_grow(board: Board, members: [Int]) {
       == (is_side(courts_at(board, members[..members.size - 1]), walk)
         or board.courts[members[members.size - 1]].lap().has(walk))
   }
-
-  prove courts_at(board, members)
-    == courts_at(board, members[..members.size - 1]) + [board.courts[members[members.size - 1]]]
 }
 
-proof fn one_more_link(links: [Int], earlier: [Int], members: [Int], last: Int) {
-  require links.all_distinct(at => at) and not earlier.has(last)
-  require every at: Int { members.has(at) == (earlier.has(at) or at == last) }
-  claim links.count(at => members.has(at))
-    == links.count(at => earlier.has(at)) + Int(links.has(last))
+// Two courts may share a flight, but they never walk it the same way.
+proof fn sides_are_unshared(courts: [Court], other: Court) {
+  require not courts.has(other)
+  claim every walk in other.lap() { not is_side(courts, walk) }
+}
 
-  if links.size > 0 {
-    one_more_link(links[..links.size - 1], earlier, members, last)
+// Two courts have at most one flight between them.
+proof fn one_shared_side(court: Court, other: Court, sides: [Walk]) {
+  require sides.all_distinct(walk => walk) and every walk in sides { court.lap().has(walk) }
+  claim sides.count(walk => other.lap().has(walk.reversed()))
+    == Int(any walk in sides { other.lap().has(walk.reversed()) })
+
+  if sides.size > 0 { one_shared_side(court, other, sides[..sides.size - 1]) }
+}
+
+proof fn count_apart(sides: [Walk], earlier: [Court], courts: [Court], other: Court) {
+  require every walk in other.lap() { not is_side(earlier, walk) }
+  require every walk: Walk {
+    is_side(courts, walk) == (is_side(earlier, walk) or other.lap().has(walk))
   }
+
+  claim sides.count(walk => is_side(courts, walk.reversed()))
+    == sides.count(walk => is_side(earlier, walk.reversed()))
+      + sides.count(walk => other.lap().has(walk.reversed()))
+
+  if sides.size > 0 { count_apart(sides[..sides.size - 1], earlier, courts, other) }
 }
 
 proof fn one_more_shared_flight(
@@ -142,9 +146,15 @@ proof fn one_more_shared_flight(
     == share_an_open_flight(stairs, court, other)
 }
 
-proof fn sides_are_unshared(courts: [Court], other: Court) {
-  require not courts.has(other)
-  claim every walk in other.lap() { not is_side(courts, walk) }
+proof fn one_more_link(links: [Int], earlier: [Int], members: [Int], last: Int) {
+  require links.all_distinct(at => at) and not earlier.has(last)
+  require every at: Int { members.has(at) == (earlier.has(at) or at == last) }
+  claim links.count(at => members.has(at))
+    == links.count(at => earlier.has(at)) + Int(links.has(last))
+
+  if links.size > 0 {
+    one_more_link(links[..links.size - 1], earlier, members, last)
+  }
 }
 
 // A cell has one link into a patch for each open flight that it shares with it.
@@ -158,9 +168,6 @@ proof fn links_are_shared_flights(board: Board, members: [Int], added: Int) {
   earlier = members[..members.size - 1]
   (links, court, other) = (board.cells[added].links, board.courts[added], board.courts[last])
   links_are_shared_flights(board, earlier, added)
-  sides_grow(board, members)
-  prove not earlier.has(last)
-    and every at: Int { members.has(at) == (earlier.has(at) or at == last) }
   prove links.all_distinct(at => at)
     and links.has(last) == share_an_open_flight(board.stairs, court, other)
   one_more_link(links, earlier, members, last)
@@ -174,6 +181,42 @@ proof fn links_are_shared_flights(board: Board, members: [Int], added: Int) {
   )
 }
 
+// Adds walks to a rim, where each cancels its own reverse.
+spec fn joined(rim: [Walk], walks: [Walk]) -> [Walk] {
+  last = walks.last() else return rim
+  kept = joined(rim, walks[..walks.size - 1])
+  if kept.find(last.reversed()) is some(twin) { kept.without(twin) } else { kept + [last] }
+}
+
+// Each pair that cancels takes two from the count, and nothing from the gain.
+proof fn joining(answer: Stairs, rim: [Walk], walks: [Walk]) {
+  require rim.all_distinct(walk => walk) and walks.all_distinct(walk => walk)
+  require every walk in walks { not rim.has(walk) and not walks.has(walk.reversed()) }
+
+  spec both = joined(rim, walks)
+  claim both.all_distinct(walk => walk)
+  claim every walk: Walk {
+    both.has(walk)
+      == ((rim.has(walk) and not walks.has(walk.reversed()))
+        or (walks.has(walk) and not rim.has(walk.reversed())))
+  }
+
+  claim both.size == rim.size + walks.size - 2 * walks.count(walk => rim.has(walk.reversed()))
+  claim both.sum(walk => answer.rise(walk))
+    == rim.sum(walk => answer.rise(walk)) + walks.sum(walk => answer.rise(walk))
+
+  if walks.size > 0 { joining(answer, rim, walks[..walks.size - 1]) }
+}
+
+// The open flights on a patch's rope, built up a court at a time as the search's sums are.
+spec fn open_rim(board: Board, members: [Int]) -> [Walk] {
+  require every at in members { 0 <= at < board.courts.size }
+
+  last = members.last() else return []
+  joined(open_rim(board, members[..members.size - 1]), open_sides(board.stairs, board.courts[last]))
+}
+
+// A patch's running sums are the number of its rope's open flights, and their gain in the answer.
 proof fn sums_are_the_rims(board: Board, answer: Stairs, members: [Int]) {
   require is_surveyed(board) and is_finished_by(board, answer) and is_set_of(board.cells, members)
 
@@ -216,262 +259,4 @@ proof fn forcing_means_taut(board: Board, answer: Stairs, members: [Int]) {
 
   sums_are_the_rims(board, answer, members)
   taut_means_one_choice(board.stairs, answer, courts_at(board, members), open_rim(board, members))
-}
-
-proof fn sides_of(board: Board, members: [Int]) {
-  require every at in members { 0 <= at < board.courts.size }
-  claim every walk: Walk {
-    is_side(courts_at(board, members), walk)
-      == any at in members { board.courts[at].lap().has(walk) }
-  }
-
-  prove every i, at in members { courts_at(board, members)[i] == board.courts[at] }
-}
-
-// If a taut lasso falls into two pieces with no open flight between them, one of those is taut.
-proof fn a_piece_is_taut(
-  stairs: Stairs,
-  answer: Stairs,
-  whole: [Court],
-  piece: [Court],
-  rest: [Court],
-) {
-  require is_taut(stairs, answer, whole)
-  require every walk: Walk {
-    is_side(whole, walk) == (is_side(piece, walk) or is_side(rest, walk))
-  }
-
-  require every walk: Walk {
-    not (stairs.is_open(walk.flight) and is_side(rest, walk) and is_side(piece, walk.reversed()))
-  }
-
-  claim is_taut(stairs, answer, piece) or is_taut(stairs, answer, rest)
-
-  prove every walk: Walk {
-    is_awaited(stairs, whole, walk)
-      == (is_awaited(stairs, piece, walk) or is_awaited(stairs, rest, walk))
-  }
-}
-
-proof fn order_is_ignored(board: Board, answer: Stairs, target: [Int], piece: [Int]) {
-  require is_surveyed(board) and is_finished_by(board, answer) and forces(board.cells, target)
-  require is_set_of(board.cells, piece)
-    and piece.size >= target.size
-    and every at in piece { target.has(at) }
-  claim forces(board.cells, piece)
-
-  pigeonhole(piece, at => at, target)
-  prove every at in target { piece.has(at) }
-  sides_of(board, target)
-  sides_of(board, piece)
-  prove every walk: Walk {
-    is_side(courts_at(board, target), walk) == is_side(courts_at(board, piece), walk)
-  }
-
-  prove every walk: Walk {
-    is_awaited(board.stairs, courts_at(board, target), walk)
-      == is_awaited(board.stairs, courts_at(board, piece), walk)
-  }
-
-  forcing_means_taut(board, answer, target)
-  forcing_means_taut(board, answer, piece)
-}
-
-proof fn the_smallest_is_joined_up(
-  board: Board,
-  answer: Stairs,
-  target: List<Int>,
-  piece: List<Int>,
-) {
-  require is_surveyed(board) and is_finished_by(board, answer) and forces(board.cells, target)
-  require none_forces(board.cells, target.size - 1)
-  require is_set_of(board.cells, piece)
-    and 0 < piece.size < target.size
-    and every at in piece { target.has(at) }
-  claim any at in target { not piece.has(at) and touches(board.cells[at], piece) }
-
-  rest = target.filter(at => not piece.has(at))
-  prove target.has(piece[0]) and piece.has(piece[0]) and rest.size < target.size
-  prove is_set_of(board.cells, rest)
-  pigeonhole_in_range(target, at => at, 0, board.cells.size)
-  prove not forces(board.cells, piece) and not forces(board.cells, rest)
-  if every at in rest { not touches(board.cells[at], piece) } {
-    sides_of(board, target)
-    sides_of(board, piece)
-    sides_of(board, rest)
-    no_flight_between(board, piece, rest)
-
-    forcing_means_taut(board, answer, target)
-    forcing_means_taut(board, answer, piece)
-    forcing_means_taut(board, answer, rest)
-    a_piece_is_taut(
-      board.stairs,
-      answer,
-      courts_at(board, target),
-      courts_at(board, piece),
-      courts_at(board, rest),
-    )
-  }
-}
-
-proof fn the_smallest_is_a_target(board: Board, answer: Stairs, target: List<Int>) {
-  require is_surveyed(board) and is_finished_by(board, answer) and forces(board.cells, target)
-  require none_forces(board.cells, target.size - 1)
-  claim is_target(board.cells, target)
-
-  prove every piece: List<Int> {
-    if is_piece_of(board.cells, target, piece) { leads_on(board.cells, target, piece) }
-  } by {
-    if piece.size >= target.size {
-      order_is_ignored(board, answer, target, piece)
-    } else {
-      the_smallest_is_joined_up(board, answer, target, piece)
-    }
-  }
-}
-
-// With no smaller set that forces, and no target of this size, no set of this size forces either.
-proof fn one_size_is_done(board: Board, size: Int) {
-  require is_surveyed(board) and size > 0
-  require every target: List<Int> { not (target.size == size and is_target(board.cells, target)) }
-  claim if can_be_finished(board) and none_forces(board.cells, size - 1) {
-    none_forces(board.cells, size)
-  }
-
-  prove every answer: Stairs {
-    every target: List<Int> {
-      if is_finished_by(board, answer)
-          and none_forces(board.cells, size - 1)
-          and target.size == size {
-        not forces(board.cells, target)
-      }
-    }
-  } by {
-    if is_finished_by(board, answer)
-        and none_forces(board.cells, size - 1)
-        and target.size == size
-        and forces(board.cells, target) {
-      the_smallest_is_a_target(board, answer, target)
-    }
-  }
-}
-
-// Every lasso on the board is some set of cells.
-proof fn no_lasso_is_taut(board: Board, answer: Stairs, max_size: Int) {
-  require is_surveyed(board)
-    and is_finished_by(board, answer)
-    and none_forces(board.cells, max_size)
-  claim none_is_taut(board.plan, board.stairs, answer, max_size)
-
-  prove every lasso: Lasso {
-    if lasso.courts.size <= max_size
-        and every court in lasso.courts { board.plan.grid.has_court(court) } {
-      not is_taut(board.stairs, answer, lasso.courts)
-    }
-  } by {
-    members = lasso.courts.map(court => position(board.plan, court))
-    prove every i, court in lasso.courts {
-      board.courts.has(court)
-        and 0 <= members[i] < board.courts.size
-        and board.courts[members[i]] == court
-    }
-
-    prove is_set_of(board.cells, members)
-    prove courts_at(board, members) == lasso.courts
-    forcing_means_taut(board, answer, members)
-  }
-}
-
-proof fn the_find_is_smallest(board: Board, members: List<Int>) {
-  require is_surveyed(board) and is_set_of(board.cells, members)
-  require open_round(board.cells, members) < 0 or forces(board.cells, members)
-  require if can_be_finished(board) { none_forces(board.cells, members.size - 1) }
-  claim courts_at(board, members).all_distinct(court => court)
-  claim every answer: Stairs {
-    if is_finished_by(board, answer) {
-      is_taut(board.stairs, answer, courts_at(board, members))
-        and none_is_taut(board.plan, board.stairs, answer, members.size - 1)
-    }
-  } by {
-    forcing_means_taut(board, answer, members)
-    no_lasso_is_taut(board, answer, members.size - 1)
-  }
-}
-
-proof fn positions_differ(plan: Plan) {
-  claim every a: Court {
-    every b: Court {
-      if plan.grid.has_court(a)
-          and plan.grid.has_court(b)
-          and position(plan, a) == position(plan, b) {
-        a == b
-      }
-    }
-  }
-}
-
-proof fn count_apart(sides: [Walk], earlier: [Court], courts: [Court], other: Court) {
-  require every walk in other.lap() { not is_side(earlier, walk) }
-  require every walk: Walk {
-    is_side(courts, walk) == (is_side(earlier, walk) or other.lap().has(walk))
-  }
-
-  claim sides.count(walk => is_side(courts, walk.reversed()))
-    == sides.count(walk => is_side(earlier, walk.reversed()))
-      + sides.count(walk => other.lap().has(walk.reversed()))
-
-  if sides.size > 0 { count_apart(sides[..sides.size - 1], earlier, courts, other) }
-}
-
-proof fn links_are_open_flights(board: Board, at: Int, other: Int) {
-  require is_surveyed(board) and 0 <= at < board.cells.size and 0 <= other < board.cells.size
-  claim board.cells[at].links.has(other)
-    == share_an_open_flight(board.stairs, board.courts[at], board.courts[other])
-
-  prove board.courts.has(board.courts[other])
-}
-
-proof fn links_to_neighbors(plan: Plan, neighbors: [Court], links: [Int]) {
-  require neighbors.all_distinct(other => other)
-    and every other in neighbors { plan.grid.has_court(other) }
-  require links.size == neighbors.size
-    and every i, other in neighbors { links[i] == position(plan, other) }
-  claim links.all_distinct(at => at)
-  claim every at in links {
-    any other: Court { plan.grid.has_court(other) and at == position(plan, other) }
-  }
-
-  claim every other: Court {
-    if plan.grid.has_court(other) { links.has(position(plan, other)) == neighbors.has(other) }
-  }
-
-  positions_differ(plan)
-}
-
-// Two courts have at most one flight between them.
-proof fn one_shared_side(court: Court, other: Court, sides: [Walk]) {
-  require sides.all_distinct(walk => walk) and every walk in sides { court.lap().has(walk) }
-  claim sides.count(walk => other.lap().has(walk.reversed()))
-    == Int(any walk in sides { other.lap().has(walk.reversed()) })
-
-  if sides.size > 0 { one_shared_side(court, other, sides[..sides.size - 1]) }
-}
-
-proof fn no_flight_between(board: Board, piece: [Int], rest: [Int]) {
-  require is_surveyed(board) and is_set_of(board.cells, piece) and is_set_of(board.cells, rest)
-  require every at in rest { not touches(board.cells[at], piece) }
-  claim every walk: Walk {
-    if board.stairs.is_open(walk.flight) and is_side(courts_at(board, rest), walk) {
-      not is_side(courts_at(board, piece), walk.reversed())
-    }
-  } by {
-    sides_of(board, piece)
-    sides_of(board, rest)
-    if rest.first_where(at => board.courts[at].lap().has(walk)) is some(at) {
-      prove every other in piece { not board.courts[other].lap().has(walk.reversed()) } by {
-        links_are_open_flights(board, at, other)
-        prove not share_an_open_flight(board.stairs, board.courts[at], board.courts[other])
-      }
-    }
-  }
 }
