@@ -1,7 +1,7 @@
 // The solver, and the puzzles that it vouches for.
 import ./deduction {
-  Move, forced_by_lasso, forced_by_mark, is_forced, is_played, is_unfinished_mark, leads_to,
-  obey_mark, play,
+  Move, forced_by_lasso, forced_by_mark, is_awaited, is_forced, is_played, is_taut,
+  is_unfinished_mark, leads_to, obey_mark, play,
 }
 import ./grid { Flight, Landing }
 import ./lasso { Lasso }
@@ -36,9 +36,22 @@ pub type Puzzle {
   claim every other: Stairs {
     if is_answer(@plan, other) { leads_to(@answer, other) }
   }
+  // It needs no guessing, whichever right flights a player has set and in whatever order.
+  claim every stairs: Stairs {
+    if leads_to(stairs, @answer) {
+      leads_to(@answer, stairs) or has_a_way_on(@plan, stairs, @answer)
+    }
+  }
+
+// A mark has an open flight, or some lasso that's small enough for a hint is taut.
+pub spec fn has_a_way_on(plan: Plan, stairs: Stairs, answer: Stairs) -> Bool {
+  (any landing: Landing { is_unfinished_mark(plan, stairs, landing) })
+    or not none_is_taut(plan, stairs, answer, largest_lasso)
+}
 
 // Returns none if the plan has no answer, has several, or needs too large a lasso.
 pub fn Puzzle.solve(take plan: Plan, max_courts: Int = largest_lasso) -> Puzzle? {
+  require max_courts <= largest_lasso
   claim if result is some(puzzle) { identical(puzzle.plan, plan) }
 
   var stairs = Stairs {}, lasso_sizes = List<Int>()
@@ -48,11 +61,57 @@ pub fn Puzzle.solve(take plan: Plan, max_courts: Int = largest_lasso) -> Puzzle?
       if is_answer(plan, other) { leads_to(stairs, other) }
     }
 
+    // A player who lacks any of it can make the first of these deductions that they haven't yet.
+    invariant every answer: Stairs {
+      every built: Stairs {
+        if is_answer(plan, answer) and leads_to(built, answer) {
+          leads_to(stairs, built) or has_a_way_on(plan, built, answer)
+        }
+      }
+    }
+
+    prove every answer: Stairs {
+      every built: Stairs {
+        if is_answer(plan, answer) and leads_to(built, answer) and leads_to(stairs, built) {
+          has_a_way_on(plan, built, answer)
+            or every walk in deduction.move.walks { built.slope(walk) == deduction.move.slope }
+        }
+      }
+    } by {
+      a_reason_lasts(plan, stairs, deduction, built, answer)
+    }
+
     if deduction.reason is :lasso(lasso) { lasso_sizes.push(lasso.courts.size) }
     play(edit stairs, deduction.move)
   }
 
   if plan.is_solved_by(stairs) { Puzzle { plan, answer: stairs, lasso_sizes } } else { none }
+}
+
+// More right flights never spoil a reason: it holds for as long as any of its move is left to make.
+proof fn a_reason_lasts(
+  plan: Plan,
+  stairs: Stairs,
+  deduction: Deduction,
+  built: Stairs,
+  answer: Stairs,
+) {
+  require is_answer(plan, answer) and leads_to(built, answer) and leads_to(stairs, built)
+  require is_forced(plan, stairs, deduction.move) and is_explained(plan, stairs, deduction)
+  require if deduction.reason is :lasso(lasso) { lasso.courts.size <= largest_lasso }
+  claim has_a_way_on(plan, built, answer)
+    or every walk in deduction.move.walks { built.slope(walk) == deduction.move.slope }
+
+  prove leads_to(stairs, answer)
+
+  left = deduction.move.walks.first_where(walk => built.is_open(walk.flight)) else return
+  match deduction.reason {
+    :mark(landing) => prove is_unfinished_mark(plan, built, landing)
+    :lasso(lasso) => {
+      prove is_taut(stairs, answer, lasso.courts) and is_awaited(built, lasso.courts, left)
+      prove is_taut(built, answer, lasso.courts)
+    }
+  }
 }
 
 // A mark needs no sums at all, so marks come before even the smallest lasso.
@@ -75,6 +134,10 @@ pub fn next_deduction(plan: Plan, stairs: Stairs, max_courts: Int) -> Deduction?
     }
   }
 
+  claim if result is some(Deduction { reason: :lasso(lasso), .. }) {
+    lasso.courts.size <= max_courts
+  }
+
   for landing, _ in plan.marks {
     if forced_by_mark(plan, stairs, landing) is some(move) {
       return Deduction { reason: :mark(landing), move }
@@ -90,6 +153,8 @@ pub type Hint = mistake(Flight) | deduction(Deduction)
 
 // Reasoning from a wrong flight would only mislead, so a mistake is pointed out first.
 pub fn Puzzle.hint(self, stairs: Stairs) -> Hint? {
+  // There's always a hint, until the stairs are the answer.
+  claim (result is none) == (leads_to(stairs, @answer) and leads_to(@answer, stairs))
   claim if result is some(:mistake(flight)) {
     not stairs.is_open(flight) and stairs.slopes.get(flight) != @answer.slopes.get(flight)
   }
