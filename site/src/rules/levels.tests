@@ -65,6 +65,7 @@ test "each level's id keeps its grid, its peaks and pits, and its answer" {
 }
 
 test "a level is found by its id" {
+  for level in every_level() { expect Level.from_id(level.id()) == level }
   expect Level.from_id("abbey-20") == Level { wing: :abbey, number: 20 }
   for id in ["abbey-21", "abbey-0", "abbey", "crypt-1", ""] { expect Level.from_id(id) is none }
 }

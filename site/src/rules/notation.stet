@@ -1,5 +1,5 @@
 // Stairs as text, for saving: one letter for each flight, in reading order.
-import ./grid { Grid }
+import ./grid { Flight, Grid }
 import ./stairs { Slope, Stairs }
 
 table letter(slope: Slope?) -> Str {
@@ -9,16 +9,54 @@ table letter(slope: Slope?) -> Str {
   none         => "."
 }
 
+pub spec fn spells(text: [u8], flights: [Flight], stairs: Stairs) -> Bool {
+  text.size == flights.size and every i, flight in flights {
+    text[i] == match stairs.slopes.get(flight) {
+      some(:up) => 'u'
+      some(:down) => 'd'
+      some(:level) => 'l'
+      none => '.'
+    }
+  }
+}
+
 pub fn write_stairs(grid: Grid, stairs: Stairs) -> Text {
-  grid.flights().map(flight => letter(stairs.slope(flight.forward()))).join("")
+  claim spells(result, grid.flights(), stairs)
+
+  var text = ""
+  flights = grid.flights()
+  for i, flight in flights {
+    invariant spells(text, flights[..i], stairs)
+
+    text.add(letter(stairs.slope(flight.forward())))
+  }
+
+  text
 }
 
 // Text of the wrong length was written for some other grid, so it gives no flights at all.
 pub fn read_stairs(grid: Grid, text: Str) -> Stairs {
+  claim every written: Stairs {
+    if spells(text, grid.flights(), written) {
+      every flight in grid.flights() { result.slopes.get(flight) == written.slopes.get(flight) }
+    }
+  }
+
+  // However the text was damaged, no flight is set that isn't on the board.
+  claim every flight: Flight { grid.has_flight(flight) or result.is_open(flight) }
+  claim if text.is_empty() { result.slopes.is_empty() }
+
   var stairs = Stairs {}
   flights = grid.flights()
   if text.size != flights.size { return stairs }
   for i, flight in flights {
+    invariant every other: Flight { stairs.is_open(other) or flights[..i].has(other) }
+    invariant every written: Stairs {
+      if spells(text, flights, written) {
+        every done in flights[..i] { stairs.slopes.get(done) == written.slopes.get(done) }
+      }
+    }
+
     slope = Slope.all.first_where(slope => letter(slope)[0] == text[i]) else continue
     stairs.set(flight.forward(), slope)
   }

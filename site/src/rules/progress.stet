@@ -25,6 +25,21 @@ pub fn Progress.has_begun(self, level: Level) -> Bool { @boards.has(level.id()) 
 // A level that was once solved stays solved, even if it's started over.
 pub fn Progress.record(edit self, level: Level, grid: Grid, stairs: Stairs, is_solved: Bool) {
   claim every id in old @solved { @solved.has(id) }
+  claim @has_solved(level) == (is_solved or (old self).has_solved(level))
+  claim @has_begun(level) == not stairs.slopes.is_empty()
+  claim @last_level == level.id()
+
+  // What's saved for one level never ticks another, or touches its board.
+  claim every other: Text {
+    other == level.id()
+      or (@solved.has(other) == (old @solved).has(other)
+        and @boards.get(other) == (old @boards).get(other))
+  }
+
+  // The board opens again as it was left.
+  claim every flight in grid.flights() {
+    @stairs(level, grid).slopes.get(flight) == stairs.slopes.get(flight)
+  }
 
   id = level.id()
   if stairs.slopes.is_empty() {
