@@ -1,0 +1,385 @@
+// Plays at random in two tabs, and after each step compares both with a plain version of the game.
+import random
+import test_tabs { BrowserTab, css, open_tab, wait }
+import ./helpers { court, east_from, flights_set, landing, level_shown, south_from, state }
+import ./plain_game { Edge, PlainPuzzle, Rises, Spot, flight_state, with_sign }
+
+with test_tabs
+
+// None has two marks of a kind, so the words of a hint say which mark it means.
+const level_ids: List<Text> = ["lesson-3", "lesson-5", "cloister-1"]
+
+// A number picks one of the flights, marks, courts or levels, counting round if it's too large.
+type Step =
+  | tap_flight(u8)
+  | right_click_flight(u8)
+  | climb(u8, is_forward: Bool)
+  | tap_mark(u8)
+  | tap_court(u8)
+  | pull_lasso
+  | take_hint
+  | nearly_finish
+  | undo
+  | redo
+  | start_over
+  | choose_level(u8)
+  | reload
+  | come_back
+  | change_tabs
+
+// What a tab should have, besides what's saved.
+data Seat {
+  tab: BrowserTab,
+  level: Int,
+  address_has_level: Bool = true,
+  lasso: List<Spot> = [],
+  earlier: List<Rises> = [],
+  later: List<Rises> = [],
+}
+
+data Game {
+  // A real pointer needs Chromium, which is much slower than the simulated browser.
+  has_pointer: Bool,
+  puzzles: List<PlainPuzzle>,
+  boards: List<Rises>,
+  solved: Set<Int> = Set(),
+  last_played: Int? = none,
+
+  // The steps are taken in `seat`, and `other` looks on.
+  seat: Seat,
+  other: Seat,
+}
+
+fn Game.new(has_pointer: Bool) -> Game {
+  Game {
+    has_pointer,
+    puzzles: level_ids.map(id => PlainPuzzle.of(id)),
+    boards: level_ids.map(_ => Rises()),
+    seat: first_seat(),
+    other: first_seat(),
+  }
+}
+
+fn first_seat() -> Seat {
+  tab = open_tab("/?puzzle={level_ids[0]}")
+  tab.set_frame_rate(2)
+  Seat { tab, level: 0 }
+}
+
+fn Game.puzzle(self) -> read PlainPuzzle { @puzzles[@seat.level] }
+fn Game.board(self) -> read Rises { @boards[@seat.level] }
+fn Game.is_solved(self, level: Int) -> Bool { @boards[level] == @puzzles[level].answer }
+
+fn Game.put(edit self, take board: Rises) {
+  level = @seat.level
+  @boards[level] = board
+  @last_played = level
+  if @is_solved(level) { @solved.add(level) }
+  if @other.level == level {
+    @other.earlier.clear()
+    @other.later.clear()
+  }
+}
+
+// A change that changes nothing leaves nothing to undo.
+fn Game.change_to(edit self, take board: Rises) {
+  if board == @board() { return }
+  @seat.earlier.push(copy @board())
+  @seat.later.clear()
+  @put(board)
+}
+
+fn Game.set_all(edit self, rises: Rises) {
+  var board = copy @board()
+  for edge, rise in rises { board[edge] = rise }
+  @change_to(board)
+}
+
+fn Game.set(edit self, edge: Edge, rise: Int?) {
+  var board = copy @board()
+  if rise is some(chosen) { board[edge] = chosen } else { board.swap_remove(edge) }
+  @change_to(board)
+}
+
+fn Game.turn(edit self, edge: Edge, order: [Int?]) {
+  now = order.find(@board().get(edge)) else panic("all four are listed")
+  @set(edge, order[(now + 1) % 4])
+}
+
+fn Game.pull_lasso(edit self) {
+  forced = @puzzle().forced(@board(), @seat.lasso)
+  if forced.is_empty() { return }
+  @set_all(forced)
+  @seat.lasso.clear()
+}
+
+fn pick<T: Copy>(choices: [T], number: u8) -> T { choices[Int(number) % choices.size] }
+
+fn flight(edge: Edge) -> Text {
+  if edge.runs_east() {
+    east_from(edge.from.row, edge.from.column)
+  } else {
+    south_from(edge.from.row, edge.from.column)
+  }
+}
+
+// Takes the step on the page and in the plain version, if the page should offer it just now.
+fn Game.step(edit self, step: Step) {
+  tab = copy @seat.tab
+  match step {
+    :undo => if @seat.earlier.pop() is some(board) {
+      tab.click("Undo")
+      @seat.later.push(copy @board())
+      @put(board)
+    }
+    :redo => if @seat.later.pop() is some(board) {
+      tab.click("Redo")
+      @seat.earlier.push(copy @board())
+      @put(board)
+    }
+    :start_over => if not @board().is_empty() {
+      tab.click("Start over")
+      @seat.lasso.clear()
+      @change_to(Rises())
+    }
+    :choose_level(number) => {
+      level = Int(number) % level_ids.size
+      @check_book()
+      tab.click("{@puzzles[level].title}, {@standing(level)}")
+      if level != @seat.level {
+        @seat = Seat { tab, level }
+        @last_played = level
+      }
+    }
+    :reload => {
+      tab.reload()
+      @open_afresh()
+    }
+    :come_back => if @last_played is not none {
+      tab.visit("/")
+      @seat.address_has_level = false
+      @open_afresh()
+    }
+    :change_tabs => @other = replace(edit @seat, copy @other)
+    else => if not @is_solved(@seat.level) { @step_on_board(step) }
+  }
+
+  // This is long enough for the other tab to hear, and for a solved board to lie flat again.
+  wait(2s)
+}
+
+fn Game.open_afresh(edit self) {
+  level = if @seat.address_has_level {
+    @seat.level
+  } else {
+    @last_played else panic("it was checked")
+  }
+
+  @seat = Seat { tab: @seat.tab, level, address_has_level: @seat.address_has_level }
+}
+
+fn Game.step_on_board(edit self, step: Step) {
+  (tab, puzzle) = (copy @seat.tab, copy @puzzle())
+  match step {
+    :tap_flight(number) => {
+      @tap(flight(pick(puzzle.edges, number)))
+      @turn(pick(puzzle.edges, number), [none, 1, -1, 0])
+    }
+    :right_click_flight(number) => {
+      target = flight(pick(puzzle.edges, number))
+      if @has_pointer { tab.right_click(target) } else { tab.fire_event(target, "contextmenu") }
+      @turn(pick(puzzle.edges, number), [none, 0, -1, 1])
+    }
+    :climb(number, is_forward) => @climb(pick(puzzle.edges, number), is_forward)
+    :tap_mark(number) => {
+      mark = pick(puzzle.marks.keys(), number)
+      @tap(landing(mark.row, mark.column))
+      @set_all(puzzle.flights_of_mark(mark))
+    }
+    :tap_court(number) => {
+      spot = pick(puzzle.clues.keys(), number)
+      @tap(court(spot.row, spot.column))
+      if @seat.lasso.find(spot) is some(at) {
+        _ = @seat.lasso.remove(at)
+      } else {
+        @seat.lasso.push(spot)
+      }
+    }
+    :pull_lasso => {
+      tab.press_in(flight(puzzle.edges[0]), "s")
+      @pull_lasso()
+    }
+    :take_hint => @take_hint()
+    :nearly_finish => {
+      // Chance alone would never solve a level. This leaves that to the next hint or two.
+      for edge in puzzle.edges[1..] {
+        if @is_solved(@seat.level) { break }
+        if puzzle.answer[edge] != 0 {
+          @climb(edge, puzzle.answer[edge] == 1)
+        } else {
+          tab.press_in(flight(edge), "0")
+          @set(edge, 0)
+        }
+      }
+    }
+    else => panic("it isn't a step on the board")
+  }
+}
+
+fn Game.tap(self, place: Str) {
+  if @has_pointer { @seat.tab.click(place) } else { @seat.tab.press_in(place, "enter") }
+}
+
+fn Game.climb(edit self, edge: Edge, is_forward: Bool) {
+  if @has_pointer {
+    ends = [edge.from, edge.to].map(end => landing(end.row, end.column))
+    @seat.tab.drag(ends[Int(not is_forward)], ends[Int(is_forward)])
+  } else {
+    arrows = if edge.runs_east() { ["left", "right"] } else { ["up", "down"] }
+    @seat.tab.press_in(flight(edge), "shift+{arrows[Int(is_forward)]}")
+  }
+
+  @set(edge, if is_forward { 1 } else { -1 })
+}
+
+// Several hints may be right, so this checks that the page's is one of them, and then follows it.
+fn Game.take_hint(edit self) {
+  (tab, puzzle, board) = (copy @seat.tab, copy @puzzle(), copy @board())
+  tab.click("Hint")
+  @seat.lasso = lassoed(tab, puzzle)
+  wrong = board.keys().filter(edge => board[edge] != puzzle.answer[edge])
+  marks = puzzle.marks.keys().filter(mark => not puzzle.mark_state(board, mark).ends_with("met"))
+  expect @seat.lasso.is_empty() == (wrong.size + marks.size > 0)
+  if not wrong.is_empty() {
+    tab.click("Clear that flight")
+    @set(
+      wrong.first_where(edge => state(tab, flight(edge)) == "open")
+        else panic("no wrong flight was cleared"),
+      none,
+    )
+  } else if not marks.is_empty() {
+    name = if tab.has_text(css(".advice"), "is a peak") { "peak" } else { "pit" }
+    mark = marks.first_where(at => puzzle.mark_state(board, at) == name)
+    tab.click("Set its flights")
+    @set_all(puzzle.flights_of_mark(mark else panic("no {name} has an open flight")))
+  } else {
+    tab.click(css(".reckoning .primary"))
+    @pull_lasso()
+    expect @board().size > board.size and @board().all((edge, rise) => puzzle.answer[edge] == rise)
+  }
+}
+
+fn lassoed(tab: BrowserTab, puzzle: PlainPuzzle) -> List<Spot> {
+  puzzle.clues.keys()
+    .filter(at => tab.attribute(court(at.row, at.column), "aria-pressed") == "true")
+}
+
+fn Game.standing(self, level: Int) -> Str {
+  if @solved.has(level) { "solved" } else if @boards[level].is_empty() { "new" } else { "begun" }
+}
+
+// This leaves the book open.
+fn Game.check_book(self) {
+  @seat.tab.click(css("#choose"))
+  for level, puzzle in @puzzles {
+    expect @seat.tab.is_visible("{puzzle.title}, {@standing(level)}")
+  }
+
+  expect @seat.tab.count(css(".levels .solved")) == @solved.size
+}
+
+fn Game.check(self, seat: Seat) {
+  (tab, puzzle, board) = (seat.tab, @puzzles[seat.level], @boards[seat.level])
+  expect level_shown(tab) == puzzle.title and flights_set(tab) == board.size
+  expect tab.is_disabled("Undo") == seat.earlier.is_empty()
+  expect tab.is_disabled("Redo") == seat.later.is_empty()
+  expect tab.is_disabled("Start over") == board.is_empty()
+  expect tab.count(css(".triumph")) == Int(@is_solved(seat.level))
+  if @is_solved(seat.level) { return }
+
+  expect puzzle.edges.map(edge => state(tab, flight(edge)))
+    == puzzle.edges.map(edge => flight_state(board, edge))
+  for at, _ in puzzle.clues {
+    expect state(tab, court(at.row, at.column)) == puzzle.court_state(board, at)
+  }
+
+  for at, _ in puzzle.marks {
+    expect state(tab, landing(at.row, at.column)) == puzzle.mark_state(board, at)
+  }
+
+  expect Set.of(lassoed(tab, puzzle)) == Set.of(seat.lasso)
+  if seat.lasso.is_empty() { return }
+
+  sums = puzzle.sums(board, seat.lasso)
+  expect tab.texts(css(".reckoning dd")) == [sums.total, sums.gained, sums.left()].map(with_sign)
+  expect tab.has_text(css(".reckoning dl"), "Left for {sums.open.size} open")
+  expect tab.texts(css(".verdict"))[0].starts_with(puzzle.verdict(board, seat.lasso))
+}
+
+fn play(steps: [Step], has_pointer: Bool) -> Game {
+  var game = Game(has_pointer)
+  for step in steps {
+    game.step(step)
+    game.check(game.seat)
+    game.check(game.other)
+  }
+
+  game.check_book()
+  game
+}
+
+// Steps that need others before them are listed twice, so that they come up often enough to matter.
+fn random_steps(seed: Int, count: Int) -> List<Step> {
+  var rng = random.new(seed)
+  List.filled_by(count, _ => {
+    n = u8(rng.below(256))
+    steps: List<Step> = [
+      :tap_flight(n),
+      :right_click_flight(n),
+      :climb(n, rng.chance(0.5)),
+      :tap_mark(n),
+      :tap_court(n),
+      :tap_court(n),
+      :pull_lasso,
+      :take_hint,
+      :take_hint,
+      :nearly_finish,
+      :undo,
+      :undo,
+      :redo,
+      :redo,
+      :start_over,
+      :choose_level(n),
+      :reload,
+      :come_back,
+      :change_tabs,
+      :change_tabs,
+    ]
+
+    steps[rng.below(steps.size)]
+  })
+}
+
+test "the board, its sums, undo, reloads and the solved list agree with a plain game" {
+  set_time_limit(120s)
+  _ = play(random_steps(each(0..10), 50), has_pointer: false)
+}
+
+test "they agree when it's played by clicks and drags too" {
+  set_time_limit(120s)
+  _ = play(random_steps(each(10..12), 30), has_pointer: true)
+}
+
+test "a win is kept through an undo, a reload and another tab's starting over" {
+  set_time_limit(120s)
+  game = play(
+    [
+      :nearly_finish, :take_hint, :undo, :redo, :reload, :change_tabs, :start_over, :undo, :redo,
+      :change_tabs, :choose_level(2), :nearly_finish, :take_hint, :undo, :come_back,
+    ],
+    has_pointer: false,
+  )
+
+  expect game.solved == Set.of([0, 2]) and game.seat.level == 2
+  expect game.boards.map(board => Int(board.size)) == [0, 0, 23]
+}
