@@ -32,6 +32,9 @@ var last_hint: GivenHint? = none
 // All the flights of one drag are undone together. This is true once it has built its first.
 var is_mid_stroke = false
 
+// A save may be how this tab first hears of another's, and `catch_up` then runs in the middle of it.
+var is_saving = false
+
 pub live is_solved = @plan.is_solved_by(@stairs)
 pub live can_undo = @history.can_undo()
 pub live can_redo = @history.can_redo()
@@ -52,6 +55,9 @@ const slopes_in_turn: List<Slope?> = [none, some(:up), some(:down), some(:level)
 
 pub fn open(chosen: Level) {
   if chosen == @level { return }
+
+  // This ends with a save, which mustn't put an older board over one that another tab just saved.
+  @saved.read_again()
   drop_lasso()
   @last_hint = none
   @level = chosen
@@ -151,7 +157,9 @@ fn change_to(next: Stairs) {
 
 fn save() {
   (shown, grid, built, is_done) = (@level, @plan.grid, copy @stairs, @is_solved)
+  @is_saving = true
   @saved.change(it => it.record(shown, grid, built, is_done))
+  @is_saving = false
 }
 
 fn load_stairs() {
@@ -162,5 +170,6 @@ fn load_stairs() {
 
 // Another tab has saved. If it changed this level, undoing here would erase its work.
 fn catch_up() {
+  if @is_saving { return }
   if @progress.stairs(@level, @plan.grid) != @stairs { load_stairs() }
 }

@@ -1,6 +1,7 @@
 import test_tabs { css, open_blank_tab, open_tab, wait }
 import ./helpers {
-  choose, court, east_from, flights_set, landing, level_shown, open_marks_lesson, south_from, state,
+  choose, court, east_from, flights_set, landing, level_shown, open_marks_lesson, solve_by_hints,
+  south_from, state,
 }
 
 with test_tabs
@@ -68,6 +69,57 @@ test "a game that's already in a player's browser opens as it was left" {
     == ["climbs west", "climbs south", "climbs south", "climbs north", "level"]
   tab.click(css("#choose"))
   expect tab.is_visible("Abbey 2, solved") and tab.is_visible("Lesson 3, begun")
+}
+
+test "a move keeps what another tab saved a moment before, which this one hasn't heard of yet" {
+  tab = open_marks_lesson()
+  saved = `{"boards":{"lesson-1":"udud"},"solved":["lesson-1"],"last_level":"lesson-1"}`
+  tab.store(:local, "progress", saved, is_heard: false)
+  tab.click(east_from(3, 1))
+  expect flights_set(tab) == 1 and tab.is_enabled("Undo")
+  tab.reload()
+  expect state(tab, east_from(3, 1)) == "climbs east"
+  choose(tab, "Lesson 1, solved")
+  expect flights_set(tab) == 4
+}
+
+test "if two tabs move on one level at once, the later board stands, and a win still counts" {
+  tab = open_tab("/?puzzle=lesson-1")
+  saved = `{"boards":{"lesson-1":"udud"},"solved":["lesson-1"],"last_level":"lesson-1"}`
+  tab.store(:local, "progress", saved, is_heard: false)
+  tab.click(east_from(2, 1))
+  wait(1s)
+  expect flights_set(tab) == 1 and state(tab, east_from(2, 1)) == "climbs east"
+  tab.reload()
+  expect flights_set(tab) == 1 and state(tab, east_from(2, 1)) == "climbs east"
+  tab.click(css("#choose"))
+  expect tab.is_visible("Lesson 1, solved")
+}
+
+test "opening a level doesn't wipe what another tab has just built there" {
+  tab = open_marks_lesson()
+  tab.click(css("#choose"))
+  saved = `{"boards":{"lesson-1":"ud.."},"solved":[],"last_level":"lesson-1"}`
+  tab.store(:local, "progress", saved, is_heard: false)
+  tab.click("Lesson 1, new")
+  expect flights_set(tab) == 2
+  tab.reload()
+  expect flights_set(tab) == 2
+}
+
+test "what was played while nothing could be saved lasts the visit, and is saved once it can be" {
+  tab = open_tab("/")
+  tab.set_storage_full(true)
+  solve_by_hints(tab)
+  choose(tab, "Lesson 2, new")
+  tab.click(east_from(1, 1))
+  choose(tab, "Lesson 1, solved")
+  expect flights_set(tab) == 4
+  tab.set_storage_full(false)
+  choose(tab, "Lesson 2, begun")
+  tab.reload()
+  expect flights_set(tab) == 1
+  choose(tab, "Lesson 1, solved")
 }
 
 test "the game plays on if what was saved is damaged, or nothing can be saved" {
