@@ -32,7 +32,8 @@ var last_hint: GivenHint? = none
 // All the flights of one drag are undone together. This is true once it has built its first.
 var is_mid_stroke = false
 
-// A save may be how this tab first hears of another's, and `catch_up` then runs in the middle of it.
+// A save may be how this tab first hears of another's, and `catch_up` then runs in the middle of
+// it.
 var is_saving = false
 
 pub live is_solved = @plan.is_solved_by(@stairs)

@@ -7,6 +7,12 @@ const tries_from_each_landing = 1500
 
 // The walks join up into a loop, which never goes down and yet gains height.
 pub fn is_endless(stairs: Stairs, walks: [Walk]) -> Bool {
+  claim result
+    == ((any walk in walks { stairs.slope(walk) == :up }) and every i, walk in walks {
+      stairs.slope(walk) != :down
+        and walk.to() == walks[if i + 1 < walks.size { i + 1 } else { 0 }].from()
+    })
+
   stairs.gain(walks) > 0
     and walks.all(walk => stairs.rise(walk) >= 0)
     and walks.map(walk => walk.to()) == (walks[1..] + walks[..1]).map(walk => walk.from())
