@@ -22,36 +22,45 @@ The browser keeps your progress, and an address such as `?puzzle=abbey-3` links 
 3. The gain round any lasso is the sum of the courts inside. A lasso is any set of courts, and the rope goes counterclockwise round a hole in it.
 4. Every puzzle has exactly one answer, which needs no guessing.
 5. A hint is the smallest lasso that forces a flight. The brief only says that hints prefer that, and two things come before it here: a flight that's wrong, and a mark whose flights are still open.
+6. A court, a mark or a rope is met when all of its flights are set and it holds, and broken when its open flights can't make it hold. A rope is taut when they have no choice.
+7. Each level's board is saved at every change, including an undo, and a level that was once solved stays on the solved list. Undo starts afresh after a reload, a change of level, or another tab's move on the same level. If two tabs move on one level at the same moment, the later board stands.
+
+An address with no puzzle in it opens the one that was last played or chosen in any tab, even on a reload.
 
 ## What's proved
-These hold for every input, in any call that returns. The claims are in site/src/rules.
+These hold for every input, in any call that returns. The claims are in site/src/rules, and none is about what the page draws or which function a button calls.
 - Rule 1 (stairs.stet).
 - The check that ends a puzzle accepts just the stairs that rule 2 describes (plan.stet), and a court's lap does go clockwise (grid.stet).
 - Rule 3, for any courts and any stairs. The lasso's rim is exactly its courts' unshared sides, each once (lasso.stet).
+- Each of a lasso's figures is right by itself: the clues inside, the gain along the rope, what's left, and which flights are open (deduction.stet).
 - What a taut rope or a mark forces is so in every answer that keeps the flights already set (deduction.stet).
-- Every puzzle that the page shows has one answer and no other (puzzle.stet).
-- A flight that a hint calls wrong is wrong. Any other hint is given only when all is right so far, and its move agrees with the answer (puzzle.stet).
-- A court, a mark or a rope is called broken only if the flights that are set can lead to no answer (status.stet).
-- Saving a board never takes a level off the solved list (progress.stet).
+- Rule 6, both ways: each of those words is used when it's true, and only then. A rope is taut just when it has flights to offer. Nothing is called broken while the flights that are set can lead to an answer, and a puzzle is solved just when every court and mark is met (status.stet).
+- Rule 4, for every puzzle that the solver accepts, and the page can show no other. It has just one answer, and there's a hint from any position but that answer (puzzle.stet).
+- Rule 5, on a board of any size. A hint calls a flight wrong if and only if there's one that is, and names such a one. Otherwise it's a mark, if any has an open flight. Otherwise it's a lasso, and no smaller set of courts forces a flight, whether or not they touch (puzzle.stet and search.stet, with the lemmas in rules/proofs).
+- The mark or the lasso that a hint shows is the reason for its move. Obeying that mark or pulling that lasso makes just that move, which sets at least one open flight and agrees with the answer (puzzle.stet).
+- A board that's recorded reads back with the same flights. Recording it leaves the other levels alone, never takes a level off the solved list, and adds this one just when it's told that it's solved (progress.stet and notation.stet). Telling it that, and the JSON and storage beyond it, are only tested.
 
-That the monks' route is a loop which gains height and never descends is checked on every call (circuit.stet).
+That the monks' route is a loop which gains height and never descends is checked on every call, and that check is proved to accept just such loops (circuit.stet).
 
 ## What's only tested
-- That the solver accepts each of the 85 levels, that hints can finish each one, and that each has a route for the monks.
-- That no smaller lasso would do than a hint's. This is compared with trying every set of courts, on 600 boards of eight or nine courts.
-- That a rope is always called taut when it does force a flight, and a court or a mark broken when it is.
+- That each of the 85 levels can be made and is accepted by the solver, that its hints come to an end, and that it has a route for the monks.
+- That the levels keep their ids, clues, marks and answers, that the page's JavaScript grows the same clues and marks, and that a game that's already saved still opens.
+- That the page follows the rules above, including rule 7. Two tabs play at random on three levels of up to 3 × 3, with hints, lassos, undo, reloads and wins. After each step, both are compared with a plain version of the game (tests/random_play.tests). The games come from fixed seeds.
 - The drawing: that each flight is drawn at its own slope, that the rope joins up, and that the clues, signs, sums and monks on the page are the right ones.
-- Clicks, drags, touches, keys, undo, saving, two tabs, and the fit on a phone. The bells' notes are tested, but no test listens to them.
+- Clicks, drags, touches, keys, saves that cross, full or damaged storage, and the fit on a phone. The bells' notes are tested, but no test listens to them.
+
+A browser has no lock on its storage, so if two tabs save within a few milliseconds, one save can still be lost.
 
 ## The code
 | In site/src | |
 |-|-|
 | rules/ | The grid, lassos, the solver and the puzzles. It has no vars or views. |
+| rules/proofs/ | Why the search finds the smallest lasso. None of it runs. |
 | drawing/ | Geometry, also with no vars or views. layout.stet explains how an impossible building is drawn with no gaps. |
 | game.stet, finale.stet, pointer.stet, keyboard.stet | The state, and the input that changes it. |
 | views/ | The markup, with a style sheet beside each file. |
 | tests/ | The page tests. |
 
-The puzzles grow from seeds as they're opened. Saved games and links depend on their staying the same, so a test holds their fingerprint.
+The puzzles grow from seeds as they're opened. Saved games and links depend on their staying the same, so tests hold their fingerprints.
 
 Of Stet's parts it uses the look, icons, dialog, shortcuts and extra/undo. It leaves extra/zoomable, since a drag on the board builds stairs and can't also pan, and the largest board fits a phone. It leaves toasts and tooltips, since a hint has to stay until it's acted on, and the legend is always beside the board or one tap away.
