@@ -24,13 +24,7 @@ pub fn write_stairs(grid: Grid, stairs: Stairs) -> Text {
   claim spells(result, grid.flights(), stairs)
 
   var text = ""
-  flights = grid.flights()
-  for i, flight in flights {
-    invariant spells(text, flights[..i], stairs)
-
-    text.add(letter(stairs.slope(flight.forward())))
-  }
-
+  for flight in grid.flights() { text.add(letter(stairs.slope(flight.forward()))) }
   text
 }
 

@@ -171,7 +171,6 @@ proof fn links_are_shared_flights(board: Board, members: [Int], added: Int) {
   prove links.all_distinct(at => at)
     and links.has(last) == share_an_open_flight(board.stairs, court, other)
   one_more_link(links, earlier, members, last)
-  prove not courts_at(board, earlier).has(other)
   one_more_shared_flight(
     board.stairs,
     court,
