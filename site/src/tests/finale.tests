@@ -67,6 +67,23 @@ test "a drag that runs on past the last flight doesn't spoil the answer, or outl
   expect monks(tab) == 0 and flights_set(tab) == 0
 }
 
+test "after a winning drag that ends off the board, hovering while it swings back builds nothing" {
+  tab = open_tab("/")
+  tab.set_frame_rate(10)
+  tab.point_at(css(".board"), 0.0, 0.0)
+  tab.pointer_down()
+  for (x, y) in [(1.0, 0.0), (1.0, 1.0), (0.0, 1.0), (0.0, 0.0)] {
+    tab.point_at(css(".board"), x * pitch, y * pitch)
+  }
+
+  tab.hover(css("h1"))
+  tab.pointer_up()
+  wait(2s)
+  tab.click("Undo")
+  for (x, y) in [(1.0, 0.0), (1.0, 1.0)] { tab.point_at(css(".board"), x * pitch, y * pitch) }
+  expect flights_set(tab) == 0 and tab.is_enabled("Redo")
+}
+
 test "hints alone solve a puzzle, and the next one starts flat and empty" {
   tab = open_tab("/?puzzle=lesson-5")
   tab.set_frame_rate(10)
