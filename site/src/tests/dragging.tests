@@ -1,5 +1,8 @@
-import test_tabs { BrowserTab, css, open_blank_tab }
-import ./helpers { court, east_from, flights_set, landing, open_marks_lesson, south_from, state }
+import test_tabs { BrowserTab, css, open_blank_tab, open_tab, wait }
+import ../drawing/layout { pitch }
+import ./helpers {
+  court, east_from, flights_set, landing, open_marks_lesson, solve_by_hints, south_from, state,
+}
 
 with test_tabs
 
@@ -75,4 +78,42 @@ test "a second finger takes over, and no flights are built between the two" {
   touch(tab, landing(2, 3), false, finger: 2)
   tab.finger_up(finger: 2)
   expect state(tab, south_from(1, 3)) == "climbs south" and flights_set(tab) == 1
+}
+
+// What may happen between a press and its release.
+type Interruption = nothing | help | win_here | win_in_another_tab
+
+test "however a drag ended, a pointer with no button down changes nothing" {
+  set_time_limit(120s)
+  tab = open_tab("/?puzzle=lesson-4")
+  tab.set_frame_rate(10)
+  solve_by_hints(tab)
+  won = tab.stored(:local, "progress")
+  tab.click("Undo")
+  wait(1s)
+  move_over(tab, each(landing(1, 1), court(1, 1)))
+  tab.pointer_down()
+  interruption = each(Interruption.all)
+  match interruption {
+    :nothing => tab.hover(css("h1"))
+    :help => tab.press("?")
+    :win_here => tab.press("ctrl+shift+z")
+    :win_in_another_tab => tab.store(:local, "progress", won)
+  }
+
+  wait(2s)
+  tab.hover(css(if interruption == :help { "dialog h2" } else { "h1" }))
+  tab.pointer_up()
+  if interruption == :help { tab.press("escape") }
+  tab.click("Start over")
+
+  // A board that was won is still swinging back the first time round, and is flat the second.
+  for _ in 0..2 {
+    for (x, y) in [(0.0, 0.0), (1.0, 0.0), (1.0, 1.0), (1.5, 0.5), (0.5, 0.5)] {
+      tab.point_at(css(".board"), x * pitch, y * pitch)
+    }
+
+    expect flights_set(tab) == 0 and tab.count(css(".reckoning")) == 0
+    wait(1s)
+  }
 }
