@@ -1,4 +1,5 @@
 // Turns clicks and drags on the board into moves in the game.
+import browser
 import page
 import ./drawing/camera { Camera }
 import ./drawing/drag { Drag }
@@ -13,7 +14,7 @@ var hold: Hold? = none
 // The browser sends a click at the end of a drag too, which mustn't turn the flight again.
 var has_dragged = false
 
-// A new press takes over from any other, so a release that was never reported does no harm.
+// A new press takes over from any other.
 pub fn press(place: Place, event: PointerEvent) {
   let_go()
   @has_dragged = false
@@ -25,6 +26,13 @@ pub fn press(place: Place, event: PointerEvent) {
 pub fn follow(event: PointerEvent) {
   var held = @hold else return
   if event.id != held.pointer_id or game.is_solved { return }
+
+  // A release isn't always reported, as when a win removes the shape that held the pointer.
+  if not is_pressed(event) {
+    let_go()
+    return
+  }
+
   climbs = held.drag.move_to(position_of(event) else return)
   @has_dragged = held.drag.has_moved
   @hold = held
@@ -53,6 +61,12 @@ pub fn click(place: Place, event: PointerEvent) {
 pub fn right_click(place: Place) {
   let_go()
   if place is :flight(flight) { game.turn(flight, -1) }
+}
+
+// A finger, or a pen's tip, counts as a button.
+fn is_pressed(event: PointerEvent) -> Bool {
+  moved = browser.event_of(event.handle)?.as<MouseEvent>() else panic("it's a pointer's event")
+  moved.buttons != 0
 }
 
 fn position_of(event: PointerEvent) -> Point? {

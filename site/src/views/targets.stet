@@ -15,7 +15,7 @@ pub view Targets(layout: Layout) {
   // Tab stops at this place alone, and the arrow keys move it.
   var cursor: Place = :flight(east(0, 0))
 
-  // If these shapes went away in the middle of a drag, its release may never have been heard.
+  // A drag that began on earlier shapes, which may have been another level's, doesn't carry on here.
   task forget_any_drag { pointer.let_go() }
 
   for i, place in @stacked key i {
