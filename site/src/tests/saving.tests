@@ -35,6 +35,13 @@ test "a later visit goes on where the last left off, after its drags, undos and 
   expect flights_set(tab) == 5
 }
 
+test "choosing the level that a link opened makes it the one that a later visit opens" {
+  tab = open_tab("/?puzzle=cloister-2")
+  choose(tab, "Cloister 2, new")
+  tab.visit("/")
+  expect level_shown(tab) == "Cloister 2"
+}
+
 test "a level that was solved stays ticked after starting over" {
   tab = open_tab("/")
   tab.click(court(1, 1))
