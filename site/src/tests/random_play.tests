@@ -146,10 +146,9 @@ fn Game.step(edit self, step: Step) {
       level = Int(number) % level_ids.size
       @check_book()
       tab.click("{@puzzles[level].title}, {@standing(level)}")
-      if level != @seat.level {
-        @seat = Seat { tab, level }
-        @last_played = level
-      }
+      if level != @seat.level { @seat = Seat { tab, level } }
+      @seat.address_has_level = true
+      @last_played = level
     }
     :reload => {
       tab.reload()

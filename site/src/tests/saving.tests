@@ -42,6 +42,22 @@ test "choosing the level that a link opened makes it the one that a later visit 
   expect level_shown(tab) == "Cloister 2"
 }
 
+test "however a tab came to its level, a choice goes in the address and is remembered" {
+  tab = open_tab(each("/", "/?puzzle=lesson-1", "/?puzzle=abbey-99"))
+  tab.press_in(east_from(1, 1), "enter")
+  saved = `{"boards":{"lesson-1":"u...","lesson-2":"d......"},"solved":[],"last_level":"lesson-3"}`
+  tab.store(:local, "progress", saved, is_heard: each(true, false))
+  (number, slope) = each((1, "climbs east"), (2, "climbs west"))
+  tab.click(css("#choose"))
+  tab.click(css("[aria-label^='Lesson {number},']"))
+  expect tab.address().ends_with("?puzzle=lesson-{number}")
+
+  // Undo starts afresh only if the level changed.
+  expect tab.is_enabled("Undo") == (number == 1)
+  tab.visit("/")
+  expect level_shown(tab) == "Lesson {number}" and state(tab, east_from(1, 1)) == slope
+}
+
 test "a level that was solved stays ticked after starting over" {
   tab = open_tab("/")
   tab.click(court(1, 1))
