@@ -55,14 +55,15 @@ pub live hint: Hint? = if @last_hint is some(given)
 const slopes_in_turn: List<Slope?> = [none, some(:up), some(:down), some(:level)]
 
 pub fn open(chosen: Level) {
-  if chosen == @level { return }
-
   // This ends with a save, which mustn't put an older board over one that another tab just saved.
   @saved.read_again()
-  drop_lasso()
-  @last_hint = none
-  @level = chosen
-  load_stairs()
+  if chosen != @level {
+    drop_lasso()
+    @last_hint = none
+    @level = chosen
+    load_stairs()
+  }
+
   save()
   router.replace("?puzzle={chosen.id()}")
 }

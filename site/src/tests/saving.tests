@@ -120,7 +120,7 @@ test "if two tabs move on one level at once, the later board stands, and a win s
 }
 
 test "opening a level doesn't wipe what another tab has just built there" {
-  tab = open_marks_lesson()
+  tab = open_tab("/?puzzle={each("lesson-3", "lesson-1")}")
   tab.click(css("#choose"))
   saved = `{"boards":{"lesson-1":"ud.."},"solved":[],"last_level":"lesson-1"}`
   tab.store(:local, "progress", saved, is_heard: false)
