@@ -1,4 +1,4 @@
-import test_tabs { css }
+import test_tabs { css, open_tab, wait }
 import ./helpers { court, east_from, flights_set, landing, open_marks_lesson, south_from, state }
 
 with test_tabs
@@ -59,4 +59,25 @@ test "S sets what a taut lasso forces, and leaves a slack one alone" {
   expect flights_set(tab) == 0 and tab.count(css(".rope.slack .strand")) == 4
   for key in ["enter", "down", "down", "enter", "s"] { tab.press(key) }
   expect state(tab, court(2, 2)) == "clue +4, met" and tab.is_focused(court(2, 2))
+}
+
+test "a win by keys leaves the focus on the building, and an undo gives the cursor back" {
+  tab = open_tab("/")
+  tab.set_frame_rate(10)
+  tab.focus(landing(2, 2))
+  for key in ["left", "up", "right", "down"] { tab.press("shift+{key}") }
+  expect tab.is_visible("On to Lesson 2") and tab.is_focused(css("#board"))
+  wait(2s)
+  tab.press("ctrl+z")
+  wait(1s)
+  expect tab.is_focused(landing(1, 2))
+}
+
+test "after a hint's button, the arrows go on from where the cursor was" {
+  tab = open_marks_lesson()
+  tab.focus(court(2, 2))
+  tab.press("h")
+  tab.press_in("Set its flights", "enter")
+  tab.press("left")
+  expect tab.is_focused(south_from(2, 2))
 }
