@@ -48,6 +48,7 @@ main {
 
 .stage { grid-area: stage; display: grid; place-items: center; grid-template: minmax(0, 1fr) / minmax(0, 1fr) }
 .board { width: 100%; height: 100%; overflow: visible; user-select: none; -webkit-user-select: none; -webkit-tap-highlight-color: transparent }
+.board:not(:focus-visible) { outline: none }
 .board.playable { touch-action: none }
 .tools { grid-area: tools; display: flex; justify-content: center; gap: 0.5rem }
 

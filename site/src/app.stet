@@ -1,5 +1,6 @@
 import icons { Icon }
 import ./commands
+import ./focus
 import ./game
 import ./sheets
 import ./views/advice { Advice }
@@ -12,7 +13,15 @@ import ./views/sky { Sky }
 import ./views/triumph { Triumph }
 
 view Page() {
-  <div class="page dark" on.keydown={commands.hear(event)}>
+  <div
+    class="page dark"
+    role="presentation"
+    on.keydown={
+      commands.hear(event)
+      focus.hear_key(event)
+    }
+    on.click={focus.hear_click(event)}
+  >
     <title>"{game.level.title()} · Stairs That Never Add Up"</title>
     <Sky/>
     <Masthead/>
@@ -66,18 +75,19 @@ view Notes() {
   </aside>
 }
 
+// A tool with nothing to do keeps the focus, so one Enter too many on Undo can't land on the board.
 view Toolbar() {
   <div class="tools">
-    <button disabled={game.is_solved} on.click={game.ask_for_hint()}>
+    <button aria-disabled={game.is_solved} on.click={game.ask_for_hint()}>
       <Icon name={icons.lightbulb}/>"Hint"
     </button>
-    <button disabled={not game.can_undo} on.click={game.go_back()}>
+    <button aria-disabled={not game.can_undo} on.click={game.go_back()}>
       <Icon name={icons.undo_2}/>"Undo"
     </button>
-    <button disabled={not game.can_redo} on.click={game.go_forward()}>
+    <button aria-disabled={not game.can_redo} on.click={game.go_forward()}>
       <Icon name={icons.redo_2}/>"Redo"
     </button>
-    <button disabled={game.stairs.slopes.is_empty()} on.click={game.start_over()}>
+    <button aria-disabled={game.stairs.slopes.is_empty()} on.click={game.start_over()}>
       <Icon name={icons.eraser}/>"Start over"
     </button>
   </div>

@@ -136,6 +136,7 @@ fn make(move: Move) {
 }
 
 pub fn start_over() {
+  if @stairs.slopes.is_empty() { return }
   drop_lasso()
   change_to(Stairs {})
 }

@@ -11,7 +11,8 @@ pub fn press(cursor: Place, key: KeyEvent) -> Place? {
   }
 
   match (key.key, cursor) {
-    ("Enter" | " ", _) => game.activate(cursor)
+    // A key that's held may have been meant for a button, which has since passed the focus here.
+    ("Enter" | " ", _) => if not key.repeat { game.activate(cursor) }
     ("0" | "=", :flight(flight)) => game.set(flight, :level)
     ("Backspace" | "Delete", :flight(flight)) => game.set(flight, none)
     else => return none

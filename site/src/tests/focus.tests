@@ -26,8 +26,8 @@ test "no key leaves the focus nowhere, whichever control it's pressed in" {
   for _ in 0..60 {
     // Hints are asked for often, so that there are wins.
     if rng.chance(0.5) { tab.press("h") }
-    control = css("{controls[rng.below(controls.size)]}:not(:disabled)")
-    if tab.count(control) == 1 { tab.focus(control) }
+    control = css(controls[rng.below(controls.size)])
+    if tab.count(control) == 1 and tab.is_enabled(control) { tab.focus(control) }
     tab.press(if rng.chance(0.5) { "enter" } else { keys[rng.below(keys.size)] })
     expect has_a_place(tab)
 

@@ -81,3 +81,25 @@ test "after a hint's button, the arrows go on from where the cursor was" {
   tab.press("left")
   expect tab.is_focused(south_from(2, 2))
 }
+
+test "an Enter that's held, or pressed once too often on Undo, doesn't turn a flight" {
+  tab = open_marks_lesson()
+  tab.press("h")
+  tab.focus("Set its flights")
+  tab.key_down("enter")
+  tab.key_repeat("enter")
+  tab.key_up("enter")
+  expect state(tab, landing(2, 1)) == "peak, met" and flights_set(tab) == 3
+  tab.focus("Undo")
+  for _ in 0..2 { tab.press("enter") }
+  expect flights_set(tab) == 0 and tab.is_enabled("Redo") and tab.is_focused("Undo")
+}
+
+test "a dimmed Start over does nothing, though it can have the focus" {
+  tab = open_marks_lesson()
+  tab.press_in(court(2, 2), "enter")
+  for _ in 0..4 { tab.press("tab") }
+  expect tab.is_focused("Start over") and tab.is_disabled("Start over")
+  tab.press("enter")
+  expect tab.is_visible("Lasso round 1 court")
+}

@@ -5,6 +5,8 @@ import ../finale
 import ../game
 import ../motion { ease }
 import ../pointer
+import ../rules/grid { east }
+import ../rules/place { Place }
 import ./advice { Glow }
 import ./building { Building, Plinth }
 import ./markings { Markings }
@@ -23,6 +25,12 @@ pub view Board() {
   live is_playable = not game.is_solved and finale.tilt == 0.0
 
   var layout = Layout.of(game.plan.grid, game.stairs)
+
+  // Tab stops at this place alone, and the arrow keys move it. It outlasts a win, for an undo.
+  var cursor: Place = :flight(east(0, 0))
+
+  // The board holds the focus only while it has no places, and passes it on as soon as it does.
+  var holds_focus = false
 
   // When a flight is set, the landings slide to where they have to be.
   task settle {
@@ -43,6 +51,9 @@ pub view Board() {
     style.max-width="{@camera.frame().size.x * largest_scale}px"
     role={if game.is_solved { "img" } else { "group" }}
     aria-label={if game.is_solved { "The finished stairs" } else { "The courts" }}
+    tabindex="-1"
+    on.focus={@holds_focus = true}
+    on.blur={@holds_focus = false}
     on.pointermove={pointer.follow(event)}
     on.pointerup={pointer.release(event)}
     on.pointercancel={pointer.release(event)}
@@ -59,7 +70,7 @@ pub view Board() {
       if @is_playable {
         <Rope layout={@layout}/>
         if game.hint is some(hint) { <Glow hint={hint} layout={@layout}/> }
-        <Targets layout={@layout}/>
+        <Targets layout={@layout} cursor={edit @cursor} takes_focus={@holds_focus}/>
       }
     </g>
     if finale.has_monks {

@@ -4,22 +4,24 @@ import ../drawing/masonry { Span, opening, square }
 import ../game
 import ../keyboard
 import ../pointer
-import ../rules/grid { east }
 import ../rules/place { Place, places }
 import ../words { describe }
 
-pub view Targets(layout: Layout) {
+pub view Targets(layout: Layout, edit cursor: Place, takes_focus: Bool) {
   // Where two overlap, the smaller kind of place has to be on top.
   live stacked = places(layout.grid).sorted_by(layer)
 
-  // Tab stops at this place alone, and the arrow keys move it.
-  var cursor: Place = :flight(east(0, 0))
-
-  // A drag that began on earlier shapes, which may have been another level's, doesn't carry on here.
+  // A drag that began on earlier shapes, perhaps another level's, doesn't carry on here.
   task forget_any_drag { pointer.let_go() }
 
   for i, place in @stacked key i {
-    <Target place={place} layout={layout} has_cursor={place == @cursor} on.focus={@cursor = place}/>
+    <Target
+      place={place}
+      layout={layout}
+      has_cursor={place == @cursor}
+      takes_focus={takes_focus}
+      on.focus={@cursor = place}
+    />
   }
 }
 
@@ -30,12 +32,13 @@ table layer(place: Place) -> Int {
 }
 
 // Having a handler for moves makes it hold on to the pointer. They bubble up to the board.
-view Target(place: Place, layout: Layout, has_cursor: Bool, on.focus) {
+view Target(place: Place, layout: Layout, has_cursor: Bool, takes_focus: Bool, on.focus) {
   <path
     id={id_of(place)}
     class="target"
     role="button"
     tabindex={if has_cursor { 0 } else { -1 }}
+    autofocus={has_cursor and takes_focus}
     aria-label={describe(game.plan, game.stairs, place)}
     aria-pressed={if place is :court(court) { some(game.lasso.has(court)) } else { none }}
     d={outline(layout, place)}
@@ -53,7 +56,7 @@ fn id_of(place: Place) -> HtmlName { "place-{place.on_lattice().0}-{place.on_lat
 fn press_key(place: Place, key: KeyEvent) {
   next = keyboard.press(place, key) else return
   key.prevent_default()
-  Window.focus(id_of(next))
+  if not game.is_solved { Window.focus(id_of(next)) }
 }
 
 fn outline(layout: Layout, place: Place) -> Text {
