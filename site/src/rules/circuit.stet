@@ -5,16 +5,16 @@ import ./stairs { Stairs }
 // There can be very many paths, so the search settles for the best of this many from each landing.
 const tries_from_each_landing = 1500
 
-// The walks join up into a loop, which never goes down and yet gains height.
+// The walks are all built, and join up into a loop which never goes down and yet gains height.
 pub fn is_endless(stairs: Stairs, walks: [Walk]) -> Bool {
   claim result
     == ((any walk in walks { stairs.slope(walk) == :up }) and every i, walk in walks {
-      stairs.slope(walk) != :down
+      (stairs.slope(walk) == :up or stairs.slope(walk) == :level)
         and walk.to() == walks[if i + 1 < walks.size { i + 1 } else { 0 }].from()
     })
 
   stairs.gain(walks) > 0
-    and walks.all(walk => stairs.rise(walk) >= 0)
+    and walks.all(walk => not stairs.is_open(walk.flight) and stairs.rise(walk) >= 0)
     and walks.map(walk => walk.to()) == (walks[1..] + walks[..1]).map(walk => walk.from())
 }
 

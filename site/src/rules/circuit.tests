@@ -18,3 +18,12 @@ test "the monks take the loop that gains most" { expect circuit_of(Plan([[3, 3]]
 test "a building that could stand has no endless stair" {
   expect circuit_of(Plan([[0]], marks: [(0, 0, :peak), (1, 1, :peak)])) is none
 }
+
+test "a loop isn't endless if one of its flights hasn't been built" {
+  lap = Court { row: 0, column: 0 }.lap()
+  var stairs = Stairs {}
+  for walk in lap[1..] { stairs.set(walk, :up) }
+  expect not is_endless(stairs, lap)
+  stairs.set(lap[0], :level)
+  expect is_endless(stairs, lap)
+}
