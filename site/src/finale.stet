@@ -16,7 +16,7 @@ pub var walked = 0.0
 
 // This is empty until the puzzle is solved.
 pub live circuit: List<Walk> = if game.is_solved {
-  highest_circuit(game.plan.grid, game.stairs) else []
+  highest_circuit(game.plan.grid, game.stairs) else panic("every level has an endless stair")
 } else {
   []
 }

@@ -59,7 +59,8 @@ fn Drag.gather(edit self, here: Point) {
 }
 
 fn Drag.climb(edit self, here: Point) -> Walk? {
-  flight = @grid.flights().min_by(other => (here - middle(other)).length()) else return none
+  flight = @grid.flights().min_by(other => (here - middle(other)).length())
+    else panic("a grid has flights")
   offset = here - middle(flight)
   is_on_it = offset.dot(across(flight.axis)).abs() <= half_walkway + 1.5 * max_drift
   if not (is_on_it and @anchor?.0 == flight) {

@@ -47,7 +47,8 @@ pub fn Layout.of(grid: Grid, stairs: Stairs) -> Layout {
 fn heights(stairs: Stairs, flights: [Flight]) -> List<F64> {
   var levels: List<Int> = [0]
   for i, flight in flights { levels.push(levels[i] + stairs.rise(flight.forward())) }
-  (lowest, highest) = (F64(levels.min() else 0), F64(levels.max() else 0))
+  lowest = F64(levels.min() else panic("a line has a landing"))
+  highest = F64(levels.max() else panic("a line has a landing"))
   rise = min(full_rise, 2.0 * max_drift / max(highest - lowest, 1.0))
   levels.map(level => (F64(level) - (lowest + highest) / 2.0) * rise)
 }
