@@ -12,7 +12,7 @@ It's written in Stet, whose pages are experimental. It has only been tried in Ch
 - **Tap a flight** to turn it: uphill one way, uphill the other, level, open. Or **drag along the walkways,** and they climb as you go. Arrows point uphill.
 - **Tap a peak or a pit** to set its flights.
 - **Drag across courts,** or tap them, to lasso them and add up their clues. When the rope leaves its open flights no choice it goes taut, and one press sets them.
-- **Hint** shows what to do next. `?` lists the keys, and the whole game can be played by them.
+- **Hint** shows what to do next. `?` lists the keys, and the whole game can be played by them. When a key's button goes away, the focus returns to the board.
 
 The browser keeps your progress, and an address such as `?puzzle=abbey-3` links to a puzzle.
 
@@ -38,18 +38,19 @@ These hold for every input, in any call that returns. The claims are in site/src
 - Rule 4, for every puzzle that the solver accepts, and the page can show no other. It has just one answer, and there's a hint from any position but that answer (puzzle.stet).
 - Rule 5, on a board of any size. A hint calls a flight wrong if and only if there's one that is, and names such a one. Otherwise it's a mark, if any has an open flight. Otherwise it's a lasso, and no smaller set of courts forces a flight, whether or not they touch (puzzle.stet and search.stet, with the lemmas in rules/proofs).
 - The mark or the lasso that a hint shows is the reason for its move. Obeying that mark or pulling that lasso makes just that move, which sets at least one open flight and agrees with the answer (puzzle.stet).
-- A board that's recorded reads back with the same flights. Recording it leaves the other levels alone, never takes a level off the solved list, and adds this one just when it's told that it's solved (progress.stet and notation.stet). Telling it that, and the JSON and storage beyond it, are only tested.
+- A board that's recorded reads back with the same flights. Recording it leaves the other levels alone, never takes a level off the solved list, and adds this one just when it's told that it's solved (progress.stet and notation.stet). Telling it that, that no two levels share an id, and the JSON and storage beyond it, are only tested.
 
-That the monks' route is a loop which gains height and never descends is checked on every call, and that check is proved to accept just such loops (circuit.stet).
+That the monks' route is a loop of built flights which gains height and never descends is checked on every call, and that check is proved to accept just such loops (circuit.stet).
 
 ## What's only tested
 - That each of the 85 levels can be made and is accepted by the solver, that its hints come to an end, and that it has a route for the monks.
 - That the levels keep their ids, clues, marks and answers, that the page's JavaScript grows the same clues and marks, and that a game that's already saved still opens.
 - That the page follows the rules above, including rule 7. Two tabs play at random on three levels of up to 3 × 3, with hints, lassos, undo, reloads and wins. After each step, both are compared with a plain version of the game (tests/random_play.tests). The games come from fixed seeds.
 - The drawing: that each flight is drawn at its own slope, that the rope joins up, and that the clues, signs, sums and monks on the page are the right ones.
+- That a pointer with no button down changes nothing, and that a player who uses keys always has the focus somewhere.
 - Clicks, drags, touches, keys, saves that cross, full or damaged storage, and the fit on a phone. The bells' notes are tested, but no test listens to them.
 
-A browser has no lock on its storage, so if two tabs save within a few milliseconds, one save can still be lost.
+A browser has no lock on its storage, so if two tabs save within a few milliseconds, one save can still be lost. A browser that's killed can lose the last minute of moves, including a win.
 
 ## The code
 | In site/src | |
@@ -57,7 +58,7 @@ A browser has no lock on its storage, so if two tabs save within a few milliseco
 | rules/ | The grid, lassos, the solver and the puzzles. It has no vars or views. |
 | rules/proofs/ | Why the search finds the smallest lasso. None of it runs. |
 | drawing/ | Geometry, also with no vars or views. layout.stet explains how an impossible building is drawn with no gaps. |
-| game.stet, finale.stet, pointer.stet, keyboard.stet | The state, and the input that changes it. |
+| game.stet, finale.stet, pointer.stet, keyboard.stet, focus.stet | The state, and the input that changes it. |
 | views/ | The markup, with a style sheet beside each file. |
 | tests/ | The page tests. |
 
