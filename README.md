@@ -8,6 +8,11 @@ A logic puzzle about impossible staircases. Landings are joined by flights of st
 
 It's written in Stet, whose pages are experimental. It has only been tried in Chromium.
 
+## Open questions for the owner
+- Should progress outlast a killed browser? The storage area `:unsent` would keep it, but under another key, so saved games would have to be moved, and an older build wouldn't see later progress.
+- Should a reload at an address with no puzzle keep that tab's level? Putting the level in the address at the first move would do it, but a bookmark would then always open that level.
+- Should a mark's hint come before the smallest lasso, as it does in rule 5?
+
 ## How to play
 - **Tap a flight** to turn it: uphill one way, uphill the other, level, open. Or **drag along the walkways,** and they climb as you go. Arrows point uphill.
 - **Tap a peak or a pit** to set its flights.
