@@ -1,5 +1,5 @@
 // What the page tests share. Rows and columns count from 1 here, as they do in the labels.
-import test_tabs { BrowserTab, css, open_tab }
+import test_tabs { BrowserTab, TabStorageArea, css, open_tab, wait }
 
 // Its clues are 0 and -2, over -1 and 4. Landing 1, 2 is a pit, and landing 2, 1 is a peak.
 pub fn open_marks_lesson() -> BrowserTab { open_tab("/?puzzle=lesson-3") }
@@ -38,4 +38,34 @@ pub fn solve_by_hints(tab: BrowserTab) {
     tab.click("Hint")
     tab.click(css("aside .primary"))
   }
+}
+
+// All that a browser's storage held at one moment.
+pub data Snapshot { texts: Map<(TabStorageArea, Text), Text?> = Map() }
+
+pub fn Snapshot.of(tab: BrowserTab) -> Snapshot {
+  var snapshot = Snapshot {}
+  for area in [TabStorageArea.local, TabStorageArea.unsent] {
+    for key in tab.stored_keys(area) { snapshot.texts[(area, key)] = tab.stored(area, key) }
+  }
+
+  snapshot
+}
+
+// Kills the browser that has just this tab, so its storage goes back to what was on disk.
+pub fn crash(tab: BrowserTab, on_disk: Snapshot) {
+  for (area, key) in Snapshot.of(tab).texts.keys() { tab.store(area, key, none, is_heard: false) }
+  for (area, key), text in on_disk.texts { tab.store(area, key, text, is_heard: false) }
+  tab.close()
+  wait(10s)
+}
+
+// A moment after a page opens, the area `:unsent` gets back what it had before the crash, even over
+// what has been saved there since. test/killed_browser.py has the real thing.
+pub fn recover(tab: BrowserTab, before_crash: Snapshot) {
+  for (area, key), text in before_crash.texts {
+    if area == :unsent { tab.store(area, key, text) }
+  }
+
+  wait(1s)
 }

@@ -1,7 +1,9 @@
 // Plays at random in two tabs, and after each step compares both with a plain version of the game.
 import random
 import test_tabs { BrowserTab, css, open_tab, wait }
-import ./helpers { court, east_from, flights_set, landing, level_shown, south_from, state }
+import ./helpers {
+  Snapshot, court, crash, east_from, flights_set, landing, level_shown, recover, south_from, state,
+}
 import ./plain_game { Edge, PlainPuzzle, Rises, Spot, flight_state, with_sign }
 
 with test_tabs
@@ -26,6 +28,8 @@ type Step =
   | reload
   | come_back
   | change_tabs
+  | reach_disk
+  | crash
 
 // What a tab should have, besides what's saved.
 data Seat {
@@ -44,6 +48,7 @@ data Game {
   boards: List<Rises>,
   solved: Set<Int> = Set(),
   last_played: Int? = none,
+  on_disk: Snapshot = Snapshot {},
 
   // The steps are taken in `seat`, and `other` looks on.
   seat: Seat,
@@ -160,11 +165,25 @@ fn Game.step(edit self, step: Step) {
       @open_afresh()
     }
     :change_tabs => @other = replace(edit @seat, copy @other)
+    :reach_disk => @on_disk = Snapshot.of(tab)
+    :crash => if @last_played is some(level) { @crash_and_return_to(level) }
     else => if not @is_solved(@seat.level) { @step_on_board(step) }
   }
 
   // This is long enough for the other tab to hear, and for a solved board to lie flat again.
   wait(2s)
+}
+
+// A crash costs the tabs their lassos and their undo, and nothing else.
+fn Game.crash_and_return_to(edit self, level: Int) {
+  latest = Snapshot.of(@seat.tab)
+  @other.tab.close()
+  crash(@seat.tab, @on_disk)
+  tab = open_tab("/")
+  tab.set_frame_rate(2)
+  @seat = Seat { tab, level, address_has_level: false }
+  @other = first_seat()
+  recover(tab, latest)
 }
 
 fn Game.open_afresh(edit self) {
@@ -367,6 +386,18 @@ test "the board, its sums, undo, reloads and the solved list agree with a plain 
 test "they agree when it's played by clicks and drags too" {
   set_time_limit(120s)
   _ = play(random_steps(each(10..12), 30), has_pointer: true)
+}
+
+test "they agree through crashes, however much had reached the disk" {
+  set_time_limit(120s)
+  seed = each(20..25)
+  var steps = random_steps(seed, 30), rng = random.new(seed)
+  for _ in 0..4 {
+    steps.insert(rng.below(steps.size), :reach_disk)
+    steps.insert(rng.below(steps.size), :crash)
+  }
+
+  _ = play(steps, has_pointer: false)
 }
 
 test "a win is kept through an undo, a reload and another tab's starting over" {
