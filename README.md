@@ -4,12 +4,12 @@ A logic puzzle about impossible staircases. Landings are joined by flights of st
     stet run --watch    # serves it at http://127.0.0.1:8080
     stet prove          # proves the claims
     stet test           # runs the tests, of which the page's need Chromium
+    stet test --scripts # also runs those in test/, which need Python 3
     stet release        # writes the site to site/dist
 
 It's written in Stet, whose pages are experimental. It has only been tried in Chromium.
 
 ## Open questions for the owner
-- Should progress outlast a killed browser? The storage area `:unsent` would keep it, but under another key, so saved games would have to be moved, and an older build wouldn't see later progress.
 - Should a reload at an address with no puzzle keep that tab's level? Putting the level in the address at the first move would do it, but a bookmark would then always open that level.
 - Should a mark's hint come before the smallest lasso, as it does in rule 5?
 
@@ -29,6 +29,7 @@ The browser keeps your progress, and an address such as `?puzzle=abbey-3` links 
 5. A hint is the smallest lasso that forces a flight. The brief only says that hints prefer that, and two things come before it here: a flight that's wrong, and a mark whose flights are still open.
 6. A court, a mark or a rope is met when all of its flights are set and it holds, and broken when its open flights can't make it hold. A rope is taut when they have no choice.
 7. Each level's board is saved at every change, including an undo, and a level that was once solved stays on the solved list. Undo starts afresh after a reload, a change of level, or another tab's move on the same level. If two tabs move on one level at the same moment, the later board stands.
+8. The boards, the solved list and the last level played outlast a killed browser. What the first build saved comes along by itself. Wherever two copies of a board meet, the later one stands, and the first build's counts as older than any play in this one.
 
 An address with no puzzle in it opens the one that was last played or chosen in any tab, even on a reload.
 
@@ -44,6 +45,7 @@ These hold for every input, in any call that returns. The claims are in site/src
 - Rule 5, on a board of any size. A hint calls a flight wrong if and only if there's one that is, and names such a one. Otherwise it's a mark, if any has an open flight. Otherwise it's a lasso, and no smaller set of courts forces a flight, whether or not they touch (puzzle.stet and search.stet, with the lemmas in rules/proofs).
 - The mark or the lasso that a hint shows is the reason for its move. Obeying that mark or pulling that lasso makes just that move, which sets at least one open flight and agrees with the answer (puzzle.stet).
 - A board that's recorded reads back with the same flights. Recording it leaves the other levels alone, never takes a level off the solved list, and adds this one just when it's told that it's solved (progress.stet and notation.stet). Telling it that, that no two levels share an id, and the JSON and storage beyond it, are only tested.
+- Merging two copies of the progress keeps the later of each board, the later choice of level, and just the wins that either has. A move is later than the board that it was made on, whatever the clock says, and choosing a level changes no board. The first build's save gives its wins, and its board for each level that has never been saved, and replaces no later play (progress.stet). That the page merges every copy that it meets is only tested.
 
 That the monks' route is a loop of built flights which gains height and never descends is checked on every call, and that check is proved to accept just such loops (circuit.stet).
 
@@ -51,11 +53,16 @@ That the monks' route is a loop of built flights which gains height and never de
 - That each of the 85 levels can be made and is accepted by the solver, that its hints come to an end, and that it has a route for the monks.
 - That the levels keep their ids, clues, marks and answers, that the page's JavaScript grows the same clues and marks, and that a game that's already saved still opens.
 - That the page follows the rules above, including rule 7. Two tabs play at random on three levels of up to 3 × 3, with hints, lassos, undo, reloads and wins. After each step, both are compared with a plain version of the game (tests/random_play.tests). The games come from fixed seeds.
+- Rule 8. Some of the random games crash, and tests/recovery.tests has the awkward orders. test/killed_browser.py kills a real Chromium.
 - The drawing: that each flight is drawn at its own slope, that the rope joins up, and that the clues, signs, sums and monks on the page are the right ones.
 - That a pointer with no button down changes nothing, and that a player who uses keys always has the focus somewhere.
 - Clicks, drags, touches, keys, saves that cross, full or damaged storage, and the fit on a phone. The bells' notes are tested, but no test listens to them.
 
-A browser has no lock on its storage, so if two tabs save within a few milliseconds, one save can still be lost. A browser that's killed can lose the last minute of moves, including a win.
+## What can still be lost
+- A move reaches the disk a moment after it's made, so a kill in that moment loses it.
+- After a crash, the page shows an older copy for a moment, until the last one comes back. A move in that moment makes the later board, so that one level goes on from the older copy. If the clock was set back across the crash, the recovered board may stand instead, and "/" may need a reload to reach the last level.
+- A browser has no lock on its storage, so if two tabs save within a few milliseconds, one save can be overwritten. Its tab saves it again on hearing of the other, unless it has closed by then.
+- A tab that still runs the first build doesn't see later progress, and its moves come along only on levels that this build hasn't played. Its wins always do.
 
 ## The code
 | In site/src | |
@@ -63,7 +70,7 @@ A browser has no lock on its storage, so if two tabs save within a few milliseco
 | rules/ | The grid, lassos, the solver and the puzzles. It has no vars or views. |
 | rules/proofs/ | Why the search finds the smallest lasso. None of it runs. |
 | drawing/ | Geometry, also with no vars or views. layout.stet explains how an impossible building is drawn with no gaps. |
-| game.stet, finale.stet, pointer.stet, keyboard.stet, focus.stet | The state, and the input that changes it. |
+| game.stet, saves.stet, finale.stet, pointer.stet, keyboard.stet, focus.stet | The state, and the input that changes it. |
 | views/ | The markup, with a style sheet beside each file. |
 | tests/ | The page tests. |
 

@@ -1,9 +1,10 @@
 #!/usr/bin/env python3
 """Kills a real browser, and looks at what the next one opens."""
+import json
 import tempfile
 import time
 
-from chromium import Browser, Tab, labeled, serve_site
+from chromium import Browser, Tab, clicking, labeled, serve_site
 
 SITE = serve_site()
 SET_FLIGHTS = "#board .flight[data-slope]"
@@ -43,6 +44,44 @@ def play_outlasts_a_kill(profile):
         expect_the_win_and_the_moves(Tab(browser, SITE))
 
 
-for test in [play_outlasts_a_kill]:
+def a_move_before_the_recovery_stands(profile):
+    with Browser(profile) as browser:
+        tab = Tab(browser, SITE)
+        win(tab)
+        make_three_moves(tab)
+        time.sleep(3)
+    move = clicking(labeled("Flight east from landing 1, 1"))
+    at_once = f"""new MutationObserver((_, watcher) => {move} && watcher.disconnect())
+        .observe(document, {{childList: true, subtree: true}})"""
+    with Browser(profile) as browser:
+        Tab(browser, f"{SITE}/?puzzle=lesson-2", first_script=at_once)
+        time.sleep(3)
+    with Browser(profile) as browser:
+        tab = Tab(browser, SITE)
+        tab.expect(labeled("Choose a puzzle, now Lesson 2"))
+        tab.expect(SET_FLIGHTS, 1)
+        expect_the_win_and_the_moves(Tab(browser, f"{SITE}/?puzzle=cloister-1"))
+
+
+def the_first_builds_save_does_not_come_back(profile):
+    saved = json.dumps({"boards": {"lesson-1": "u...", "lesson-2": "d......"}, "last_level": "lesson-2"})
+    with Browser(profile) as browser:
+        Tab(browser, SITE).evaluate(f"localStorage.progress = {saved!r}")
+        browser.quit()
+    with Browser(profile) as browser:
+        tab = Tab(browser, SITE)
+        tab.expect(labeled("Flight east from landing 1, 1: climbs west"))
+        tab.click(".tools > :last-child")
+        time.sleep(3)
+    with Browser(profile) as browser:
+        for _ in range(2):
+            tab = Tab(browser, SITE)
+            tab.expect(SET_FLIGHTS, 0)
+            tab.click("#choose")
+            tab.expect(labeled("Lesson 1, begun"))
+            tab.expect(labeled("Lesson 2, new"))
+
+
+for test in [play_outlasts_a_kill, a_move_before_the_recovery_stands, the_first_builds_save_does_not_come_back]:
     with tempfile.TemporaryDirectory(ignore_cleanup_errors=True) as folder:
         test(folder)

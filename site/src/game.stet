@@ -1,25 +1,23 @@
 // The puzzle that's being played, and every way to change its stairs.
 import router
-import storage
 import extra/undo
 import ./rules/deduction { Move, forced_by_lasso, obey_mark, play, tally }
 import ./rules/grid { Court, Flight, Landing, Walk }
 import ./rules/lasso { Lasso }
 import ./rules/levels { Level }
 import ./rules/place { Place }
-import ./rules/progress { Progress }
 import ./rules/puzzle { Deduction, Hint }
 import ./rules/stairs { Slope, Stairs }
 import ./rules/status { tension_of }
+import ./saves
 
-live saved = storage.slot("progress", Progress {}, on.outside_change: catch_up())
-pub live progress = @saved.value
+live linked = Level.from_id(router.query("puzzle") else "")
 
-pub var level = Level.from_id(router.query("puzzle") else "") else @progress.latest()
+pub var level = @linked else saves.progress.latest()
 pub live puzzle = @level.puzzle()
 pub live plan = @puzzle.plan
 
-pub var stairs = @progress.stairs(@level, @plan.grid)
+pub var stairs = saves.progress.stairs(@level, @plan.grid)
 pub var lasso = Lasso()
 
 var history = undo.History<Stairs>.new()
@@ -31,10 +29,6 @@ var last_hint: GivenHint? = none
 
 // All the flights of one drag are undone together. This is true once it has built its first.
 var is_mid_stroke = false
-
-// A save may be how this tab first hears of another's, and `catch_up` then runs in the middle of
-// it.
-var is_saving = false
 
 pub live is_solved = @plan.is_solved_by(@stairs)
 pub live can_undo = @history.can_undo()
@@ -55,16 +49,8 @@ pub live hint: Hint? = if @last_hint is some(given)
 const slopes_in_turn: List<Slope?> = [none, some(:up), some(:down), some(:level)]
 
 pub fn open(chosen: Level) {
-  // This ends with a save, which mustn't put an older board over one that another tab just saved.
-  @saved.read_again()
-  if chosen != @level {
-    drop_lasso()
-    @last_hint = none
-    @level = chosen
-    load_stairs()
-  }
-
-  save()
+  saves.choose(chosen)
+  show(chosen)
   router.replace("?puzzle={chosen.id()}")
 }
 
@@ -158,21 +144,25 @@ fn change_to(next: Stairs) {
   save()
 }
 
-fn save() {
-  (shown, grid, built, is_done) = (@level, @plan.grid, copy @stairs, @is_solved)
-  @is_saving = true
-  @saved.change(it => it.record(shown, grid, built, is_done))
-  @is_saving = false
+fn save() { saves.record(@level, @plan.grid, @stairs, @is_solved) }
+
+// Progress has come from elsewhere. After a crash, that's how this tab learns which level it should
+// have opened.
+pub fn catch_up() {
+  show(if @linked is none and not saves.has_new_play { saves.progress.latest() } else { @level })
 }
 
-fn load_stairs() {
+// Shows a level as it's saved. If another tab changed it, undoing here would erase that tab's work.
+fn show(shown: Level) {
+  if shown != @level {
+    drop_lasso()
+    @last_hint = none
+    @level = shown
+  } else if saves.progress.stairs(@level, @plan.grid) == @stairs {
+    return
+  }
+
   end_stroke()
   @history.clear()
-  @stairs = @progress.stairs(@level, @plan.grid)
-}
-
-// Another tab has saved. If it changed this level, undoing here would erase its work.
-fn catch_up() {
-  if @is_saving { return }
-  if @progress.stairs(@level, @plan.grid) != @stairs { load_stairs() }
+  @stairs = saves.progress.stairs(@level, @plan.grid)
 }

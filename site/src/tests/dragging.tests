@@ -88,7 +88,7 @@ test "however a drag ended, a pointer with no button down changes nothing" {
   tab = open_tab("/?puzzle=lesson-4")
   tab.set_frame_rate(10)
   solve_by_hints(tab)
-  won = tab.stored(:local, "progress")
+  won = tab.stored(:unsent, "timed-progress")
   tab.click("Undo")
   wait(1s)
   move_over(tab, each(landing(1, 1), court(1, 1)))
@@ -98,7 +98,7 @@ test "however a drag ended, a pointer with no button down changes nothing" {
     :nothing => tab.hover(css("h1"))
     :help => tab.press("?")
     :win_here => tab.press("ctrl+shift+z")
-    :win_in_another_tab => tab.store(:local, "progress", won)
+    :win_in_another_tab => tab.store(:unsent, "timed-progress", won)
   }
 
   wait(2s)

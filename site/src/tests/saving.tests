@@ -1,10 +1,20 @@
-import test_tabs { css, open_blank_tab, open_tab, wait }
+import json
+import test_tabs { BrowserTab, TabStorageArea, css, open_blank_tab, open_tab, wait }
+import ../rules/progress { Progress }
 import ./helpers {
   choose, court, east_from, flights_set, landing, level_shown, open_marks_lesson, solve_by_hints,
   south_from, state,
 }
 
 with test_tabs
+
+// Its time is an hour after the page's clock starts, so it's later than all that the tab has saved.
+fn save_in_another_tab(tab: BrowserTab, text: Str, is_heard: Bool) {
+  var saved = json.decode<Progress>(text)
+  saved.last_level_time = 1_803_895_200_000
+  for id in saved.boards.keys() { saved.board_times[id] = saved.last_level_time }
+  tab.store(:unsent, "timed-progress", json.encode(saved), is_heard: is_heard)
+}
 
 test "a first visit, or a link to no puzzle, opens the first lesson" {
   for address in ["/", "/?puzzle=abbey-99"] { expect level_shown(open_tab(address)) == "Lesson 1" }
@@ -46,7 +56,7 @@ test "however a tab came to its level, a choice goes in the address and is remem
   tab = open_tab(each("/", "/?puzzle=lesson-1", "/?puzzle=abbey-99"))
   tab.press_in(east_from(1, 1), "enter")
   saved = `{"boards":{"lesson-1":"u...","lesson-2":"d......"},"solved":[],"last_level":"lesson-3"}`
-  tab.store(:local, "progress", saved, is_heard: each(true, false))
+  save_in_another_tab(tab, saved, is_heard: each(true, false))
   (number, slope) = each((1, "climbs east"), (2, "climbs west"))
   tab.click(css("#choose"))
   tab.click(css("[aria-label^='Lesson {number},']"))
@@ -94,10 +104,23 @@ test "a game that's already in a player's browser opens as it was left" {
   expect tab.is_visible("Abbey 2, solved") and tab.is_visible("Lesson 3, begun")
 }
 
+test "so does one that has times" {
+  tab = open_tab("/")
+  saved = `{"boards":{"lesson-2":"d.....l"},"solved":["abbey-2"],"last_level":"lesson-2",`
+    + `"board_times":{"lesson-1":1799000000000,"lesson-2":1799000000001},`
+    + `"last_level_time":1799000000001}`
+  tab.store(:unsent, "timed-progress", saved, is_heard: false)
+  tab.store(:local, "progress", `{"boards":{"lesson-1":"u..."}}`, is_heard: false)
+  tab.reload()
+  expect level_shown(tab) == "Lesson 2" and flights_set(tab) == 2
+  tab.click(css("#choose"))
+  expect tab.is_visible("Abbey 2, solved") and tab.is_visible("Lesson 1, new")
+}
+
 test "a move keeps what another tab saved a moment before, which this one hasn't heard of yet" {
   tab = open_marks_lesson()
   saved = `{"boards":{"lesson-1":"udud"},"solved":["lesson-1"],"last_level":"lesson-1"}`
-  tab.store(:local, "progress", saved, is_heard: false)
+  save_in_another_tab(tab, saved, is_heard: false)
   tab.click(east_from(3, 1))
   expect flights_set(tab) == 1 and tab.is_enabled("Undo")
   tab.reload()
@@ -109,7 +132,7 @@ test "a move keeps what another tab saved a moment before, which this one hasn't
 test "if two tabs move on one level at once, the later board stands, and a win still counts" {
   tab = open_tab("/?puzzle=lesson-1")
   saved = `{"boards":{"lesson-1":"udud"},"solved":["lesson-1"],"last_level":"lesson-1"}`
-  tab.store(:local, "progress", saved, is_heard: false)
+  save_in_another_tab(tab, saved, is_heard: false)
   tab.click(east_from(2, 1))
   wait(1s)
   expect flights_set(tab) == 1 and state(tab, east_from(2, 1)) == "climbs east"
@@ -123,7 +146,7 @@ test "opening a level doesn't wipe what another tab has just built there" {
   tab = open_tab("/?puzzle={each("lesson-3", "lesson-1")}")
   tab.click(css("#choose"))
   saved = `{"boards":{"lesson-1":"ud.."},"solved":[],"last_level":"lesson-1"}`
-  tab.store(:local, "progress", saved, is_heard: false)
+  save_in_another_tab(tab, saved, is_heard: false)
   tab.click("Lesson 1, new")
   expect flights_set(tab) == 2
   tab.reload()
@@ -146,8 +169,9 @@ test "what was played while nothing could be saved lasts the visit, and is saved
 }
 
 test "the game plays on if what was saved is damaged, or nothing can be saved" {
-  tab = open_blank_tab()
-  tab.store(:local, "progress", "\{oops")
+  tab = open_tab("/")
+  (area, key) = each((TabStorageArea.local, "progress"), (TabStorageArea.unsent, "timed-progress"))
+  tab.store(area, key, "\{oops", is_heard: false)
   tab.visit("/")
   tab.set_storage_full(true)
   tab.click(east_from(1, 1))

@@ -3,6 +3,7 @@ import icons { Icon }
 import widgets/dialog { Dialog }
 import ../game
 import ../rules/levels { Level, Wing }
+import ../saves
 
 pub view Book(on.close) {
   <Dialog class="book" aria-label="Puzzles" on.close={on.close()}>
@@ -19,7 +20,7 @@ pub view Book(on.close) {
           {wing.title}
           <small>{wing.blurb}</small>
           <span class="score">
-            "{levels.count(level => game.progress.has_solved(level))} of {levels.size}"
+            "{levels.count(level => saves.progress.has_solved(level))} of {levels.size}"
           </span>
         </h3>
         <div class="levels">
@@ -44,6 +45,6 @@ pub view Book(on.close) {
 }
 
 fn standing(level: Level) -> Literal {
-  if game.progress.has_solved(level) { return "solved" }
-  if game.progress.has_begun(level) { "begun" } else { "new" }
+  if saves.progress.has_solved(level) { return "solved" }
+  if saves.progress.has_begun(level) { "begun" } else { "new" }
 }
