@@ -1,8 +1,32 @@
 // What the page tests share. Rows and columns count from 1 here, as they do in the labels.
-import test_tabs { BrowserTab, TabStorageArea, css, open_tab, wait }
+import random
+import test_tabs { BrowserTab, TabStorageArea, css, open_blank_tab, open_tab, wait }
+import ../rules/grid { Grid }
 
 // Its clues are 0 and -2, over -1 and 4. Landing 1, 2 is a pit, and landing 2, 1 is a peak.
 pub fn open_marks_lesson() -> BrowserTab { open_tab("/?puzzle=lesson-3") }
+
+pub fn open_on_a_phone(address: Str, width: Int, height: Int) -> BrowserTab {
+  tab = open_blank_tab()
+  tab.add_touch_screen()
+  tab.resize(width, height)
+  tab.visit(address)
+  tab
+}
+
+// Loads Labyrinth 1 with every flight set, which pushes its courts out of shape. Seed 0 gives the
+// narrowest and the widest courts that there can be.
+pub fn visit_crooked_board(tab: BrowserTab, seed: Int) {
+  var rng = random.new(seed), board = ""
+  for flight in (Grid { rows: 6, columns: 6 }).flights() {
+    (line, step) = if flight.axis == :east { (flight.row, flight.column) } else { (flight.column, flight.row) }
+    board.add(["u", "d", "l"][if seed != 0 { rng.below(3) } else if step < 2 { line % 2 } else { 2 }])
+  }
+
+  tab.store(:local, "progress", "\{\"boards\":\{\"labyrinth-1\":\"{board}\"}}", is_heard: false)
+  tab.visit("/?puzzle=labyrinth-1")
+  expect flights_set(tab) == 84
+}
 
 pub fn east_from(row: Int, column: Int) -> Text {
   labeled("Flight east from landing {row}, {column}:")

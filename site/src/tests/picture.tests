@@ -1,6 +1,8 @@
 // These read the drawing itself, and check that each thing is where it belongs.
 import test_tabs { BoundingBox, BrowserTab, css, open_tab, wait }
-import ./helpers { court, east_from, landing, open_marks_lesson, solve_by_hints }
+import ./helpers {
+  court, east_from, landing, open_marks_lesson, solve_by_hints, visit_crooked_board,
+}
 
 with test_tabs
 
@@ -26,6 +28,28 @@ test "each clue is in its court, and each mark and sign is on its place" {
   wait(1s)
   expect is_on(tab, css(".board .level"), east_from(3, 1))
   expect is_on(tab, css(".board .uphill"), east_from(1, 2))
+}
+
+test "nothing is drawn over a clue, whatever the shape of its court" {
+  set_time_limit(120s)
+  tab = open_tab("/")
+  visit_crooked_board(tab, each(0..4))
+
+  // A lasso of every other court has its rope on all four sides of each.
+  for color in 0..2 {
+    for row in 1..=6 {
+      for column in 1..=6 {
+        if (row + column) % 2 == color { tab.press_in(court(row, column), "enter") }
+      }
+    }
+
+    drawn = tab.bounding_boxes(css("#board :is(.rope > *, .sign, .mark, .tread, .landing)"))
+    for clue in tab.bounding_boxes(css("#board .clue")) {
+      expect drawn.filter(box => box.overlaps(clue)) == []
+    }
+
+    tab.press("escape")
+  }
 }
 
 test "the rope's arrows go clockwise" {
