@@ -27,7 +27,7 @@ The browser keeps your progress, and an address such as `?puzzle=abbey-3` links 
 3. The gain round any lasso is the sum of the courts inside. A lasso is any set of courts, and the rope goes counterclockwise round a hole in it.
 4. Every puzzle has exactly one answer, which needs no guessing.
 5. A hint is the smallest lasso that forces a flight. The brief only says that hints prefer that, and two things come before it here: a flight that's wrong, and a mark whose flights are still open.
-6. A court, a mark or a rope is met when all of its flights are set and it holds, and broken when its open flights can't make it hold. A rope is taut when they have no choice.
+6. A court, a mark or a rope is met when all of its flights are set and it holds, and broken when its open flights can't make it hold. A rope is taut when they have no choice. A broken clue has a dashed ring round it, and nothing on the plan crosses a clue.
 7. Each level's board is saved at every change, including an undo, and a level that was once solved stays on the solved list. Undo starts afresh after a reload, a change of level, or another tab's move on the same level. If two tabs move on one level at the same moment, the later board stands.
 8. The boards, the solved list and the last level played outlast a killed browser. What the first build saved comes along by itself. Wherever two copies of a board meet, the later one stands, and the first build's counts as older than any play in this one.
 

@@ -67,10 +67,18 @@ pub fn Layout.corners(self, court: Court) -> List<Point> {
   court.lap().map(walk => @at(walk.from()))
 }
 
-// The middle of as much of a court's floor as its north and west walls leave in sight.
+// The middle of as much of a court's floor as its north and west walls leave in sight. In a
+// narrow court it moves back toward the true middle, to keep clear of the other two flights.
 pub fn Layout.center(self, court: Court) -> Point {
   corners = @corners(court)
-  ((corners[0] + corners[1] + corners[2] + corners[3]) * 0.25).lowered(wall_height / 2.0)
+  middle = (corners[0] + corners[1] + corners[2] + corners[3]) * 0.25
+  to_east = (corners[1].x + corners[2].x) / 2.0 - middle.x
+  to_south = (corners[2].y + corners[3].y) / 2.0 - middle.y
+  middle + point(shift_for_wall(to_east), shift_for_wall(to_south))
+}
+
+fn shift_for_wall(half_width: F64) -> F64 {
+  (half_width - (pitch - wall_height) / 2.0).clamp(0.0, wall_height / 2.0)
 }
 
 // Part of the way to another layout of the same grid, or beyond it if `share` is more than 1.

@@ -1,7 +1,8 @@
 // These read the drawing itself, and check that each thing is where it belongs.
 import test_tabs { BoundingBox, BrowserTab, css, open_tab, wait }
 import ./helpers {
-  court, east_from, landing, open_marks_lesson, solve_by_hints, visit_crooked_board,
+  court, east_from, landing, open_marks_lesson, solve_by_hints, south_from, state,
+  visit_crooked_board,
 }
 
 with test_tabs
@@ -28,6 +29,19 @@ test "each clue is in its court, and each mark and sign is on its place" {
   wait(1s)
   expect is_on(tab, css(".board .level"), east_from(3, 1))
   expect is_on(tab, css(".board .uphill"), east_from(1, 2))
+}
+
+test "a broken clue has a ring round it, until it's mended" {
+  tab = open_tab("/?puzzle=cloister-1")
+  for flight in [east_from(2, 1), south_from(2, 2)] { tab.click(flight) }
+  wait(1s)
+  expect state(tab, court(2, 1)) == "clue −1, broken"
+  clue = tab.bounding_box(css(".clue.broken", text: "−1"))
+  rings = tab.bounding_boxes(css(".fault"))
+  expect rings.size == tab.count(css(".clue.broken"))
+  expect rings.any(ring => has_center_of(clue, ring) and ring.width > 1.3 * clue.width)
+  tab.click("Start over")
+  expect tab.count(css(".fault")) == 0
 }
 
 test "nothing is drawn over a clue, whatever the shape of its court" {

@@ -7,7 +7,8 @@
 }
 
 .clue.met { fill: #a5d9c0 }
-.clue.broken { fill: #ffd9d9; text-decoration: line-through }
+.clue.broken { fill: #ffd9d9 }
+.fault { fill: none; stroke: #ffb3bf; stroke-width: 2.5; stroke-dasharray: 6 3.42 }
 
 .uphill { fill: var(--ink); stroke: #fff7e2; stroke-width: 2.5; stroke-linejoin: round; paint-order: stroke }
 .level { stroke: var(--ink); stroke-width: 3; stroke-linecap: round }

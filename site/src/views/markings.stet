@@ -10,12 +10,14 @@ pub view Markings(plan: Plan, stairs: Stairs, layout: Layout, shows_laps: Bool) 
   <g class="markings" aria-hidden="true">
     for i, court in plan.grid.courts() key i {
       center = layout.center(court)
+      status = court_status(plan, stairs, court)
       if shows_laps {
         <g class="lap" transform="translate({center.svg()}) scale(1.65)">
           <LapSign/>
         </g>
       }
-      <text class="clue {court_status(plan, stairs, court).name}" x={center.x} y={center.y}>
+      if status == :broken { <circle class="fault" cx={center.x} cy={center.y} r="24"/> }
+      <text class="clue {status.name}" x={center.x} y={center.y}>
         {signed(plan.clue(court))}
       </text>
     }

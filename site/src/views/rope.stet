@@ -21,7 +21,9 @@ pub view Rope(layout: Layout) {
           transform="translate({strand.middle().svg()}) rotate({heading(walk).degrees()})"
         />
       } else {
-        <g class="count" transform="translate({strand.middle().svg()})">
+        // It's a little outside the rope, so that it misses the clue of even the narrowest court.
+        center = strand.middle() - heading(walk).turned_right() * 2.5
+        <g class="count" transform="translate({center.svg()})">
           <circle r="10"/>
           <text>{signed(game.stairs.rise(walk))}</text>
         </g>
