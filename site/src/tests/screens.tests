@@ -1,4 +1,5 @@
-import test_tabs { css, open_tab }
+import test_tabs { BrowserTab, css, open_tab }
+import ./helpers { open_on_a_phone }
 
 with test_tabs
 
@@ -13,6 +14,32 @@ test "the largest puzzle fits a small phone and a laptop, with its tools in sigh
       expect box.x >= 0.0 and box.x + box.width <= F64(width) and box.y + box.height <= F64(height)
     }
   }
+}
+
+// Every match is wholly inside the window, and inside a part of the page that might cut it off.
+fn is_in_sight(tab: BrowserTab, part: Str, selector: Str, width: Int, height: Int) -> Bool {
+  frame = tab.bounding_box(css(part))
+  tab.bounding_boxes(css("{part} :is({selector})")).all(box => {
+    box.x >= max(frame.x, 0.0)
+      and box.y >= max(frame.y, 0.0)
+      and box.x + box.width <= min(frame.x + frame.width, F64(width))
+      and box.y + box.height <= min(frame.y + frame.height, F64(height))
+  })
+}
+
+test "a phone on its side shows a large building, the tools and a hint together" {
+  set_time_limit(120s)
+  tab = open_on_a_phone("/?puzzle=labyrinth-1", 800, 360)
+  tab.set_frame_rate(4)
+  for marks_set in 0..=4 {
+    tab.click("Hint")
+    expect tab.bounding_box(css(".building")).width >= 270.0
+    expect is_in_sight(tab, "body", "#board, .tools button", 800, 360)
+    expect is_in_sight(tab, "aside", ".advice, .reckoning", 800, 360)
+    if marks_set < 4 { tab.click("Set its flights") }
+  }
+
+  expect tab.count(css(".reckoning dd")) == 3 and tab.count(css(".reckoning .primary")) == 1
 }
 
 test "random clicks, keys and reloads don't make the page panic" {
