@@ -1,5 +1,5 @@
 import test_tabs { BrowserTab, css, open_tab }
-import ./helpers { open_on_a_phone }
+import ./helpers { court, east_from, open_on_a_phone }
 
 with test_tabs
 
@@ -40,6 +40,30 @@ test "a phone on its side shows a large building, the tools and a hint together"
   }
 
   expect tab.count(css(".reckoning dd")) == 3 and tab.count(css(".reckoning .primary")) == 1
+}
+
+test "on any phone's side, every kind of note is in sight beside the whole board" {
+  set_time_limit(120s)
+  (width, height) = each((800, 360), (640, 360), (667, 375), (932, 430))
+  tab = open_on_a_phone("/?puzzle=lesson-3", width, height)
+  tab.set_frame_rate(4)
+
+  // The hints go through a mistake, the marks and the lassos, for a reader who has scrolled down.
+  tab.click(east_from(3, 2))
+  tab.scroll_by(css(".lesson"), 0.0, 500.0)
+  while tab.is_enabled("Hint") {
+    tab.press("h")
+    expect is_in_sight(tab, "body", "#board, .tools button, header > *", width, height)
+    expect is_in_sight(tab, "aside", ".advice, .reckoning", width, height)
+    expect not tab.overflows_horizontally(css("html, .tools, aside"))
+    tab.click(css("aside .primary"))
+  }
+
+  expect is_in_sight(tab, "aside", ".triumph h2, .triumph .primary", width, height)
+  tab.visit("/?puzzle=labyrinth-1")
+  for i in 0..36 { tab.press_in(court(i / 6 + 1, i % 6 + 1), "enter") }
+  expect tab.bounding_box(css(".building")).width >= 270.0
+  expect is_in_sight(tab, "aside", ".reckoning", width, height)
 }
 
 test "random clicks, keys and reloads don't make the page panic" {
