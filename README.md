@@ -19,7 +19,7 @@ It's written in Stet, whose pages are experimental. It has only been tried in Ch
 - **Drag across courts,** or tap them, to lasso them and add up their clues. When the rope leaves its open flights no choice it goes taut, and one press sets them.
 - **Hint** shows what to do next. `?` lists the keys, and the whole game can be played by them. When a key's button goes away, the focus returns to the board.
 
-The browser keeps your progress, and an address such as `?puzzle=abbey-3` links to a puzzle.
+The browser keeps your progress, and an address such as `?puzzle=abbey-3` links to a puzzle. On a phone's side, the tools and notes go beside the board.
 
 ## The rules that it keeps
 1. A flight changes height by one or zero, and counts oppositely when it's walked backward.

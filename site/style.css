@@ -88,3 +88,30 @@ dialog h2 { margin: 0; font: 500 1.5rem var(--font-heading) }
   aside { gap: 0.5rem; width: min(100%, 38rem); margin-inline: auto }
   .note { gap: 0.45rem; padding: 0.7rem 0.9rem }
 }
+
+/* On a phone's side the board takes the height, and the tools and notes go beside it. */
+@media (max-width: 64rem) and (max-height: 30rem) and (min-aspect-ratio: 3/2) {
+  .page {
+    grid-template: "header tools" auto "stage panel" minmax(0, 1fr) / min(52vw, max(19rem, 100dvh - 3.5rem)) minmax(0, 1fr);
+    gap: 0.25rem 0.5rem;
+    height: 100dvh;
+    min-height: 0;
+    padding: 0.25rem 0.5rem;
+  }
+
+  .page > header { grid-area: header; gap: 0.2rem; padding: 0 }
+  h1 { font-size: 1rem; line-height: 1.1 }
+  main { display: contents }
+  .tools { align-items: center; gap: 0.3rem; container-type: inline-size }
+  .tools button { flex: 1 1 auto; max-width: none; padding-inline: 0.3rem }
+  aside { gap: 0.25rem; width: auto; margin: 0 }
+  .note { gap: 0.25rem; padding: 0.4rem 0.75rem }
+  .note p { line-height: 1.3 }
+
+  /* A lesson or the legend scrolls by itself, so that a new hint never appears out of sight above it. */
+  aside > .note { min-height: 5rem; overflow-y: auto }
+
+  @container (max-width: 22rem) {
+    .tools svg { display: none }
+  }
+}

@@ -16,3 +16,9 @@ dd { margin: 0; font: 600 1.3rem var(--font-heading) }
 @media (max-width: 56rem) {
   dl { order: 1 }
 }
+
+/* On a phone's side, all of it has to fit below a hint. */
+@media (max-width: 64rem) and (max-height: 30rem) and (min-aspect-ratio: 3/2) {
+  header { margin-block: -0.25rem }
+  dl { gap: 0.1rem; line-height: 1.2 }
+}
