@@ -100,6 +100,9 @@ class Tab:
             assert time.monotonic() < deadline, f"{found} of {selector}, and not {count}"
             time.sleep(0.05)
 
+    def resize(self, width, height):
+        self.call("Emulation.setDeviceMetricsOverride", width=width, height=height, deviceScaleFactor=1, mobile=False)
+
     def click(self, selector):
         self.expect(selector)
         self.evaluate(clicking(selector))

@@ -1,5 +1,7 @@
 #!/usr/bin/env python3
-"""Checks what only a real browser's styles and line breaks show."""
+"""Checks what only a real browser's styles, shapes and line breaks show."""
+import json
+import random
 import tempfile
 
 from chromium import Browser, Tab, labeled, serve_site
@@ -20,8 +22,37 @@ def a_broken_clue_is_not_struck_out(browser):
     assert style(tab, ".clue.broken", "text-decoration-line") == ["none"]
 
 
+# Lists each clue, flight and mark that has a point where something else would answer a tap.
+MISSES = """(() => {
+  const all = selector => [...document.querySelectorAll(`#board ${selector}`)]
+  const answers = (drawn, [x, y]) => {
+    const box = drawn.getBoundingClientRect()
+    return document.elementFromPoint(box.x + x * box.width, box.y + y * box.height).closest('.target')
+  }
+  const middle = [0.5, 0.5], whole = [middle, [0, 0], [0, 1], [1, 0], [1, 1]]
+  const clues = all('.clue')
+  return [
+    ...all('[aria-label^=Court]').filter((court, i) => whole.some(at => answers(clues[i], at) != court)),
+    ...all('[aria-label^=Flight]').filter(flight => answers(flight, middle) != flight),
+    ...all('.mark').filter(mark => whole.some(at => !/peak|pit/.test(answers(mark, at)?.ariaLabel))),
+  ].map(missed => missed.outerHTML)
+})()"""
+
+
+def every_clue_flight_and_mark_answers_for_itself(browser):
+    tab = Tab(browser, SITE)
+    boards = {f"labyrinth-{n}": "".join(random.Random(n).choices("udl.", k=84)) for n in range(1, 21)}
+    tab.evaluate(f"localStorage.progress = {json.dumps({'boards': boards})!r}")
+    tab.resize(1280, 800)
+    for level, board in boards.items():
+        tab.call("Page.navigate", url=f"{SITE}/?puzzle={level}")
+        tab.expect("#board .flight[data-slope]", 84 - board.count("."))
+        assert (misses := tab.evaluate(MISSES)) == [], (level, misses)
+
+
 TESTS = [
     a_broken_clue_is_not_struck_out,
+    every_clue_flight_and_mark_answers_for_itself,
 ]
 
 for test in TESTS:
