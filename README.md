@@ -14,7 +14,7 @@ It's written in Stet, whose pages are experimental. It has only been tried in Ch
 - Should a mark's hint come before the smallest lasso, as it does in rule 5?
 
 ## How to play
-- **Tap a flight** to turn it: uphill one way, uphill the other, level, open. Or **drag along the walkways,** and they climb as you go. Arrows point uphill.
+- **Tap a flight** to turn it: uphill one way, uphill the other, level, open. Or **drag along the walkways,** and they climb as you go. Arrows point uphill. A tap just beside a flight turns it too, but a drag from there is a lasso.
 - **Tap a peak or a pit** to set its flights.
 - **Drag across courts,** or tap them, to lasso them and add up their clues. When the rope leaves its open flights no choice it goes taut, and one press sets them.
 - **Hint** shows what to do next. `?` lists the keys, and the whole game can be played by them. When a key's button goes away, the focus returns to the board.

@@ -5,6 +5,10 @@ import ./point { Point, point, polygon }
 
 pub const treads_in_a_flight = 5
 
+// How far from its center line a flight answers a tap. That's 12 pixels of the largest board on a
+// small phone, and stops short of the clue in the narrowest court.
+const reach = 26.5
+
 pub table along(axis: Axis) -> Point {
   :east  => point(1.0, 0.0)
   :south => point(0.0, 1.0)
@@ -107,6 +111,15 @@ pub fn opening(layout: Layout, court: Court) -> Text {
   })
 
   polygon(corners)
+}
+
+// The strip on a walker's right, where a tap is still meant for the flight. Its ends are mitered, so
+// that those of a court's four flights don't overlap.
+pub fn verge(layout: Layout, walk: Walk) -> Text {
+  span = Span.of(layout, walk.flight)
+  (near, far) = (heading(walk).turned_right() * half_walkway, heading(walk).turned_right() * reach)
+  miter = along(span.axis) * (reach - half_walkway)
+  polygon([span.from + near, span.to + near, span.to + far - miter, span.from + far + miter])
 }
 
 // The top edge of the plinth's face that runs along this axis, with two points for each landing.

@@ -1,6 +1,6 @@
 // The clear shapes that lie over the building, and hear what the player does to each place.
 import ../drawing/layout { Layout, half_walkway }
-import ../drawing/masonry { Span, opening, square }
+import ../drawing/masonry { Span, opening, square, verge }
 import ../game
 import ../keyboard
 import ../pointer
@@ -31,9 +31,8 @@ table layer(place: Place) -> Int {
   :landing(_) => 2
 }
 
-// Having a handler for moves makes it hold on to the pointer. They bubble up to the board.
 view Target(place: Place, layout: Layout, has_cursor: Bool, takes_focus: Bool, on.focus) {
-  <path
+  <g
     id={id_of(place)}
     class="target"
     role="button"
@@ -41,14 +40,25 @@ view Target(place: Place, layout: Layout, has_cursor: Bool, takes_focus: Bool, o
     autofocus={has_cursor and takes_focus}
     aria-label={describe(game.plan, game.stairs, place)}
     aria-pressed={if place is :court(court) { some(game.lasso.has(court)) } else { none }}
-    d={outline(layout, place)}
     on.focus={on.focus()}
     on.keydown={press_key(place, event)}
-    on.pointerdown={pointer.press(place, event)}
-    on.pointermove={}
     on.click={pointer.click(place, event)}
     on.contextmenu.prevent={pointer.right_click(place)}
-  />
+  >
+    // A tap just beside a flight turns it, but a drag from there is a lasso from that court.
+    if place is :flight(flight) {
+      for i, walk in [flight.forward(), flight.backward()] key i {
+        start = layout.grid.court_beside(walk).map(court => Place.court(court)) else place
+        <Grip class="verge" d={verge(layout, walk)} drags_from={start}/>
+      }
+    }
+    <Grip class="shape" d={outline(layout, place)} drags_from={place}/>
+  </g>
+}
+
+// Having a handler for moves makes it hold on to the pointer. They bubble up to the board.
+view Grip(drags_from: Place, ...path) {
+  <path on.pointerdown={pointer.press(drags_from, event)} on.pointermove={} .../>
 }
 
 fn id_of(place: Place) -> HtmlName { "place-{place.on_lattice().0}-{place.on_lattice().1}" }
