@@ -50,9 +50,47 @@ def every_clue_flight_and_mark_answers_for_itself(browser):
         assert (misses := tab.evaluate(MISSES)) == [], (level, misses)
 
 
+# The last character of each line of the notes, where the text goes on below.
+LINE_ENDS = """[...document.querySelectorAll('aside :is(p, dt, li)')].flatMap(block => {
+  const texts = document.createTreeWalker(block, NodeFilter.SHOW_TEXT), letters = [], range = new Range()
+  while (texts.nextNode()) {
+    for (const match of texts.currentNode.data.matchAll(/\\S/g)) {
+      range.setStart(texts.currentNode, match.index)
+      range.setEnd(texts.currentNode, match.index + 1)
+      letters.push({text: match[0], box: range.getBoundingClientRect()})
+    }
+  }
+  return letters.filter(({box}, i) => letters[i + 1]?.box.y > box.y + box.height / 2).map(({text}) => text)
+})"""
+
+
+def expect_no_line_to_end_in_a_sign(tab, width, height):
+    tab.resize(width, height)
+    ends = tab.evaluate(LINE_ENDS)
+    assert ends and not {"+", "−"} & set(ends), (width, ends)
+    assert tab.evaluate("[...document.querySelectorAll('html, aside')].every(e => e.scrollWidth <= e.clientWidth)")
+
+
+def open_with_lasso(browser, level, side):
+    tab = Tab(browser, f"{SITE}/?puzzle={level}")
+    for row in range(1, side + 1):
+        for column in range(1, side + 1):
+            tab.click(labeled(f"Court {row}, {column}"))
+    return tab
+
+
+def a_long_sum_keeps_each_sign_with_its_digit(browser):
+    tab = open_with_lasso(browser, "priory-2", 3)
+    assert tab.evaluate("document.querySelector('.reckoning small').innerText") == "−2 − 3 − 1 + 3 + 0 + 3 − 2 + 3 − 3"
+    assert tab.evaluate("document.querySelector('.reckoning dd').innerText") == "−2"
+    expect_no_line_to_end_in_a_sign(tab, 1280, 800)
+    expect_no_line_to_end_in_a_sign(open_with_lasso(browser, "labyrinth-1", 6), 360, 740)
+
+
 TESTS = [
     a_broken_clue_is_not_struck_out,
     every_clue_flight_and_mark_answers_for_itself,
+    a_long_sum_keeps_each_sign_with_its_digit,
 ]
 
 for test in TESTS:
