@@ -87,10 +87,18 @@ def a_long_sum_keeps_each_sign_with_its_digit(browser):
     expect_no_line_to_end_in_a_sign(open_with_lasso(browser, "labyrinth-1", 6), 360, 740)
 
 
+def no_note_ends_a_line_in_a_sign_at_any_width(browser):
+    for level, side in [(f"lesson-{n}", 1) for n in range(1, 6)] + [("labyrinth-2", 6)]:
+        tab = open_with_lasso(browser, level, side)
+        for width in range(320, 640, 8):
+            expect_no_line_to_end_in_a_sign(tab, width, 740)
+
+
 TESTS = [
     a_broken_clue_is_not_struck_out,
     every_clue_flight_and_mark_answers_for_itself,
     a_long_sum_keeps_each_sign_with_its_digit,
+    no_note_ends_a_line_in_a_sign_at_any_width,
 ]
 
 for test in TESTS:
