@@ -9,18 +9,15 @@ pub fn signed(number: Int) -> Text {
   if number > 0 { "+{number}" } else if number < 0 { "−{-number}" } else { "0" }
 }
 
-// Such as "3 + 0 − 2".
-pub fn sum_of(numbers: [Int]) -> Text {
-  var sum = ""
-  for i, number in numbers {
-    sign = if number < 0 { "−" } else if i > 0 { "+" } else { "" }
-    sum.add(if i > 0 { " {sign} {number.abs()}" } else { "{sign}{number.abs()}" })
-  }
-
-  sum
+// The terms of a sum, each with its sign.
+pub fn terms_of(numbers: [Int]) -> List<Text> {
+  List.filled_by(numbers.size, i => {
+    sign = if numbers[i] < 0 { "−" } else if i > 0 { "+" } else { "" }
+    if i > 0 { "{sign} {numbers[i].abs()}" } else { "{sign}{numbers[i].abs()}" }
+  })
 }
 
-expect sum_of([-3, 0, -2, 4]) == "−3 + 0 − 2 + 4"
+expect terms_of([-3, 0, -2, 4]) == ["−3", "+ 0", "− 2", "+ 4"]
 
 // What a screen reader says of a place. Rows and columns count from 1.
 pub fn describe(plan: Plan, stairs: Stairs, place: Place) -> Text {

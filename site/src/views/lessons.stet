@@ -28,7 +28,7 @@ const lessons: List<Lesson> = [
   },
   Lesson {
     title: "The lasso",
-    idea: "Neither court settles anything alone. But the flight between them cancels out, so a lap round both must gain 3 + 3, and it has only six flights.",
+    idea: "Neither court settles anything alone. But the flight between them cancels out, so a lap round both must gain 3 +\u{a0}3, and it has only six flights.",
     advice: "Drag from one clue to the other to lasso them. Then see what’s left for the flight in the middle.",
   },
   Lesson {

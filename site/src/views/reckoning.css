@@ -9,6 +9,7 @@ dl > div { display: flex; align-items: baseline; justify-content: space-between;
 dl > div:last-child { padding-top: 0.3rem; border-top: 1px solid var(--border) }
 dt { margin: 0; color: var(--foreground); font-size: 1em; font-weight: 400 }
 dt small { margin-left: 0.6rem; color: var(--muted-foreground) }
+.term { white-space: nowrap }
 dd { margin: 0; font: 600 1.3rem var(--font-heading) }
 .reckoning .verdict { color: var(--cord) }
 

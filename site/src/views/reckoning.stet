@@ -2,7 +2,7 @@
 import icons { Icon }
 import ../game
 import ../rules/stairs { Slope }
-import ../words { signed, sum_of }
+import ../words { signed, terms_of }
 
 pub view Reckoning() {
   live clues = game.lasso.courts.map(court => Int(game.plan.clue(court)))
@@ -18,7 +18,15 @@ pub view Reckoning() {
     <dl>
       <div>
         <dt>
-          "Clues inside" if @clues.size > 1 { <small>{sum_of(@clues)}</small> }
+          "Clues inside"
+          if @clues.size > 1 {
+            <small>
+              for i, term in terms_of(@clues) key i {
+                if i > 0 { " " }
+                <span class="term">{term}</span>
+              }
+            </small>
+          }
         </dt>
         <dd>{signed(game.sums.total)}</dd>
       </div>
