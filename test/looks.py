@@ -10,6 +10,7 @@ SITE = serve_site()
 
 
 def style(tab, selector, *names):
+    tab.evaluate("document.getAnimations().forEach(change => change.cancel())")
     computed = f"getComputedStyle(document.querySelector({selector!r}))"
     return [tab.evaluate(f"{computed}.getPropertyValue({name!r})") for name in names]
 
@@ -94,11 +95,31 @@ def no_note_ends_a_line_in_a_sign_at_any_width(browser):
             expect_no_line_to_end_in_a_sign(tab, width, 740)
 
 
+FOCUS = ["outline", "outline-offset"]
+CURRENT = ".levels [aria-current=true]"
+
+
+def open_the_book_by_keys(browser, level):
+    tab = Tab(browser, f"{SITE}/?puzzle={level}")
+    tab.press("Tab")
+    tab.press("Enter")
+    tab.expect(f"{CURRENT}:focus-visible")
+    return tab
+
+
+def the_current_level_shows_the_focus(browser):
+    tab = open_the_book_by_keys(browser, "priory-2")
+    focused = style(tab, CURRENT, *FOCUS)
+    tab.press("Tab")
+    assert style(tab, CURRENT, *FOCUS) != focused
+
+
 TESTS = [
     a_broken_clue_is_not_struck_out,
     every_clue_flight_and_mark_answers_for_itself,
     a_long_sum_keeps_each_sign_with_its_digit,
     no_note_ends_a_line_in_a_sign_at_any_width,
+    the_current_level_shows_the_focus,
 ]
 
 for test in TESTS:
