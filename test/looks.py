@@ -96,6 +96,7 @@ def no_note_ends_a_line_in_a_sign_at_any_width(browser):
 
 
 FOCUS = ["outline", "outline-offset"]
+STANDING = ["border", "box-shadow", "background-color"]
 CURRENT = ".levels [aria-current=true]"
 
 
@@ -114,12 +115,28 @@ def the_current_level_shows_the_focus(browser):
     assert style(tab, CURRENT, *FOCUS) != focused
 
 
+def the_focus_and_the_current_level_show_apart_however_far_it_has_got(browser):
+    saved = {"boards": {"lesson-1": "u...", "lesson-2": "d......"}, "solved": ["abbey-1", "abbey-2"]}
+    Tab(browser, SITE).evaluate(f"localStorage.progress = {json.dumps(saved)!r}")
+    neighbor = f"{CURRENT} + button"
+    for level, standing in [("priory-2", "new"), ("lesson-1", "begun"), ("abbey-1", "solved")]:
+        tab = open_the_book_by_keys(browser, level)
+        tab.expect(f"{CURRENT}.{standing} + .{standing}")
+        focused, unfocused = style(tab, CURRENT, *FOCUS), style(tab, neighbor, *FOCUS)
+        current = style(tab, CURRENT, *STANDING)
+        assert focused != unfocused and current != style(tab, neighbor, *STANDING), standing
+        tab.press("Tab")
+        assert (style(tab, neighbor, *FOCUS), style(tab, CURRENT, *FOCUS)) == (focused, unfocused), standing
+        assert style(tab, CURRENT, *STANDING) == current, standing
+
+
 TESTS = [
     a_broken_clue_is_not_struck_out,
     every_clue_flight_and_mark_answers_for_itself,
     a_long_sum_keeps_each_sign_with_its_digit,
     no_note_ends_a_line_in_a_sign_at_any_width,
     the_current_level_shows_the_focus,
+    the_focus_and_the_current_level_show_apart_however_far_it_has_got,
 ]
 
 for test in TESTS:
