@@ -8,7 +8,10 @@ h3 small, .score { color: var(--muted-foreground); font: 400 0.85rem var(--font-
 .levels button { min-width: 0; padding-inline: 0 }
 .levels .begun { box-shadow: inset 0 -3px var(--sunlit-wall) }
 .levels .solved { background: var(--gold); color: var(--ink) }
-.levels [aria-current="true"] { outline: 2px solid var(--foreground); outline-offset: 1px }
+
+/* The outline is left to the focus. */
+.levels [aria-current="true"] { border: 2px solid var(--foreground); font-weight: 700 }
+.levels .solved[aria-current="true"] { box-shadow: inset 0 0 0 2px var(--card) }
 
 @media (max-width: 32rem) {
   .levels { grid-template-columns: repeat(5, 1fr) }
