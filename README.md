@@ -1,17 +1,13 @@
 # Stairs That Never Add Up
 A logic puzzle about impossible staircases. Landings are joined by flights of stairs round a grid of courts, and each court's clue says how much higher you are after one clockwise lap of it. Set every flight as up, down or level, and the plan swings round into a building that can't exist, where monks climb for ever. There are five lessons and 80 puzzles, from 3 × 3 to 6 × 6.
 
-    stet run --watch    # serves it at http://127.0.0.1:8080
-    stet prove          # proves the claims
-    stet test           # runs the tests, of which the page's need Chromium
-    stet test --scripts # also runs those in test/, which need Python 3
-    stet release        # writes the site to site/dist
+    stet run --watch     # serves it at http://127.0.0.1:8080
+    stet prove           # proves the claims
+    stet test            # runs the tests, of which the page's need Chromium
+    stet test --scripts  # also runs those in test/, which need Python 3
+    stet release         # writes the site to site/dist
 
 It's written in Stet, whose pages are experimental. It has only been tried in Chromium.
-
-## Open questions for the owner
-- Should a reload at an address with no puzzle keep that tab's level? Putting the level in the address at the first move would do it, but a bookmark would then always open that level.
-- Should a mark's hint come before the smallest lasso, as it does in rule 5?
 
 ## How to play
 - **Tap a flight** to turn it: uphill one way, uphill the other, level, open. Or **drag along the walkways,** and they climb as you go. Arrows point uphill. A tap just beside a flight turns it too, but a drag from there is a lasso.
@@ -45,7 +41,7 @@ These hold for every input, in any call that returns. The claims are in site/src
 - Rule 5, on a board of any size. A hint calls a flight wrong if and only if there's one that is, and names such a one. Otherwise it's a mark, if any has an open flight. Otherwise it's a lasso, and no smaller set of courts forces a flight, whether or not they touch (puzzle.stet and search.stet, with the lemmas in rules/proofs).
 - The mark or the lasso that a hint shows is the reason for its move. Obeying that mark or pulling that lasso makes just that move, which sets at least one open flight and agrees with the answer (puzzle.stet).
 - A board that's recorded reads back with the same flights. Recording it leaves the other levels alone, never takes a level off the solved list, and adds this one just when it's told that it's solved (progress.stet and notation.stet). Telling it that, that no two levels share an id, and the JSON and storage beyond it, are only tested.
-- Merging two copies of the progress keeps the later of each board, the later choice of level, and just the wins that either has. A move is later than the board that it was made on, whatever the clock says, and choosing a level changes no board. The first build's save gives its wins, and its board for each level that has never been saved, and replaces no later play (progress.stet). That the page merges every copy that it meets is only tested.
+- Merging two copies of the progress keeps the later of each board, the later choice of level, and just the wins that either has. A move is later than the board that it was made on, whatever the clock says, and choosing a level changes no board. The first build's save gives its wins, and its board for each level that this build has never saved, and replaces no later play (progress.stet). That the page merges every copy that it meets is only tested.
 
 That the monks' route is a loop of built flights which gains height and never descends is checked on every call, and that check is proved to accept just such loops (circuit.stet).
 
@@ -55,8 +51,10 @@ That the monks' route is a loop of built flights which gains height and never de
 - That the page follows the rules above, including rule 7. Two tabs play at random on three levels of up to 3 × 3, with hints, lassos, undo, reloads and wins. After each step, both are compared with a plain version of the game (tests/random_play.tests). The games come from fixed seeds.
 - Rule 8. Some of the random games crash, and tests/recovery.tests has the awkward orders. test/killed_browser.py kills a real Chromium.
 - The drawing: that each flight is drawn at its own slope, that the rope joins up, and that the clues, signs, sums and monks on the page are the right ones.
+- That a tap on a clue, the middle of a flight or a mark acts on that very thing, on crooked boards too, and that a flight answers from 11 pixels away on a phone that's 360 wide (tests/aim.tests and test/looks.py).
+- That nothing crosses a clue, that no line of a note ends in a sign, and that the list of puzzles shows the focus and the current level apart.
 - That a pointer with no button down changes nothing, and that a player who uses keys always has the focus somewhere.
-- Clicks, drags, touches, keys, saves that cross, full or damaged storage, and the fit on a phone. The bells' notes are tested, but no test listens to them.
+- Clicks, drags, touches, keys, saves that cross, full or damaged storage, and the fit on a phone, upright or on its side. On a side smaller than 640 × 360, a lasso's figures may need scrolling to. The bells' notes are tested, but no test listens to them.
 
 ## What can still be lost
 - A move reaches the disk a moment after it's made, so a kill in that moment loses it.
@@ -72,7 +70,7 @@ That the monks' route is a loop of built flights which gains height and never de
 | drawing/ | Geometry, also with no vars or views. layout.stet explains how an impossible building is drawn with no gaps. |
 | game.stet, saves.stet, finale.stet, pointer.stet, keyboard.stet, focus.stet | The state, and the input that changes it. |
 | views/ | The markup, with a style sheet beside each file. |
-| tests/ | The page tests. |
+| tests/ | The page tests. The scripts that drive Chromium themselves are in test/, at the project's top. |
 
 The puzzles grow from seeds as they're opened. Saved games and links depend on their staying the same, so tests hold their fingerprints.
 
