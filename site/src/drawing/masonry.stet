@@ -113,8 +113,8 @@ pub fn opening(layout: Layout, court: Court) -> Text {
   polygon(corners)
 }
 
-// The strip on a walker's right, where a tap is still meant for the flight. Its ends are mitered, so
-// that those of a court's four flights don't overlap.
+// The strip on a walker's right, where a tap is still meant for the flight. Its ends are mitered,
+// so that those of a court's four flights don't overlap.
 pub fn verge(layout: Layout, walk: Walk) -> Text {
   span = Span.of(layout, walk.flight)
   (near, far) = (heading(walk).turned_right() * half_walkway, heading(walk).turned_right() * reach)

@@ -19,8 +19,15 @@ pub fn open_on_a_phone(address: Str, width: Int, height: Int) -> BrowserTab {
 pub fn visit_crooked_board(tab: BrowserTab, seed: Int) {
   var rng = random.new(seed), board = ""
   for flight in (Grid { rows: 6, columns: 6 }).flights() {
-    (line, step) = if flight.axis == :east { (flight.row, flight.column) } else { (flight.column, flight.row) }
-    board.add(["u", "d", "l"][if seed != 0 { rng.below(3) } else if step < 2 { line % 2 } else { 2 }])
+    (line, step) = if flight.axis == :east {
+      (flight.row, flight.column)
+    } else {
+      (flight.column, flight.row)
+    }
+
+    board.add(
+      ["u", "d", "l"][if seed != 0 { rng.below(3) } else if step < 2 { line % 2 } else { 2 }]
+    )
   }
 
   tab.store(:local, "progress", "\{\"boards\":\{\"labyrinth-1\":\"{board}\"}}", is_heard: false)

@@ -16,10 +16,10 @@ pub view Markings(plan: Plan, stairs: Stairs, layout: Layout, shows_laps: Bool) 
           <LapSign/>
         </g>
       }
-      if status == :broken { <circle class="fault" cx={center.x} cy={center.y} r="24"/> }
-      <text class="clue {status.name}" x={center.x} y={center.y}>
-        {signed(plan.clue(court))}
-      </text>
+      if status == :broken {
+        <circle class="fault" cx={center.x} cy={center.y} r="24"/>
+      }
+      <text class="clue {status.name}" x={center.x} y={center.y}>{signed(plan.clue(court))}</text>
     }
     for i, flight in plan.grid.flights() key i {
       slope = stairs.slope(flight.forward()) else continue
