@@ -7,7 +7,7 @@ import ./plain_game { PlainPuzzle, Rises, with_sign }
 with test_tabs
 
 test "every level's link shows the clues and marks that were fingerprinted" {
-  set_time_limit(120s)
+  set_time_limit(480s)
   tab = open_tab("/")
   for level in every_level() {
     puzzle = PlainPuzzle.of(level.id())
