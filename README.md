@@ -13,6 +13,7 @@ It's written in Stet, whose pages are experimental. It has only been tried in Ch
 - **Tap a flight** to turn it: uphill one way, uphill the other, level, open. Or **drag along the walkways,** and they climb as you go. Arrows point uphill. A tap just beside a flight turns it too, but a drag from there is a lasso.
 - **Tap a peak or a pit** to set its flights.
 - **Drag across courts,** or tap them, to lasso them and add up their clues. When the rope leaves its open flights no choice it goes taut, and one press sets them.
+- **Pencil,** or `P`, jots down a slope that an open flight can't have, and the flight then shows the two that are left. While it's on, a tap turns the jotting: can't climb east (or south), can't climb west (or north), can't be level, none. A drag rules out descending the way you go.
 - **Hint** shows what to do next. `?` lists the keys, and the whole game can be played by them. When a key's button goes away, the focus returns to the board.
 
 The browser keeps your progress, and an address such as `?puzzle=abbey-3` links to a puzzle. On a phone's side, the tools and notes go beside the board.
@@ -22,10 +23,13 @@ The browser keeps your progress, and an address such as `?puzzle=abbey-3` links 
 2. A puzzle is solved when every flight is set, each court's clockwise lap gains its clue, every flight descends from each peak, and every flight climbs from each pit.
 3. The gain round any lasso is the sum of the courts inside. A lasso is any set of courts, and the rope goes counterclockwise round a hole in it.
 4. Every puzzle has exactly one answer, which needs no guessing.
-5. A hint is the smallest lasso that forces a flight. The brief only says that hints prefer that, and two things come before it here: a flight that's wrong, and a mark whose flights are still open.
-6. A court, a mark or a rope is met when all of its flights are set and it holds, and broken when its open flights can't make it hold. A rope is taut when they have no choice. A broken clue has a dashed ring round it, and nothing on the plan crosses a clue.
-7. Each level's board is saved at every change, including an undo, and a level that was once solved stays on the solved list. Undo starts afresh after a reload, a change of level, or another tab's move on the same level. If two tabs move on one level at the same moment, the later board stands.
-8. The boards, the solved list and the last level played outlast a killed browser. What the first build saved comes along by itself. Wherever two copies of a board meet, the later one stands, and the first build's counts as older than any play in this one.
+5. A hint is the smallest lasso that forces a flight. The brief only says that hints prefer that, and three things come before it here: a flight that's wrong, then a jotting that shows and rules out its flight's answer, and then a mark whose flights are still open. Marks and lassos go by set flights alone, and a lasso's hint says so while any jotting shows.
+6. A court, a mark or a rope is met when all of its flights are set and it holds, and broken when its open flights can't make it hold. A rope is taut when they have no choice. A broken clue has a dashed ring round it, and nothing on the plan crosses a clue. Jottings count for none of this, nor for a lasso's three figures.
+7. A board is its flights and its jottings, so a level with only jottings is begun. Each level's board is saved at every change, including an undo, and a level that was once solved stays on the solved list. Undo starts afresh after a reload, a change of level, or another tab's move on the same level. If two tabs move on one level at the same moment, the later board stands.
+8. The boards, the solved list and the last level played outlast a killed browser. What the first build saved comes along by itself. Wherever two copies of a board meet, the later one stands, and the first build's counts as older than any play in this one. A board's flights and jottings always come from the same copy.
+9. A jotting rules out one of a flight's three slopes, and a flight has one at most. Setting the flight hides its jotting, which counts for nothing until the flight is open again. The page never jots by itself.
+10. The pencil changes only the jottings of open flights. A drag skips those that have one, and is undone in one step. Keys that tap or drag follow the pencil, those for level rule out level, and those that clear a flight rub out its jotting. Courts, marks and buttons take no notice of it. It's off after a reload or a change of level.
+11. When a slack rope has a jotting on an open flight, its verdict goes by every way to set its open flights that obeys their jottings and makes it add up. Either there's no way, or it offers just the flights that have the same slope in every way, or the jottings settle nothing yet. It never draws on the answer.
 
 An address with no puzzle in it opens the one that was last played or chosen in any tab, even on a reload.
 
