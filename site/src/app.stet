@@ -87,7 +87,7 @@ view Toolbar() {
     <button aria-disabled={not game.can_redo} on.click={game.go_forward()}>
       <Icon name={icons.redo_2}/>"Redo"
     </button>
-    <button aria-disabled={game.stairs.slopes.is_empty()} on.click={game.start_over()}>
+    <button aria-disabled={game.board.is_empty()} on.click={game.start_over()}>
       <Icon name={icons.eraser}/>"Start over"
     </button>
   </div>

@@ -1,13 +1,14 @@
-// The puzzle that's being played, and every way to change its stairs.
+// The puzzle that's being played, and every way to change its board.
 import router
 import extra/undo
+import ./rules/board { Board }
 import ./rules/deduction { Move, forced_by_lasso, obey_mark, play, tally }
 import ./rules/grid { Court, Flight, Landing, Walk }
 import ./rules/lasso { Lasso }
 import ./rules/levels { Level }
 import ./rules/place { Place }
 import ./rules/puzzle { Deduction, Hint }
-import ./rules/stairs { Slope, Stairs }
+import ./rules/stairs { Slope }
 import ./rules/status { tension_of }
 import ./saves
 
@@ -17,13 +18,14 @@ pub var level = @linked else saves.progress.latest()
 pub live puzzle = @level.puzzle()
 pub live plan = @puzzle.plan
 
-pub var stairs = saves.progress.stairs(@level, @plan.grid)
+pub var board = saves.progress.board(@level, @plan.grid)
+pub live stairs = @board.stairs
 pub var lasso = Lasso()
 
-var history = undo.History<Stairs>.new()
+var history = undo.History<Board>.new()
 
-// A hint is shown only for as long as the stairs and the lasso stay as it left them.
-data GivenHint { hint: Hint, stairs: Stairs, lasso: Lasso }
+// A hint is shown only for as long as the board and the lasso stay as it left them.
+data GivenHint { hint: Hint, board: Board, lasso: Lasso }
 
 var last_hint: GivenHint? = none
 
@@ -39,7 +41,7 @@ pub live tension = tension_of(@plan, @stairs, @lasso)
 pub live forced = forced_by_lasso(@plan, @stairs, @lasso)
 
 pub live hint: Hint? = if @last_hint is some(given)
-    and given.stairs == @stairs
+    and given.board == @board
     and given.lasso == @lasso {
   given.hint
 } else {
@@ -70,24 +72,29 @@ pub fn turn(flight: Flight, turns: Int) {
 }
 
 pub fn set(flight: Flight, slope: Slope?) {
-  var next = copy @stairs
-  if slope is some(chosen) { next.set(flight.forward(), chosen) } else { next.clear(flight) }
+  var next = copy @board
+  if slope is some(chosen) {
+    next.stairs.set(flight.forward(), chosen)
+  } else {
+    next.stairs.clear(flight)
+  }
+
   change_to(next)
 }
 
 pub fn extend_stroke(walk: Walk) {
   if @stairs.slope(walk) == :up { return }
-  if not @is_mid_stroke { @history.record(@stairs) }
+  if not @is_mid_stroke { @history.record(@board) }
   @is_mid_stroke = true
-  @stairs.set(walk, :up)
+  @board.stairs.set(walk, :up)
   save()
 }
 
 pub fn end_stroke() { @is_mid_stroke = false }
 
 fn obey(landing: Landing) {
-  var next = copy @stairs
-  obey_mark(@plan, edit next, landing)
+  var next = copy @board
+  obey_mark(@plan, edit next.stairs, landing)
   change_to(next)
 }
 
@@ -112,39 +119,39 @@ pub fn ask_for_hint() {
     Lasso()
   }
 
-  @last_hint = GivenHint { hint: found, stairs: @stairs, lasso: @lasso }
+  @last_hint = GivenHint { hint: found, board: @board, lasso: @lasso }
 }
 
 fn make(move: Move) {
-  var next = copy @stairs
-  play(edit next, move)
+  var next = copy @board
+  play(edit next.stairs, move)
   change_to(next)
 }
 
 pub fn start_over() {
-  if @stairs.slopes.is_empty() { return }
+  if @board.is_empty() { return }
   drop_lasso()
-  change_to(Stairs {})
+  change_to(Board {})
 }
 
 pub fn go_back() {
   end_stroke()
-  if @history.undo(edit @stairs) { save() }
+  if @history.undo(edit @board) { save() }
 }
 
 pub fn go_forward() {
-  if @history.redo(edit @stairs) { save() }
+  if @history.redo(edit @board) { save() }
 }
 
-fn change_to(next: Stairs) {
-  if next == @stairs { return }
+fn change_to(next: Board) {
+  if next == @board { return }
   end_stroke()
-  @history.record(@stairs)
-  @stairs = next
+  @history.record(@board)
+  @board = next
   save()
 }
 
-fn save() { saves.record(@level, @plan.grid, @stairs, @is_solved) }
+fn save() { saves.record(@level, @plan.grid, @board, @is_solved) }
 
 // Progress has come from elsewhere. After a crash, that's how this tab learns which level it should
 // have opened.
@@ -158,11 +165,11 @@ fn show(shown: Level) {
     drop_lasso()
     @last_hint = none
     @level = shown
-  } else if saves.progress.stairs(@level, @plan.grid) == @stairs {
+  } else if saves.progress.board(@level, @plan.grid) == @board {
     return
   }
 
   end_stroke()
   @history.clear()
-  @stairs = saves.progress.stairs(@level, @plan.grid)
+  @board = saves.progress.board(@level, @plan.grid)
 }

@@ -1,10 +1,10 @@
 // Keeps the player's progress in the browser, through a crash and the same in every tab.
 import storage
 import ./game
+import ./rules/board { Board }
 import ./rules/grid { Grid }
 import ./rules/levels { Level }
 import ./rules/progress { Progress }
-import ./rules/stairs { Stairs }
 
 // After a crash this opens as an old copy. The last one comes back a moment later, and replaces
 // whatever has been saved in between.
@@ -28,9 +28,9 @@ var is_saving = false
 
 task keep_the_first_builds_save { bring_along() }
 
-pub fn record(level: Level, grid: Grid, stairs: Stairs, is_solved: Bool) {
+pub fn record(level: Level, grid: Grid, board: Board, is_solved: Bool) {
   now = read_clock()
-  save(it => it.record(level, grid, stairs, is_solved, now))
+  save(it => it.record(level, grid, board, is_solved, now))
 }
 
 pub fn choose(level: Level) {

@@ -1,5 +1,6 @@
 // What the browser keeps between visits. Levels are named by their ids.
 import json { Json }
+import ./board { Board }
 import ./grid { Grid }
 import ./levels { Level, first_level }
 import ./notation { read_stairs, write_stairs }
@@ -21,18 +22,28 @@ pub data Progress {
   // A board that's started over keeps its time, so that an older copy can't bring it back.
   board_times: Map<Text, Time> = Map(),
   last_level_time: Time = never_played,
+
+  // These share their boards' times. They aren't in `boards`, so an older build can still read
+  // that.
+  jottings: Map<Text, Text> = Map(),
 }
 
 pub Progress is Json
 
 pub fn Progress.latest(self) -> Level { Level.from_id(@last_level) else first_level }
 
-pub fn Progress.stairs(self, level: Level, grid: Grid) -> Stairs {
-  read_stairs(grid, @boards.get(level.id()) else "")
+pub fn Progress.board(self, level: Level, grid: Grid) -> Board {
+  Board {
+    stairs: read_stairs(grid, @boards.get(level.id()) else ""),
+    ruled_out: read_stairs(grid, @jottings.get(level.id()) else ""),
+  }
 }
 
 pub fn Progress.has_solved(self, level: Level) -> Bool { @solved.has(level.id()) }
-pub fn Progress.has_begun(self, level: Level) -> Bool { @boards.has(level.id()) }
+
+pub fn Progress.has_begun(self, level: Level) -> Bool {
+  @boards.has(level.id()) or @jottings.has(level.id())
+}
 
 fn Progress.time_of(self, id: Str) -> Time { @board_times.get(id) else never_played }
 
@@ -57,13 +68,13 @@ pub fn Progress.record(
   edit self,
   level: Level,
   grid: Grid,
-  stairs: Stairs,
+  board: Board,
   is_solved: Bool,
   now: Int,
 ) {
   claim every id in old @solved { @solved.has(id) }
   claim @has_solved(level) == (is_solved or (old self).has_solved(level))
-  claim @has_begun(level) == not stairs.slopes.is_empty()
+  claim @has_begun(level) == not board.is_empty()
   claim @last_level == level.id()
 
   // Whatever the clock says, a move is later than the board that it was made on.
@@ -74,30 +85,40 @@ pub fn Progress.record(
   // What's saved for one level never ticks another, or touches its board.
   claim every other: Text {
     other == level.id()
-      or (@solved.has(other) == (old @solved).has(other)
-        and @boards.get(other) == (old @boards).get(other)
-        and @time_of(other) == (old self).time_of(other))
+      or (@solved.has(other) == (old @solved).has(other) and same_board(self, old self, other))
   }
 
-  // The board opens again as it was left.
+  // The board opens again as it was left, with even the jottings that are hidden.
   claim every flight in grid.flights() {
-    @stairs(level, grid).slopes.get(flight) == stairs.slopes.get(flight)
+    @board(level, grid).stairs.slopes.get(flight) == board.stairs.slopes.get(flight)
+  }
+
+  claim every flight in grid.flights() {
+    @board(level, grid).ruled_out.slopes.get(flight) == board.ruled_out.slopes.get(flight)
   }
 
   id = level.id()
-  if stairs.slopes.is_empty() {
-    @boards.swap_remove(id)
-  } else {
-    @boards[id] = write_stairs(grid, stairs)
-  }
-
+  write(edit @boards, id, grid, board.stairs)
+  write(edit @jottings, id, grid, board.ruled_out)
   if is_solved and not @solved.has(id) { @solved.push(id) }
   @board_times[id] = max(@next_time(now), @time_of(id) + 1)
   @choose(level, now)
 }
 
+fn write(edit texts: Map<Text, Text>, id: Str, grid: Grid, stairs: Stairs) {
+  if stairs.slopes.is_empty() {
+    texts.swap_remove(id)
+  } else {
+    texts[id] = write_stairs(grid, stairs)
+  }
+}
+
 spec fn same_board(a: Progress, b: Progress, id: Text) -> Bool {
-  a.boards.get(id) == b.boards.get(id) and a.time_of(id) == b.time_of(id)
+  same_contents(a, b, id) and a.time_of(id) == b.time_of(id)
+}
+
+spec fn same_contents(a: Progress, b: Progress, id: Text) -> Bool {
+  a.boards.get(id) == b.boards.get(id) and a.jottings.get(id) == b.jottings.get(id)
 }
 
 spec fn same_last_level(a: Progress, b: Progress) -> Bool {
@@ -110,8 +131,12 @@ pub fn Progress.merge(edit self, other: Progress) {
     @solved.has(id) == ((old @solved).has(id) or other.solved.has(id))
   }
 
+  // A board comes whole from one copy. Of two with the same time, one that has jottings stands.
   claim every id: Text {
-    if other.time_of(id) > (old self).time_of(id) {
+    if other.time_of(id) > (old self).time_of(id)
+        or (other.board_times.get(id) == (old self).time_of(id)
+          and other.jottings.has(id)
+          and not (old @jottings).has(id)) {
       same_board(self, other, id)
     } else {
       same_board(self, old self, id)
@@ -125,7 +150,7 @@ pub fn Progress.merge(edit self, other: Progress) {
   }
 
   for id, time in other.board_times {
-    if time > @time_of(id) { @copy_board(other, id, time) }
+    if time > @time_of(id) or @has_lost_jottings(other, id) { @copy_board(other, id, time) }
   }
 
   @add_wins(other)
@@ -133,6 +158,11 @@ pub fn Progress.merge(edit self, other: Progress) {
     @last_level = other.last_level
     @last_level_time = other.last_level_time
   }
+}
+
+// A tab that runs an older build drops every level's jottings when it saves, but keeps their times.
+fn Progress.has_lost_jottings(self, other: Progress, id: Str) -> Bool {
+  other.time_of(id) == @time_of(id) and other.jottings.has(id) and not @jottings.has(id)
 }
 
 // Takes in the first build's save. A tab that still runs that build may go on changing it, so
@@ -148,6 +178,11 @@ pub fn Progress.bring_along(edit self, untimed: Progress, seen: Progress) {
   }
 
   claim if old @last_level_time == never_played { @last_level == untimed.last_level }
+
+  // A board is taken whole, or not at all.
+  claim every id: Text {
+    same_board(self, old self, id) or same_contents(self, untimed, id)
+  }
 
   // Nothing comes back over later play, now or in a later merge.
   claim every id: Text {
@@ -167,7 +202,7 @@ pub fn Progress.bring_along(edit self, untimed: Progress, seen: Progress) {
   ids = untimed.boards.keys() + seen.boards.keys()
   for at, id in ids {
     invariant every other: Text {
-      same_board(self, old self, other) or @boards.get(other) == untimed.boards.get(other)
+      same_board(self, old self, other) or same_contents(self, untimed, other)
     }
 
     invariant every done in ids[..at] {
@@ -192,6 +227,12 @@ fn gives_way(time: Time, is_news: Bool) -> Bool {
 
 fn Progress.copy_board(edit self, other: Progress, id: Str, time: Time) {
   if other.boards.get(id) is some(board) { @boards[id] = board } else { @boards.swap_remove(id) }
+  if other.jottings.get(id) is some(text) {
+    @jottings[id] = text
+  } else {
+    @jottings.swap_remove(id)
+  }
+
   @board_times[id] = time
 }
 

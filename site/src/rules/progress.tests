@@ -1,13 +1,19 @@
 const one_court = Grid { rows: 1, columns: 1 }
 
+fn written(stairs: Str, ruled_out: Str) -> Board {
+  Board { stairs: read_stairs(one_court, stairs), ruled_out: read_stairs(one_court, ruled_out) }
+}
+
 test "the last board stands, whatever the clock did and in whichever order the copies meet" (
   clock: [i32],
   picks: [u8],
 ) {
   boards = ["u...", "....", "udud", "ud.l"]
+  jottings = ["....", "l..d", "u..."]
   var latest = Progress {}, copies = List<Progress>()
   for turn, now in clock {
-    latest.record(first_level, one_court, read_stairs(one_court, boards[turn % 4]), turn == 2, now)
+    board = written(boards[turn % 4], jottings[turn % 3])
+    latest.record(first_level, one_court, board, turn == 2, now)
     copies.push(latest)
   }
 
@@ -18,4 +24,31 @@ test "the last board stands, whatever the clock did and in whichever order the c
 
   for other in reverse copies { merged.merge(other) }
   expect merged == latest
+}
+
+test "a board reads back with its jottings, hidden or not, and is begun if it has any" {
+  var progress = Progress {}
+  for (stairs, ruled_out, is_begun) in [
+    ("....", ".l..", true), ("ud..", "d.ul", true), ("ud..", "....", true), ("....", "....", false),
+  ] {
+    progress.record(first_level, one_court, written(stairs, ruled_out), false, 0)
+    expect progress.board(first_level, one_court) == written(stairs, ruled_out)
+    expect progress.has_begun(first_level) == is_begun
+  }
+}
+
+test "jottings that an older build dropped come back, but never onto a board that it moved on" {
+  var jotted = Progress {}
+  jotted.record(first_level, one_court, written("u...", ".l.."), false, 0)
+  var older = Progress { ..jotted, jottings: Map() }
+  has_moved = each(false, true)
+  if has_moved {
+    older.record(first_level, one_court, written("d...", "...."), false, 0)
+  }
+
+  for (first, second) in [(jotted, older), (older, jotted)] {
+    var merged = copy first
+    merged.merge(second)
+    expect merged == if has_moved { older } else { jotted }
+  }
 }
