@@ -50,7 +50,8 @@ main {
 .board { width: 100%; height: 100%; overflow: visible; user-select: none; -webkit-user-select: none; -webkit-tap-highlight-color: transparent }
 .board:not(:focus-visible) { outline: none }
 .board.playable { touch-action: none }
-.tools { grid-area: tools; display: flex; justify-content: center; gap: 0.5rem }
+.tools { grid-area: tools; display: flex; justify-content: center; gap: 0.5rem; container: tools / inline-size }
+.tools [aria-pressed="true"] { background: var(--gold); color: var(--ink) }
 
 aside { grid-area: panel; display: flex; flex-direction: column; gap: 0.75rem; overflow-y: auto }
 
@@ -102,7 +103,7 @@ dialog h2 { margin: 0; font: 500 1.5rem var(--font-heading) }
   .page > header { grid-area: header; gap: 0.2rem; padding: 0 }
   h1 { font-size: 1rem; line-height: 1.1 }
   main { display: contents }
-  .tools { align-items: center; gap: 0.3rem; container-type: inline-size }
+  .tools { align-items: center; gap: 0.3rem }
   .tools button { flex: 1 1 auto; max-width: none; padding-inline: 0.3rem }
   aside { gap: 0.25rem; width: auto; margin: 0 }
   .note { gap: 0.25rem; padding: 0.4rem 0.75rem }
@@ -110,8 +111,9 @@ dialog h2 { margin: 0; font: 500 1.5rem var(--font-heading) }
 
   /* A lesson or the legend scrolls by itself, so that a new hint never appears out of sight above it. */
   aside > .note { min-height: 5rem; overflow-y: auto }
+}
 
-  @container (max-width: 22rem) {
-    .tools svg { display: none }
-  }
+/* Five tools fit across a phone only with their icons above their names. */
+@container tools (max-width: 31rem) {
+  .tools button { flex-direction: column; gap: 0; min-width: 2.4rem; padding: 0; font-size: 0.85rem; line-height: 1.2 }
 }

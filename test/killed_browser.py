@@ -71,7 +71,7 @@ def the_first_builds_save_does_not_come_back(profile):
     with Browser(profile) as browser:
         tab = Tab(browser, SITE)
         tab.expect(labeled("Flight east from landing 1, 1: climbs west"))
-        tab.click(".tools > :last-child")
+        tab.click(".tools > :nth-child(4)")
         time.sleep(3)
     with Browser(profile) as browser:
         for _ in range(2):

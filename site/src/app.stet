@@ -90,5 +90,8 @@ view Toolbar() {
     <button aria-disabled={game.board.is_empty()} on.click={game.start_over()}>
       <Icon name={icons.eraser}/>"Start over"
     </button>
+    <button aria-pressed={game.is_pencil_on} on.click={game.toggle_pencil()}>
+      <Icon name={icons.pencil}/>"Pencil"
+    </button>
   </div>
 }

@@ -3,10 +3,11 @@ import widgets/shortcuts { Command }
 import ./game
 import ./sheets
 
-pub type Action = hint | pull_lasso | undo | redo | drop_lasso | help
+pub type Action = hint | pencil | pull_lasso | undo | redo | drop_lasso | help
 
 pub const commands: List<Command<Action>> = [
   Command { id: :hint, label: "Hint", keys: "h" },
+  Command { id: :pencil, label: "Pencil on or off", keys: "p" },
   Command { id: :pull_lasso, label: "Set what the lasso forces", keys: "s" },
   Command { id: :drop_lasso, label: "Drop the lasso", keys: "escape" },
   Command { id: :undo, label: "Undo", keys: "mod+z" },
@@ -20,6 +21,7 @@ pub fn hear(key: KeyEvent) {
   chosen = @listener.press(key, commands) else return
   match chosen {
     :hint => game.ask_for_hint()
+    :pencil => if not key.repeat { game.toggle_pencil() }
     :pull_lasso => game.pull_lasso()
     :undo => game.go_back()
     :redo => game.go_forward()

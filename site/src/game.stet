@@ -21,6 +21,7 @@ pub live plan = @puzzle.plan
 pub var board = saves.progress.board(@level, @plan.grid)
 pub live stairs = @board.stairs
 pub var lasso = Lasso()
+pub var is_pencil_on = false
 
 var history = undo.History<Board>.new()
 
@@ -56,6 +57,8 @@ pub fn open(chosen: Level) {
   router.replace("?puzzle={chosen.id()}")
 }
 
+pub fn toggle_pencil() { @is_pencil_on = not @is_pencil_on }
+
 // What a click does.
 pub fn activate(place: Place) {
   match place {
@@ -65,10 +68,22 @@ pub fn activate(place: Place) {
   }
 }
 
-// Moves a flight on to its next slope, or back to the one before if `turns` is -1.
+// Moves a flight or its jotting on to the next slope, or back to the one before if `turns` is -1.
 pub fn turn(flight: Flight, turns: Int) {
-  now = slopes_in_turn.find(@stairs.slope(flight.forward())) else panic("every slope is listed")
-  set(flight, slopes_in_turn[(now + turns).floor_mod(slopes_in_turn.size)])
+  walk = flight.forward()
+  slope = if @is_pencil_on { @board.jotting(walk) } else { @stairs.slope(walk) }
+  now = slopes_in_turn.find(slope) else panic("every slope is listed")
+  set_or_jot(flight, slopes_in_turn[(now + turns).floor_mod(slopes_in_turn.size)])
+}
+
+pub fn set_or_jot(flight: Flight, slope: Slope?) {
+  if @is_pencil_on { jot(flight, slope) } else { set(flight, slope) }
+}
+
+pub fn jot(flight: Flight, slope: Slope?) {
+  var next = copy @board
+  next.jot(flight.forward(), slope)
+  change_to(next)
 }
 
 pub fn set(flight: Flight, slope: Slope?) {
@@ -82,11 +97,26 @@ pub fn set(flight: Flight, slope: Slope?) {
   change_to(next)
 }
 
+// What a drag along just this flight does.
+pub fn drag_along(walk: Walk) { change_to(dragged_along(walk)) }
+
+fn dragged_along(walk: Walk) -> Board {
+  var next = copy @board
+  if not @is_pencil_on {
+    next.stairs.set(walk, :up)
+  } else if next.jotting(walk) is none {
+    next.jot(walk, :down)
+  }
+
+  next
+}
+
 pub fn extend_stroke(walk: Walk) {
-  if @stairs.slope(walk) == :up { return }
+  next = dragged_along(walk)
+  if next == @board { return }
   if not @is_mid_stroke { @history.record(@board) }
   @is_mid_stroke = true
-  @board.stairs.set(walk, :up)
+  @board = next
   save()
 }
 
@@ -164,6 +194,7 @@ fn show(shown: Level) {
   if shown != @level {
     drop_lasso()
     @last_hint = none
+    @is_pencil_on = false
     @level = shown
   } else if saves.progress.board(@level, @plan.grid) == @board {
     return

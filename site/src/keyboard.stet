@@ -1,5 +1,6 @@
 // Playing without a pointer. One place on the board has the cursor, and the keys act on that.
 import ./game
+import ./rules/grid { Walk }
 import ./rules/place { Direction, Place }
 
 // Returns where the cursor goes, or none if the key isn't one of the board's.
@@ -13,8 +14,8 @@ pub fn press(cursor: Place, key: KeyEvent) -> Place? {
   match (key.key, cursor) {
     // A key that's held may have been meant for a button, which has since passed the focus here.
     ("Enter" | " ", _) => if not key.repeat { game.activate(cursor) }
-    ("0" | "=", :flight(flight)) => game.set(flight, :level)
-    ("Backspace" | "Delete", :flight(flight)) => game.set(flight, none)
+    ("0" | "=", :flight(flight)) => game.set_or_jot(flight, :level)
+    ("Backspace" | "Delete", :flight(flight)) => game.set_or_jot(flight, none)
     else => return none
   }
 
@@ -25,7 +26,7 @@ pub fn press(cursor: Place, key: KeyEvent) -> Place? {
 fn sweep(cursor: Place, direction: Direction) -> Place? {
   if cursor is :flight(flight) {
     if flight.axis == direction.axis {
-      game.set(flight, if direction.is_forward { :up } else { :down })
+      game.drag_along(Walk { flight, is_forward: direction.is_forward })
     }
 
     return none

@@ -1,8 +1,8 @@
 // How the page puts numbers and places into words.
-import ./rules/grid { Flight, Landing }
+import ./rules/board { Board }
+import ./rules/grid { Axis, Flight, Landing }
 import ./rules/place { Place }
 import ./rules/plan { Plan }
-import ./rules/stairs { Stairs }
 import ./rules/status { Status, court_status, mark_status }
 
 pub fn signed(number: Int) -> Text {
@@ -20,29 +20,38 @@ pub fn terms_of(numbers: [Int]) -> List<Text> {
 expect terms_of([-3, 0, -2, 4]) == ["−3", "+ 0", "− 2", "+ 4"]
 
 // What a screen reader says of a place. Rows and columns count from 1.
-pub fn describe(plan: Plan, stairs: Stairs, place: Place) -> Text {
+pub fn describe(plan: Plan, board: Board, place: Place) -> Text {
   match place {
-    :flight(flight) => "Flight {flight.axis.name} from landing {position(flight.start())}: {slope_of(stairs, flight)}"
+    :flight(flight) =>
+      "Flight {flight.axis.name} from landing {position(flight.start())}: {slope_of(board, flight)}"
     :court(court) => {
-      status = remark(court_status(plan, stairs, court))
+      status = remark(court_status(plan, board.stairs, court))
       "Court {court.row + 1}, {court.column + 1}: clue {signed(plan.clue(court))}{status}"
     }
     :landing(landing) => {
       mark = plan.marks.get(landing) else return "Landing {position(landing)}"
-      "Landing {position(landing)}: {mark.name}{remark(mark_status(plan, stairs, landing))}"
+      "Landing {position(landing)}: {mark.name}{remark(mark_status(plan, board.stairs, landing))}"
     }
   }
 }
 
 fn position(landing: Landing) -> Text { "{landing.row + 1}, {landing.column + 1}" }
 
-fn slope_of(stairs: Stairs, flight: Flight) -> Str {
-  match stairs.slope(flight.forward()) {
-    none => "open"
-    some(:level) => "level"
-    some(:up) => if flight.axis == :east { "climbs east" } else { "climbs south" }
-    some(:down) => if flight.axis == :east { "climbs west" } else { "climbs north" }
+fn slope_of(board: Board, flight: Flight) -> Text {
+  match (board.stairs.slope(flight.forward()), board.jotting(flight.forward())) {
+    (some(:level), _) => "level"
+    (some(tilted), _) => "climbs {uphill(flight.axis, tilted == :up)}"
+    (none, some(:level)) => "open, can’t be level"
+    (none, some(tilted)) => "open, can’t climb {uphill(flight.axis, tilted == :up)}"
+    (none, none) => "open"
   }
+}
+
+table uphill(axis: Axis, is_forward: Bool) -> Str {
+  :east  | true  => "east"
+  :east  | false => "west"
+  :south | true  => "south"
+  :south | false => "north"
 }
 
 table remark(status: Status) -> Str {

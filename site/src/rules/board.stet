@@ -1,5 +1,5 @@
 // All that a player has put on a level: the flights that are set, and what's jotted in pencil.
-import ./grid { Walk }
+import ./grid { Flight, Walk }
 import ./stairs { Slope, Stairs }
 
 // A jotting is the one slope that a flight can't have. Jottings are kept as a second set of stairs,
@@ -11,4 +11,21 @@ pub fn Board.is_empty(self) -> Bool { @stairs.slopes.is_empty() and @ruled_out.s
 // The jotting that shows. A flight that's set hides its jotting until it's open again.
 pub fn Board.jotting(self, walk: Walk) -> Slope? {
   if @stairs.is_open(walk.flight) { @ruled_out.slope(walk) } else { none }
+}
+
+// Rules out a slope for someone who walks this way, or rubs out the jotting if there's no slope.
+pub fn Board.jot(edit self, walk: Walk, slope: Slope?) {
+  claim identical(@stairs, old @stairs)
+  claim if @stairs.is_open(walk.flight) {
+    @jotting(walk) == slope
+  } else {
+    identical(self, old self)
+  }
+
+  claim every other: Flight {
+    other == walk.flight or @ruled_out.slopes.get(other) == (old @ruled_out).slopes.get(other)
+  }
+
+  if not @stairs.is_open(walk.flight) { return }
+  if slope is some(chosen) { @ruled_out.set(walk, chosen) } else { @ruled_out.clear(walk.flight) }
 }

@@ -1,15 +1,11 @@
 import test_tabs { BrowserTab, css, open_blank_tab, open_tab, wait }
 import ../drawing/layout { pitch }
 import ./helpers {
-  court, east_from, flights_set, landing, open_marks_lesson, solve_by_hints, south_from, state,
+  court, east_from, flights_set, landing, move_over, open_marks_lesson, solve_by_hints, south_from,
+  state,
 }
 
 with test_tabs
-
-fn move_over(tab: BrowserTab, place: Str) {
-  box = tab.bounding_box(place)
-  tab.point_at(place, box.width / 2.0, box.height / 2.0)
-}
 
 fn touch(tab: BrowserTab, place: Str, is_down: Bool, finger: Int = 1) {
   box = tab.bounding_box(place)

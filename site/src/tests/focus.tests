@@ -9,12 +9,13 @@ with test_tabs
 fn has_a_place(tab: BrowserTab) -> Bool { tab.count(css(":focus:not(:disabled)")) == 1 }
 
 const keys: List<Text> = [
-  "enter", "space", "escape", "h", "s", "ctrl+z", "ctrl+shift+z", "down", "shift+right",
+  "enter", "space", "escape", "h", "s", "ctrl+z", "ctrl+shift+z", "down", "shift+right", "p",
 ]
 
 const controls: List<Text> = [
   "aside .primary", "aside .primary", "aside .primary", ".reckoning .icon", ".choices :first-child",
   ".tools :nth-child(1)", ".tools :nth-child(2)", ".tools :nth-child(3)", ".tools :nth-child(4)",
+  ".tools :nth-child(5)",
 ]
 
 test "no key leaves the focus nowhere, whichever control it's pressed in" {

@@ -56,6 +56,45 @@ pub fn state(tab: BrowserTab, place: Str) -> Text {
 
 pub fn flights_set(tab: BrowserTab) -> Int { tab.count(css(".board .flight[data-slope]")) }
 
+pub fn move_over(tab: BrowserTab, place: Str) {
+  box = tab.bounding_box(place)
+  tab.point_at(place, box.width / 2.0, box.height / 2.0)
+}
+
+// One drag through these landings, each given by its row and column.
+pub fn drag_through(tab: BrowserTab, landings: [(Int, Int)]) {
+  for i, (row, column) in landings {
+    move_over(tab, landing(row, column))
+    if i == 0 { tab.pointer_down() }
+  }
+
+  tab.pointer_up()
+}
+
+pub fn is_pencil_on(tab: BrowserTab) -> Bool { tab.attribute("Pencil", "aria-pressed") == "true" }
+
+// Its clues are +3 and +3, and its answer climbs clockwise round a middle flight that's level.
+pub fn open_lesson_4_with_pencil() -> BrowserTab {
+  tab = open_tab("/?puzzle=lesson-4")
+  tab.click("Pencil")
+  tab
+}
+
+pub fn middle_flight() -> Text { south_from(1, 2) }
+
+// Clockwise from the top.
+pub fn sides_of(tab: BrowserTab, row: Int, column: Int) -> List<Text> {
+  [
+    east_from(row, column),
+    south_from(row, column + 1),
+    east_from(row + 1, column),
+    south_from(row, column),
+  ].map(side => state(tab, side))
+}
+
+// How many flights' labels give a jotting.
+pub fn jottings(tab: BrowserTab) -> Int { tab.count(css(".target[aria-label*='can’t']")) }
+
 // The label ends with how far the level has got, as in "Abbey 3, new".
 pub fn choose(tab: BrowserTab, label: Str) {
   tab.click(css("#choose"))

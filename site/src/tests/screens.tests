@@ -72,3 +72,34 @@ test "random clicks, keys and reloads don't make the page panic" {
   tab.set_frame_rate(4)
   tab.run_random_steps(50)
 }
+
+// The widths are the building's from when there were four tools.
+test "all five tools fit a phone either way up, and the building is no smaller for it" {
+  (width, height, building) = each(
+    (320, 568, 289.0),
+    (360, 740, 327.0),
+    (568, 320, 251.0),
+    (640, 360, 289.0),
+    (740, 360, 289.0),
+    (800, 360, 289.0),
+  )
+  tab = open_on_a_phone("/?puzzle=labyrinth-1", width, height)
+  tab.click("Pencil")
+  expect tab.bounding_box(css(".building")).width >= building
+  expect is_in_sight(tab, "body", "#board", width, height)
+  expect is_in_sight(tab, ".tools", "button", width, height)
+  expect not tab.overflows_horizontally(css("html, .tools, .tools button"))
+  tools = tab.bounding_boxes(css(".tools button"))
+  expect tools.size == 5 and tools.all(tool => min(tool.width, tool.height) >= 36.0)
+}
+
+test "the tools fit in one row at every width, up to a laptop's" {
+  tab = open_tab("/?puzzle=lesson-2")
+  for height in [360, 740] {
+    for width in (if height == 360 { 568 } else { 320 })..1024 by 12 {
+      tab.resize(width, height)
+      expect is_in_sight(tab, ".tools", "button", width, height)
+      expect not tab.overflows_horizontally(css("html, .tools button"))
+    }
+  }
+}
