@@ -14,9 +14,9 @@ pub fn open_on_a_phone(address: Str, width: Int, height: Int) -> BrowserTab {
   tab
 }
 
-// Loads Labyrinth 1 with every flight set, which pushes its courts out of shape. Seed 0 gives the
+// A 6 × 6 board with every flight set, which pushes its courts out of shape. Seed 0 gives the
 // narrowest and the widest courts that there can be.
-pub fn visit_crooked_board(tab: BrowserTab, seed: Int) {
+pub fn crooked_board(seed: Int) -> Text {
   var rng = random.new(seed), board = ""
   for flight in (Grid { rows: 6, columns: 6 }).flights() {
     (line, step) = if flight.axis == :east {
@@ -30,9 +30,25 @@ pub fn visit_crooked_board(tab: BrowserTab, seed: Int) {
     )
   }
 
+  board
+}
+
+pub fn visit_crooked_board(tab: BrowserTab, seed: Int) {
+  board = crooked_board(seed)
   tab.store(:local, "progress", "\{\"boards\":\{\"labyrinth-1\":\"{board}\"}}", is_heard: false)
   tab.visit("/?puzzle=labyrinth-1")
   expect flights_set(tab) == 84
+}
+
+// Loads Labyrinth 1 with these flights and jottings, which are written as they're saved.
+pub fn visit_jotted_board(tab: BrowserTab, flights: Str, ruled_out: Str) {
+  saved = `{"boards":{"labyrinth-1":"`
+    + flights
+    + `"},"jottings":{"labyrinth-1":"`
+    + ruled_out
+    + `"},"board_times":{"labyrinth-1":1799000000000}}`
+  tab.store(:unsent, "timed-progress", saved, is_heard: false)
+  tab.visit("/?puzzle=labyrinth-1")
 }
 
 pub fn east_from(row: Int, column: Int) -> Text {

@@ -1,8 +1,8 @@
 // These read the drawing itself, and check that each thing is where it belongs.
 import test_tabs { BoundingBox, BrowserTab, css, open_tab, wait }
 import ./helpers {
-  court, east_from, landing, open_marks_lesson, solve_by_hints, south_from, state,
-  visit_crooked_board,
+  court, crooked_board, east_from, landing, open_lesson_4_with_pencil, open_marks_lesson,
+  open_on_a_phone, solve_by_hints, south_from, state, visit_crooked_board, visit_jotted_board,
 }
 
 with test_tabs
@@ -63,6 +63,42 @@ test "nothing is drawn over a clue, whatever the shape of its court" {
     }
 
     tab.press("escape")
+  }
+}
+
+test "a jotting shows the two slopes that are left, each arrow at the end that it points to" {
+  tab = open_lesson_4_with_pencil()
+  flight = each(east_from(2, 2), south_from(1, 2))
+
+  // Each is whether an arrow points east or south, and how many level signs there are.
+  turns: List<(List<Bool>, Int)> = [([false], 1), ([true], 1), ([false, true], 0)]
+  for (arrows, levels) in turns {
+    tab.click(flight)
+    expect is_on(tab, css("#board .jotting"), flight) and tab.count(css("#board .sign")) == 0
+    middle = diagonal(tab.bounding_box(css("#board .jotting")))
+    expect tab.bounding_boxes(css("#board .may-climb")).map(box => diagonal(box) > middle) == arrows
+    expect tab.count(css("#board .may-be-level")) == levels
+  }
+
+  tab.click("Pencil")
+  tab.click(flight)
+  expect tab.count(css("#board .jotting")) == 0 and tab.count(css("#board .sign")) == 1
+}
+
+// This grows as a box's center goes east or south.
+fn diagonal(box: BoundingBox) -> F64 { box.x + box.y + (box.width + box.height) / 2.0 }
+
+test "on a phone, jottings are large enough to read, and cross no clue or mark" {
+  tab = open_on_a_phone("/", 360, 740)
+
+  // An open flight lies just as a level one does, so the courts are as crooked as ever.
+  flights = crooked_board(each(0..4)).replace("l", ".")
+  visit_jotted_board(tab, flights, "udl".repeat(28))
+  drawn = tab.bounding_boxes(css("#board .jotting"))
+  expect drawn.size == flights.bytes.count(letter => letter == '.')
+  expect drawn.all(box => max(box.width, box.height) >= 20.0 and min(box.width, box.height) >= 8.0)
+  for clue in tab.bounding_boxes(css("#board :is(.clue, .mark)")) {
+    expect drawn.filter(box => box.overlaps(clue)) == []
   }
 }
 

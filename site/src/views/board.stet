@@ -63,7 +63,7 @@ pub view Board() {
       <Building plan={game.plan} stairs={game.stairs} layout={@layout}/>
       <Markings
         plan={game.plan}
-        stairs={game.stairs}
+        board={game.board}
         layout={@layout}
         shows_laps={game.level.wing == :lesson}
       />

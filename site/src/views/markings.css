@@ -13,6 +13,9 @@
 .uphill { fill: var(--ink); stroke: #fff7e2; stroke-width: 2.5; stroke-linejoin: round; paint-order: stroke }
 .level { stroke: var(--ink); stroke-width: 3; stroke-linecap: round }
 
+.may-climb { fill: #dbe6ff }
+.may-be-level { stroke: #dbe6ff; stroke-width: 4; stroke-linecap: round }
+
 .peak { fill: #f2a72e; stroke: var(--ink); stroke-width: 2 }
 .star { fill: #fffbea }
 .pit { fill: #4aa3dc; stroke: var(--ink); stroke-width: 2 }

@@ -1,16 +1,18 @@
-// What's painted on the building: its clues, its marks, and a sign on each flight that's set.
+// What's painted on the building: its clues, its marks, and a sign on each flight that's set or
+// has a jotting.
 import ../drawing/layout { Layout }
 import ../drawing/masonry { heading }
+import ../rules/board { Board }
 import ../rules/plan { Mark, Plan }
-import ../rules/stairs { Stairs }
+import ../rules/stairs { Slope }
 import ../rules/status { court_status, mark_status }
 import ../words { signed }
 
-pub view Markings(plan: Plan, stairs: Stairs, layout: Layout, shows_laps: Bool) {
+pub view Markings(plan: Plan, board: Board, layout: Layout, shows_laps: Bool) {
   <g class="markings" aria-hidden="true">
     for i, court in plan.grid.courts() key i {
       center = layout.center(court)
-      status = court_status(plan, stairs, court)
+      status = court_status(plan, board.stairs, court)
       if shows_laps {
         <g class="lap" transform="translate({center.svg()}) scale(1.65)">
           <LapSign/>
@@ -22,15 +24,22 @@ pub view Markings(plan: Plan, stairs: Stairs, layout: Layout, shows_laps: Bool) 
       <text class="clue {status.name}" x={center.x} y={center.y}>{signed(plan.clue(court))}</text>
     }
     for i, flight in plan.grid.flights() key i {
-      slope = stairs.slope(flight.forward()) else continue
+      slope = board.stairs.slope(flight.forward()) else continue
       way = heading(if slope == :down { flight.backward() } else { flight.forward() })
       <g class="sign" transform="translate({layout.middle(flight).svg()}) rotate({way.degrees()})">
         if slope == :level { <LevelSign/> } else { <UphillSign/> }
       </g>
     }
+    for i, flight in plan.grid.flights() key i {
+      ruled_out = board.jotting(flight.forward()) else continue
+      degrees = heading(flight.forward()).degrees()
+      <g transform="translate({layout.middle(flight).svg()}) rotate({degrees})">
+        <JottingSign ruled_out={ruled_out}/>
+      </g>
+    }
     for i, landing in plan.marks.keys() key i {
       <g
-        class="mark {mark_status(plan, stairs, landing).name}"
+        class="mark {mark_status(plan, board.stairs, landing).name}"
         transform="translate({layout.at(landing).svg()})"
       >
         <MarkSign mark={plan.marks[landing]}/>
@@ -48,6 +57,23 @@ pub view LapSign() {
 }
 
 pub view LevelSign() { <path class="level" d="M-9 -3.5H9M-9 3.5H9"/> }
+
+// The two slopes that are left for a flight that runs east, side by side. An arrow is at the end
+// that it points to.
+pub view JottingSign(ruled_out: Slope) {
+  <g class="jotting">
+    if ruled_out == :down {
+      <path class="may-be-level" d="M-22 -4.5H-6M-22 4.5H-6"/>
+    } else {
+      <path class="may-climb" d="M-4 -9.5L-24 0L-4 9.5L-8 0Z"/>
+    }
+    if ruled_out == :up {
+      <path class="may-be-level" d="M22 -4.5H6M22 4.5H6"/>
+    } else {
+      <path class="may-climb" d="M4 -9.5L24 0L4 9.5L8 0Z"/>
+    }
+  </g>
+}
 
 pub view MarkSign(mark: Mark) {
   match mark {
