@@ -2,14 +2,15 @@
 import router
 import extra/undo
 import ./rules/board { Board }
-import ./rules/deduction { Move, forced_by_lasso, obey_mark, play, tally }
+import ./rules/deduction { forced_by_lasso, obey_mark, play, tally }
 import ./rules/grid { Court, Flight, Landing, Walk }
 import ./rules/lasso { Lasso }
 import ./rules/levels { Level }
 import ./rules/place { Place }
 import ./rules/puzzle { Deduction, Hint }
-import ./rules/stairs { Slope }
+import ./rules/stairs { Slope, Stairs }
 import ./rules/status { tension_of }
+import ./rules/ways { outlook_of }
 import ./saves
 
 live linked = Level.from_id(router.query("puzzle") else "")
@@ -40,6 +41,8 @@ pub live can_redo = @history.can_redo()
 pub live sums = tally(@plan, @stairs, @lasso)
 pub live tension = tension_of(@plan, @stairs, @lasso)
 pub live forced = forced_by_lasso(@plan, @stairs, @lasso)
+pub live outlook = outlook_of(@plan, @board, @lasso)
+pub live settled = if @outlook is some(:settles(flights)) { flights } else { Stairs {} }
 
 pub live hint: Hint? = if @last_hint is some(given)
     and given.board == @board
@@ -135,9 +138,13 @@ fn toggle(court: Court) {
 pub fn throw_lasso(courts: [Court]) { @lasso = Lasso.of(courts) }
 pub fn drop_lasso() { @lasso = Lasso() }
 
-// Sets the flights that the lasso forces. It has nothing more to say after that, so it's dropped.
+// Sets the flights that the lasso forces, or that its jottings settle. It has nothing more to say
+// after that, so it's dropped.
 pub fn pull_lasso() {
-  make(@forced else return)
+  var next = copy @board
+  if @forced is some(move) { play(edit next.stairs, move) } else { next.stairs.set_all(@settled) }
+  if next == @board { return }
+  change_to(next)
   drop_lasso()
 }
 
@@ -150,12 +157,6 @@ pub fn ask_for_hint() {
   }
 
   @last_hint = GivenHint { hint: found, board: @board, lasso: @lasso }
-}
-
-fn make(move: Move) {
-  var next = copy @board
-  play(edit next.stairs, move)
-  change_to(next)
 }
 
 pub fn start_over() {

@@ -49,6 +49,15 @@ pub fn Stairs.set(edit self, walk: Walk, slope: Slope) {
   @slopes[walk.flight] = if walk.is_forward { slope } else { slope.opposite() }
 }
 
+pub fn Stairs.set_all(edit self, others: Stairs) {
+  claim every flight: Flight {
+    @slopes.get(flight)
+      == if others.is_open(flight) { (old @slopes).get(flight) } else { others.slopes.get(flight) }
+  }
+
+  for flight, slope in others.slopes { @slopes[flight] = slope }
+}
+
 pub fn Stairs.clear(edit self, flight: Flight) {
   claim @is_open(flight)
   claim every other: Flight {

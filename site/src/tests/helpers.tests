@@ -111,6 +111,11 @@ pub fn sides_of(tab: BrowserTab, row: Int, column: Int) -> List<Text> {
 // How many flights' labels give a jotting.
 pub fn jottings(tab: BrowserTab) -> Int { tab.count(css(".target[aria-label*='can’t']")) }
 
+// The clues' total, what has been gained, and what's left.
+pub fn figures(tab: BrowserTab) -> List<Text> { tab.texts(css(".reckoning dd")) }
+
+pub fn verdict(tab: BrowserTab) -> Text { tab.texts(css(".verdict")).join("") }
+
 // The label ends with how far the level has got, as in "Abbey 3, new".
 pub fn choose(tab: BrowserTab, label: Str) {
   tab.click(css("#choose"))

@@ -1,12 +1,9 @@
-import test_tabs { BrowserTab, css }
-import ./helpers { court, east_from, flights_set, landing, open_marks_lesson, south_from, state }
+import test_tabs { css }
+import ./helpers {
+  court, east_from, figures, flights_set, landing, open_marks_lesson, south_from, state, verdict,
+}
 
 with test_tabs
-
-// The clues' total, what has been gained, and what's left.
-fn figures(tab: BrowserTab) -> List<Text> { tab.texts(css(".reckoning dd")) }
-
-fn verdict(tab: BrowserTab) -> Text { tab.texts(css(".verdict")).join("") }
 
 test "a lasso adds its clues, and counts the flights on its rim but not those within" {
   tab = open_marks_lesson()

@@ -12,6 +12,7 @@ dt small { margin-left: 0.6rem; color: var(--muted-foreground) }
 .term { white-space: nowrap }
 dd { margin: 0; font: 600 1.3rem var(--font-heading) }
 .reckoning .verdict { color: var(--cord) }
+.verdict.no-way { --cord: #ff8fa1 }
 
 /* On a phone, the verdict and its button go first, where they're in sight along with the board. */
 @media (max-width: 56rem) {

@@ -2,11 +2,13 @@
 import icons { Icon }
 import ../game
 import ../rules/stairs { Slope }
+import ../rules/ways { Outlook }
 import ../words { signed, terms_of }
 
 pub view Reckoning() {
   live clues = game.lasso.courts.map(court => Int(game.plan.clue(court)))
   live open = game.sums.open.size
+  live offered = if game.forced is none { game.settled.slopes.size } else { @open }
 
   <section class="note reckoning {game.tension.name}">
     <header>
@@ -36,16 +38,17 @@ pub view Reckoning() {
         <dd>{signed(game.sums.missing())}</dd>
       </div>
     </dl>
-    <p class="verdict">{verdict(@open)}</p>
-    if game.forced is not none {
+    <p class="verdict" class.no-way={game.outlook == :no_way}>{verdict(@open)}</p>
+    if @offered > 0 {
       <button class="primary" on.click={game.pull_lasso()}>
-        if @open == 1 { "Set that flight" } else { "Set those {@open} flights" }
+        if @offered == 1 { "Set that flight" } else { "Set those {@offered} flights" }
       </button>
     }
   </section>
 }
 
 fn verdict(open: Int) -> Text {
+  if game.outlook is some(outlook) { return verdict_on_jottings(outlook) }
   if game.forced is some(move) {
     flights = if open == 1 { "Its last flight" } else { "Every open flight" }
     return "The rope is taut. {flights} must {duty(move.slope)}."
@@ -55,6 +58,21 @@ fn verdict(open: Int) -> Text {
     :hopeless => "This can’t add up. A flight along the rope must be wrong."
     :complete => "It all adds up."
     else => "The rope is slack, so it forces nothing yet. Try other courts."
+  }
+}
+
+fn verdict_on_jottings(outlook: Outlook) -> Text {
+  match outlook {
+    :no_way => "There’s no way to add up. A jotting or a flight along the rope is wrong."
+    :nothing_yet => "The jottings settle nothing yet."
+    :settles(flights) => {
+      slopes = game.sums.open.filter_map(walk => flights.slope(walk))
+      if slopes is [only] {
+        "The jottings settle the flight in gold. It must {duty(only)}."
+      } else {
+        "The jottings settle the flights in gold. Each shows what it must count."
+      }
+    }
   }
 }
 

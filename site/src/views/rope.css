@@ -9,3 +9,7 @@
 .direction { fill: var(--cord); stroke: var(--floor); stroke-width: 1.5 }
 .count circle { fill: var(--cord) }
 .count text { fill: #14162e; font-size: 11.5px; font-weight: 700; text-anchor: middle; dominant-baseline: central }
+
+/* What the jottings settle. The rope itself stays slack. */
+.settled { --cord: var(--gold) }
+.awaited.settled { fill: var(--gold); fill-opacity: 0.2; stroke-width: 5; stroke-linejoin: round }
