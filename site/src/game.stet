@@ -149,7 +149,7 @@ pub fn pull_lasso() {
 }
 
 pub fn ask_for_hint() {
-  found = @puzzle.hint(@stairs) else return
+  found = @puzzle.hint(@board) else return
   @lasso = if found is :deduction(Deduction { reason: :lasso(thrown), .. }) {
     thrown
   } else {

@@ -29,3 +29,20 @@ pub fn Board.jot(edit self, walk: Walk, slope: Slope?) {
   if not @stairs.is_open(walk.flight) { return }
   if slope is some(chosen) { @ruled_out.set(walk, chosen) } else { @ruled_out.clear(walk.flight) }
 }
+
+pub fn Board.shows_a_jotting(self) -> Bool {
+  claim result == any flight: Flight { @jotting(flight.forward()) is not none }
+
+  @ruled_out.slopes.any((flight, _) => @stairs.is_open(flight))
+}
+
+// The flight is open, and its jotting rules out the slope that it has in this answer.
+pub spec fn is_misjotted(board: Board, answer: Stairs, flight: Flight) -> Bool {
+  board.stairs.is_open(flight)
+    and board.ruled_out.slopes.has(flight)
+    and board.ruled_out.slopes.get(flight) == answer.slopes.get(flight)
+}
+
+pub spec fn keeps_jottings(board: Board, answer: Stairs) -> Bool {
+  every flight: Flight { not is_misjotted(board, answer, flight) }
+}

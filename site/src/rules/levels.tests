@@ -1,6 +1,7 @@
 import codec
 import random
 import sha256
+import ./board { Board }
 import ./circuit { highest_circuit }
 import ./deduction { play }
 import ./notation { write_stairs }
@@ -13,7 +14,10 @@ test "every level can be finished by hints, from a start where some flights are 
     puzzle = level.puzzle()
     for share_set in [0.0, 0.3] {
       var stairs = Stairs { slopes: puzzle.answer.slopes.filter((_, _) => rng.chance(share_set)) }
-      while puzzle.hint(stairs) is some(:deduction(deduction)) { play(edit stairs, deduction.move) }
+      while puzzle.hint(Board { stairs }) is some(:deduction(deduction)) {
+        play(edit stairs, deduction.move)
+      }
+
       expect stairs == puzzle.answer
     }
   }

@@ -1,4 +1,5 @@
 // The solver, and the puzzles that it vouches for.
+import ./board { Board, is_misjotted, keeps_jottings }
 import ./deduction {
   Move, forced_by_lasso, forced_by_mark, is_awaited, is_forced, is_played, is_taut,
   is_unfinished_mark, leads_to, obey_mark, play,
@@ -149,10 +150,13 @@ pub fn next_deduction(plan: Plan, stairs: Stairs, max_courts: Int) -> Deduction?
   Deduction { reason: :lasso(lasso), move }
 }
 
-pub type Hint = mistake(Flight) | deduction(Deduction)
+pub type Hint = mistake(Flight) | wrong_jotting(Flight) | deduction(Deduction)
 
-// Reasoning from a wrong flight would only mislead, so a mistake is pointed out first.
-pub fn Puzzle.hint(self, stairs: Stairs) -> Hint? {
+// Reasoning from a wrong flight or jotting would only mislead, so those are pointed out first.
+// Marks and lassos go by the set flights alone.
+pub fn Puzzle.hint(self, board: Board) -> Hint? {
+  spec stairs = board.stairs
+
   // There's always a hint, until the stairs are the answer.
   claim (result is none) == (leads_to(stairs, @answer) and leads_to(@answer, stairs))
   claim if result is some(:mistake(flight)) {
@@ -161,15 +165,21 @@ pub fn Puzzle.hint(self, stairs: Stairs) -> Hint? {
 
   claim (result is some(:mistake(_))) == not leads_to(stairs, @answer)
 
+  // A wrong jotting that shows is next, and a right or a hidden one is never blamed.
+  claim (result is some(:wrong_jotting(_)))
+    == (leads_to(stairs, @answer) and not keeps_jottings(board, @answer))
+  claim if result is some(:wrong_jotting(flight)) { is_misjotted(board, @answer, flight) }
+
   // Any other hint is given only if all is right so far, and taking it keeps all right.
   claim if result is some(:deduction(deduction)) {
     leads_to(stairs, @answer)
+      and keeps_jottings(board, @answer)
       and is_forced(@plan, stairs, deduction.move)
       and is_explained(@plan, stairs, deduction)
       and every walk in deduction.move.walks { @answer.slope(walk) == deduction.move.slope }
   }
 
-  claim if leads_to(stairs, @answer) {
+  claim if leads_to(stairs, @answer) and keeps_jottings(board, @answer) {
     (result is some(:deduction(Deduction { reason: :mark(_), .. })))
       == any landing: Landing { is_unfinished_mark(@plan, stairs, landing) }
   }
@@ -184,20 +194,27 @@ pub fn Puzzle.hint(self, stairs: Stairs) -> Hint? {
     }
   }
 
-  for flight, slope in stairs.slopes {
+  for flight, slope in board.stairs.slopes {
     if @answer.slopes.get(flight) != slope { return :mistake(flight) }
   }
 
-  :deduction(try next_deduction(@plan, stairs, largest_lasso))
+  for flight, slope in board.ruled_out.slopes {
+    if board.stairs.is_open(flight) and @answer.slopes.get(flight) == slope {
+      return :wrong_jotting(flight)
+    }
+  }
+
+  :deduction(try next_deduction(@plan, board.stairs, largest_lasso))
 }
 
 // Whoever presses a hint's button gets the hint's move, and is then nearer to the answer. These are
 // the calls that game.stet makes, which go by the reason alone. Only the prover uses this.
-pub fn taking_a_hint_helps(puzzle: Puzzle, stairs: Stairs) -> ProofOnly<Bool> {
+pub fn taking_a_hint_helps(puzzle: Puzzle, board: Board) -> ProofOnly<Bool> {
   claim result
 
+  stairs = board.stairs
   :deduction(deduction) =
-    (puzzle.hint(stairs) else return proof_only(true)) else return proof_only(true)
+    (puzzle.hint(board) else return proof_only(true)) else return proof_only(true)
   var after = copy stairs
   match deduction.reason {
     :mark(landing) => obey_mark(puzzle.plan, edit after, landing)

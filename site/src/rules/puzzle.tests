@@ -35,17 +35,33 @@ test "the solver accepts every pair of clues that has one answer" {
 test "a hint is the smallest lasso that works just now" {
   puzzle = two_threes()
   var stairs = Stairs {}
-  expect puzzle.hint(stairs) is some(:deduction(Deduction { reason: :lasso(both), .. }))
+  expect puzzle.hint(Board { stairs }) is some(:deduction(Deduction { reason: :lasso(both), .. }))
     and both.courts.size == 2
   stairs.set(south(0, 1).forward(), :level)
-  expect puzzle.hint(stairs) is some(:deduction(Deduction { reason: :lasso(one), .. }))
+  expect puzzle.hint(Board { stairs }) is some(:deduction(Deduction { reason: :lasso(one), .. }))
     and one.courts == [Court { row: 0, column: 0 }]
 }
 
 test "a hint points out a mistake, even one that breaks no clue yet" {
   var stairs = Stairs {}
   stairs.set(south(0, 1).forward(), :up)
-  expect two_threes().hint(stairs) == :mistake(south(0, 1))
+  expect two_threes().hint(Board { stairs }) == :mistake(south(0, 1))
 }
 
-test "a finished puzzle has no hint" { expect two_threes().hint(two_threes().answer) is none }
+test "a finished puzzle has no hint" {
+  expect two_threes().hint(Board { stairs: two_threes().answer }) is none
+}
+
+test "a jotting is blamed just when it shows and rules out its flight's answer" {
+  puzzle = two_threes()
+  for flight, right in puzzle.answer.slopes {
+    for slope in Slope.all {
+      var board = Board {}
+      board.jot(flight.forward(), slope)
+      expect puzzle.hint(board)
+        == if slope == right { some(Hint.wrong_jotting(flight)) } else { puzzle.hint(Board {}) }
+      board.stairs.set(flight.forward(), right)
+      expect puzzle.hint(board) == puzzle.hint(Board { stairs: board.stairs })
+    }
+  }
+}

@@ -1,4 +1,5 @@
 import random
+import ./board { Board }
 import ./deduction { forced_by_lasso, play }
 import ./grid { Grid }
 import ./levels { every_level }
@@ -107,7 +108,7 @@ test "on every level of the book, no set of courts smaller than a hint's forces 
     puzzle = level.puzzle()
     for share_set in [0.0, 0.1] {
       var stairs = Stairs { slopes: puzzle.answer.slopes.filter((_, _) => rng.chance(share_set)) }
-      while puzzle.hint(stairs) is some(:deduction(deduction)) {
+      while puzzle.hint(Board { stairs }) is some(:deduction(deduction)) {
         if deduction.reason is :lasso(lasso) {
           expect some_lasso_forces(puzzle.plan, stairs, lasso.courts.size)
           expect not some_lasso_forces(puzzle.plan, stairs, lasso.courts.size - 1)

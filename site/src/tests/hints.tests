@@ -1,5 +1,8 @@
 import test_tabs { css }
-import ./helpers { court, east_from, flights_set, landing, open_marks_lesson, state }
+import ./helpers {
+  court, drag_through, east_from, flights_set, landing, middle_flight, open_lesson_4_with_pencil,
+  open_marks_lesson, state,
+}
 
 with test_tabs
 
@@ -40,4 +43,58 @@ test "a hint rings a wrong flight, and offers to clear it" {
   tab.click("Clear that flight")
   expect state(tab, east_from(3, 2)) == "open" and flights_set(tab) == 3
   expect tab.count(css(".glow")) == 0
+}
+
+test "a wrong flight comes before a wrong jotting, and a lasso's hint leaves right ones aside" {
+  tab = open_lesson_4_with_pencil()
+  tab.right_click(middle_flight())
+  tab.click("Pencil")
+  tab.double_click(east_from(1, 1))
+  expect state(tab, east_from(1, 1)) == "climbs west"
+  for (flight, button) in [
+    (east_from(1, 1), "Clear that flight"),
+    (middle_flight(), "Rub out that jotting"),
+  ] {
+    tab.click("Hint")
+    (ring, place) = (tab.bounding_box(css(".glow.mistake")), tab.bounding_box(flight))
+    expect (ring.x + ring.width / 2.0 - place.x - place.width / 2.0).abs() < 2.0
+    expect (ring.y + ring.height / 2.0 - place.y - place.height / 2.0).abs() < 2.0
+    tab.click(button)
+    expect state(tab, flight) == "open" and tab.count(css(".glow")) == 0
+  }
+
+  tab.click("Pencil")
+  tab.double_click(middle_flight())
+  expect state(tab, middle_flight()) == "open, can’t climb north"
+  tab.click("Hint")
+  expect tab.texts(css(advice))
+    == ["All is right so far. With jottings left aside, this is the smallest lasso that works."]
+  expect tab.is_visible("Lasso round 2 courts") and tab.is_visible("Set those 6 flights")
+
+  // The next jotting is wrong, so the hint mustn't go on saying that all is right.
+  tab.click(middle_flight())
+  expect tab.count(css(advice)) == 0 and tab.is_visible("Lasso round 2 courts")
+}
+
+test "a jotting counts for nothing while its flight is set, and is back when that's open" {
+  tab = open_lesson_4_with_pencil()
+  tab.right_click(middle_flight())
+  tab.click("Pencil")
+  for _ in 0..3 { tab.click(middle_flight()) }
+  expect state(tab, middle_flight()) == "level" and tab.count(css("#board .jotting")) == 0
+  tab.click("Hint")
+  expect tab.is_visible("Lasso round 1 court")
+  expect tab.texts(css(advice))
+    == ["All is right so far. No smaller lasso than this one forces a flight."]
+
+  for expected in ["level", "open, can’t be level"] {
+    tab.click("Pencil")
+    tab.click(middle_flight())
+    expect state(tab, middle_flight()) == expected
+  }
+
+  expect tab.count(css("#board .jotting")) == 1
+  tab.right_click(middle_flight())
+  drag_through(tab, [(1, 1), (1, 3), (2, 3), (2, 1), (1, 1)])
+  expect tab.is_visible("On to Lesson 5") and tab.count(css("#board .jotting")) == 0
 }

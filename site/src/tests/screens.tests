@@ -1,5 +1,5 @@
 import test_tabs { BrowserTab, css, open_tab }
-import ./helpers { court, east_from, open_on_a_phone }
+import ./helpers { court, drag_through, east_from, open_on_a_phone }
 
 with test_tabs
 
@@ -66,6 +66,30 @@ test "on any phone's side, every kind of note is in sight beside the whole board
   expect is_in_sight(tab, "aside", ".reckoning", width, height)
 }
 
+test "so is every note on jottings" {
+  set_time_limit(120s)
+  (width, height) = each((800, 360), (640, 360))
+  tab = open_on_a_phone("/?puzzle=lesson-4", width, height)
+  tab.set_frame_rate(4)
+  tab.press("p")
+
+  // These give a wrong jotting, a lasso's hint, one flight that's settled, and then four.
+  for (place, keys) in [
+    (east_from(1, 1), "enter h"), (east_from(1, 1), "0 h"), (court(1, 2), "enter"),
+    (east_from(2, 1), "shift+right"),
+  ] {
+    for key in keys.split(' ') { tab.press_in(place, key) }
+    expect tab.count(css("aside .primary")) == 1
+    expect is_in_sight(tab, "aside", ".advice, .reckoning", width, height)
+  }
+
+  tab.visit("/?puzzle=labyrinth-1")
+  tab.press("p")
+  drag_through(tab, [(1, 1), (1, 7), (7, 7), (7, 1), (1, 1)])
+  for i in 0..36 { tab.press_in(court(i / 6 + 1, i % 6 + 1), "enter") }
+  expect tab.count(css(".no-way")) == 1 and is_in_sight(tab, "aside", ".reckoning", width, height)
+}
+
 test "random clicks, keys and reloads don't make the page panic" {
   set_time_limit(120s)
   tab = open_tab("/?puzzle=lesson-4")
@@ -94,6 +118,7 @@ test "all five tools fit a phone either way up, and the building is no smaller f
 }
 
 test "the tools fit in one row at every width, up to a laptop's" {
+  set_time_limit(120s)
   tab = open_tab("/?puzzle=lesson-2")
   for height in [360, 740] {
     for width in (if height == 360 { 568 } else { 320 })..1024 by 12 {

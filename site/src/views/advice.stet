@@ -11,6 +11,10 @@ pub view Advice(hint: Hint) {
         <p>"The flight that’s ringed in red is wrong, and anything built on it would be too."</p>
         <button class="primary" on.click={game.set(flight, none)}>"Clear that flight"</button>
       }
+      :wrong_jotting(flight) => {
+        <p>"The jotting that’s ringed in red is wrong. It rules out that flight’s true slope."</p>
+        <button class="primary" on.click={game.jot(flight, none)}>"Rub out that jotting"</button>
+      }
       :deduction(Deduction { reason: :mark(landing), move }) => {
         <p>
           if move.slope == :down {
@@ -24,7 +28,14 @@ pub view Advice(hint: Hint) {
         </button>
       }
       :deduction(Deduction { reason: :lasso(_), .. }) => {
-        <p>"All is right so far. No smaller lasso than this one forces a flight."</p>
+        <p>
+          "All is right so far. "
+          if game.board.shows_a_jotting() {
+            "With jottings left aside, this is the smallest lasso that works."
+          } else {
+            "No smaller lasso than this one forces a flight."
+          }
+        </p>
       }
     }
   </section>
@@ -33,7 +44,10 @@ pub view Advice(hint: Hint) {
 // A lasso needs no glow, since it becomes the player's own.
 pub view Glow(hint: Hint, layout: Layout) {
   match hint {
-    :mistake(flight) => <path class="glow mistake" d={Span.of(layout, flight).outline()}/>
+    :mistake(flight) | :wrong_jotting(flight) => <path
+      class="glow mistake"
+      d={Span.of(layout, flight).outline()}
+    />
     :deduction(Deduction { reason: :mark(landing), .. }) => {
       <path class="glow" d={square(layout.at(landing), half_walkway + 9.0)}/>
     }
