@@ -63,7 +63,7 @@ test "the fifth needs a lasso of three courts after its peak" {
 
 test "the help opens from its button or its key, and the board's keys do nothing behind it" {
   tab = open_tab("/?puzzle=cloister-1")
-  expect tab.count(css("aside .legend li")) == 6
+  expect tab.count(css("aside .legend li")) == 7
   tab.click(south_from(1, 1))
   tab.click("How to play")
   tab.press("ctrl+z")

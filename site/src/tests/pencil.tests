@@ -1,5 +1,5 @@
 // Making jottings, by pointer and by keys.
-import test_tabs { css }
+import test_tabs { css, open_tab }
 import ./helpers {
   choose, court, drag_through, east_from, flights_set, is_pencil_on, jottings, landing,
   middle_flight, open_lesson_4_with_pencil, open_marks_lesson, sides_of, south_from, state,
@@ -100,4 +100,13 @@ test "P is the pencil's key, and it's off after a reload or a change of level" {
   if each(true, false) { tab.reload() } else { choose(tab, "Lesson 4, new") }
   tab.press_in(south_from(1, 1), "enter")
   expect not is_pencil_on(tab) and flights_set(tab) == 1
+}
+
+test "the legend and How to play explain the pencil by a +3 court" {
+  tab = open_tab("/?puzzle=cloister-1")
+  expect tab.has_text(css("aside .legend li:has(.jotting)"), "No flight descends round a +3 court")
+  tab.click("How to play")
+  for words in ["drag clockwise round a +3 court", "0 rules out level", "Pencil on or off"] {
+    expect tab.has_text(css(".help"), words)
+  }
 }

@@ -3,7 +3,7 @@ import icons { Icon }
 import widgets/dialog { Dialog }
 import widgets/shortcuts
 import ../commands { commands }
-import ./markings { LapSign, LevelSign, MarkSign, UphillSign }
+import ./markings { JottingSign, LapSign, LevelSign, MarkSign, UphillSign }
 
 pub view Legend() {
   <ul class="legend">
@@ -24,6 +24,10 @@ pub view Legend() {
     <Entry words="Drag across courts to lasso them. A lap of the rope gains the sum of the clues inside.">
       <path class="cord" d="M-17 -17H17V1H1V17H-17Z"/>
     </Entry>
+    <Entry words="Pencil jots down a slope that a flight can’t have, and shows the two that are left. No flight descends round a +3 court, so each climbs or is level.">
+      <rect class="open" x="-19" y="-14" width="38" height="28" rx="3"/>
+      <g transform="scale(0.7)"><JottingSign ruled_out={:down}/></g>
+    </Entry>
   </ul>
 }
 
@@ -43,7 +47,15 @@ pub view Help(on.close) {
       "Set every flight so that every clue and mark holds. Each puzzle has one answer, and needs no guessing."
     </p>
     <div class="halves">
-      <Legend/>
+      <div>
+        <Legend/>
+        <h3>"Pencil"</h3>
+        <p>
+          "With Pencil on, tap an open flight to rule out uphill one way, uphill the other, level, or nothing. "
+          "A drag rules out descending as you go, so drag clockwise round a +3 court. "
+          "A lasso then offers any flights that your jottings settle."
+        </p>
+      </div>
       <div>
         <h3>"Mouse or finger"</h3>
         <p>
@@ -54,7 +66,7 @@ pub view Help(on.close) {
         <h3>"Keyboard"</h3>
         <p>
           "Tab to the board, and move with the arrows. Enter taps, and Shift with an arrow drags. "
-          "0 levels a flight, and Backspace clears it."
+          "0 levels a flight, and Backspace clears it. With Pencil on, 0 rules out level, and Backspace rubs out a jotting."
         </p>
         <shortcuts.Sheet commands={commands}/>
       </div>
