@@ -82,6 +82,29 @@ def the_first_builds_save_does_not_come_back(profile):
             tab.expect(labeled("Lesson 2, new"))
 
 
-for test in [play_outlasts_a_kill, a_move_before_the_recovery_stands, the_first_builds_save_does_not_come_back]:
+def jottings_outlast_a_kill(profile):
+    with Browser(profile) as browser:
+        tab = Tab(browser, f"{SITE}/?puzzle=priory-1")
+        tab.click(".tools > :last-child")
+        for column in (1, 2):
+            tab.click(labeled(f"Flight east from landing 1, {column}"))
+        time.sleep(3)
+    with Browser(profile) as browser:
+        tab = Tab(browser, SITE)
+        tab.expect(labeled("Choose a puzzle, now Priory 1"))
+        tab.expect("#board .jotting", 2)
+        tab.expect(".tools [aria-pressed=false]")
+        tab.click("#choose")
+        tab.expect(labeled("Priory 1, begun"))
+
+
+TESTS = [
+    play_outlasts_a_kill,
+    a_move_before_the_recovery_stands,
+    the_first_builds_save_does_not_come_back,
+    jottings_outlast_a_kill,
+]
+
+for test in TESTS:
     with tempfile.TemporaryDirectory(ignore_cleanup_errors=True) as folder:
         test(folder)

@@ -1,7 +1,8 @@
 // Copies of the progress that turn up late: the first build's, and the one that a crash took.
 import test_tabs { BrowserTab, css, open_blank_tab, open_tab, wait }
 import ./helpers {
-  Snapshot, choose, crash, east_from, flights_set, level_shown, recover, solve_by_hints, state,
+  Snapshot, choose, crash, east_from, flights_set, is_pencil_on, jottings, level_shown, recover,
+  solve_by_hints, state,
 }
 
 with test_tabs
@@ -132,4 +133,58 @@ test "another tab's play isn't taken for a recovery, and changes the level only 
   expect level_shown(idle) == "Lesson 1"
   idle.reload()
   expect level_shown(idle) == "Lesson 2"
+}
+
+test "a save from before the pencil opens as it was, and jottings outlast a crash" {
+  before = open_tab("/")
+  saved = `{"boards":{"lesson-1":"udud","cloister-1":"u.d.l..................."},`
+    + `"solved":["lesson-1"],"last_level":"cloister-1","last_level_time":1799000000001,`
+    + `"board_times":{"lesson-1":1799000000000,"cloister-1":1799000000001}}`
+  before.store(:unsent, "timed-progress", saved, is_heard: false)
+  before.reload()
+  expect [1, 2, 3].map(column => state(before, east_from(1, column)))
+    == ["climbs east", "climbs west", "level"]
+  expect flights_set(before) == 3 and jottings(before) == 0
+  choose(before, "Lesson 1, solved")
+  expect flights_set(before) == 4 and before.is_visible("On to Lesson 2")
+  on_disk = Snapshot.of(before)
+  choose(before, "Priory 1, new")
+  before.click("Pencil")
+  for column in [1, 2, 2] { turn(before, east_from(1, column)) }
+  latest = Snapshot.of(before)
+  crash(before, on_disk)
+
+  tab = open_tab("/")
+  recover(tab, latest)
+  expect level_shown(tab) == "Priory 1" and not is_pencil_on(tab)
+  expect book_has(tab, ["Priory 1, begun", "Cloister 1, begun", "Lesson 1, solved"])
+  second = open_tab("/")
+  expect jottings(tab) == 2 and jottings(second) == 2
+  for (button, first, next) in [
+    ("Start over", "open", "open"),
+    ("Undo", "open, can’t climb east", "open, can’t climb west"),
+  ] {
+    tab.click(button)
+    wait(1s)
+    for shown in [tab, second] {
+      expect state(shown, east_from(1, 1)) == first and state(shown, east_from(1, 2)) == next
+    }
+  }
+}
+
+test "a move that's made before the recovery isn't mixed with the recovered board" {
+  jots_first = each(true, false)
+  before = open_tab("/?puzzle=lesson-4")
+  if jots_first { before.click("Pencil") }
+  turn(before, east_from(1, 1))
+  latest = Snapshot.of(before)
+  crash(before, Snapshot {})
+  tab = open_tab("/?puzzle=lesson-4")
+  if not jots_first { tab.click("Pencil") }
+  turn(tab, east_from(1, 2))
+  recover(tab, latest)
+  for shown in [tab, open_tab("/")] {
+    expect state(shown, east_from(1, 1)) == "open"
+    expect (flights_set(shown), jottings(shown)) == if jots_first { (1, 0) } else { (0, 1) }
+  }
 }

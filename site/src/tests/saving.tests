@@ -2,8 +2,8 @@ import json
 import test_tabs { BrowserTab, TabStorageArea, css, open_blank_tab, open_tab, wait }
 import ../rules/progress { Progress }
 import ./helpers {
-  choose, court, east_from, flights_set, landing, level_shown, open_marks_lesson, solve_by_hints,
-  south_from, state,
+  choose, court, east_from, flights_set, jottings, landing, level_shown, open_marks_lesson,
+  solve_by_hints, south_from, state,
 }
 
 with test_tabs
@@ -115,6 +115,35 @@ test "so does one that has times" {
   expect level_shown(tab) == "Lesson 2" and flights_set(tab) == 2
   tab.click(css("#choose"))
   expect tab.is_visible("Abbey 2, solved") and tab.is_visible("Lesson 1, new")
+}
+
+test "and so does one that has jottings" {
+  tab = open_tab("/")
+  saved = `{"boards":{"lesson-4":"u......"},"jottings":{"lesson-4":"lu.d..l"},`
+    + `"board_times":{"lesson-4":1799000000000}}`
+  tab.store(:unsent, "timed-progress", saved, is_heard: false)
+  tab.visit("/?puzzle=lesson-4")
+  expect flights_set(tab) == 1 and jottings(tab) == 3
+  tab.press_in(east_from(1, 1), "backspace")
+  expect [east_from(1, 1), south_from(1, 1), south_from(1, 2)].map(flight => state(tab, flight))
+    == ["open, can’t be level", "open, can’t climb south", "open, can’t climb north"]
+}
+
+test "a tab from before the pencil takes the jottings only from the level that it moves on" {
+  tab = open_tab("/?puzzle=lesson-1")
+  tab.click("Pencil")
+  tab.press_in(east_from(1, 1), "enter")
+  moved_on = each("lesson-1", "lesson-2")
+  var saved = json.decode<Progress>(tab.stored(:unsent, "timed-progress") else panic("it saved"))
+  saved.jottings.clear()
+  saved.boards[moved_on] = if moved_on == "lesson-1" { "...u" } else { "......u" }
+  saved.board_times[moved_on] = saved.last_level_time + 1
+  tab.store(:unsent, "timed-progress", json.encode(saved))
+  wait(1s)
+  for shown in [tab, open_tab("/")] {
+    expect (flights_set(shown), jottings(shown))
+      == if moved_on == "lesson-1" { (1, 0) } else { (0, 1) }
+  }
 }
 
 test "a move keeps what another tab saved a moment before, which this one hasn't heard of yet" {
