@@ -12,6 +12,15 @@ pub data Edge { from: Spot, to: Spot }
 // What each flight that's set gains, from its north or west end.
 pub type Rises = Map<Edge, Int>
 
+// A jotting is what a flight can't gain.
+pub data PlainBoard { rises: Rises = Map(), jottings: Rises = Map() }
+
+pub fn PlainBoard.is_empty(self) -> Bool { @rises.size + @jottings.size == 0 }
+
+pub fn PlainBoard.showing(self) -> List<Edge> {
+  @jottings.keys().filter(edge => not @rises.has(edge))
+}
+
 pub data PlainPuzzle {
   title: Text,
   edges: List<Edge>,
@@ -90,6 +99,42 @@ pub fn PlainPuzzle.forced(self, rises: Rises, courts: [Spot]) -> Rises {
   Map.of(sums.open, edge => (edge, edge.sense(courts) * sums.left() / sums.open.size))
 }
 
+// What each open flight of the rope gains in some way that obeys the jottings and adds up. This is
+// none unless the rope is slack and has a jotting on an open flight.
+fn PlainPuzzle.choices(self, board: PlainBoard, courts: [Spot]) -> Map<Edge, List<Int>>? {
+  sums = @sums(board.rises, courts)
+  is_slack = sums.left().abs() < sums.open.size and @forced(board.rises, courts).is_empty()
+  if not (is_slack and sums.open.any(edge => board.jottings.has(edge))) { return none }
+
+  var choices = Map<Edge, List<Int>>()
+  for edge in sums.open {
+    var gains = Set.of([0])
+    for other in sums.open.filter(other => other != edge) {
+      var next = Set<Int>()
+      for gain in gains {
+        for rise in board.allowed(other) { next.add(gain + rise * other.sense(courts)) }
+      }
+
+      gains = next
+    }
+
+    choices[edge] =
+      board.allowed(edge).filter(rise => gains.has(sums.left() - rise * edge.sense(courts)))
+  }
+
+  choices
+}
+
+fn PlainBoard.allowed(self, edge: Edge) -> List<Int> {
+  [-1, 0, 1].filter(rise => @jottings.get(edge) != rise)
+}
+
+// What the lasso's button sets.
+pub fn PlainPuzzle.offered(self, board: PlainBoard, courts: [Spot]) -> Rises {
+  choices = @choices(board, courts) else return @forced(board.rises, courts)
+  Map.of(choices.keys().filter(edge => choices[edge].size == 1), edge => (edge, choices[edge][0]))
+}
+
 pub fn PlainPuzzle.flights_of_mark(self, mark: Spot) -> Rises {
   touching = @edges.filter(edge => edge.from == mark or edge.to == mark)
   Map.of(touching, edge => (edge, if edge.from == mark { @marks[mark] } else { -@marks[mark] }))
@@ -101,9 +146,14 @@ pub fn with_sign(number: Int) -> Text {
   if number > 0 { "+{number}" } else { "{number}".replace("-", "−") }
 }
 
-pub fn flight_state(rises: Rises, edge: Edge) -> Text {
-  match rises.get(edge) {
-    none => "open"
+pub fn flight_state(board: PlainBoard, edge: Edge) -> Text {
+  match board.rises.get(edge) {
+    none => match board.jottings.get(edge) {
+      none => "open"
+      some(0) => "open, can’t be level"
+      some(1) => if edge.runs_east() { "open, can’t climb east" } else { "open, can’t climb south" }
+      some(_) => if edge.runs_east() { "open, can’t climb west" } else { "open, can’t climb north" }
+    }
     some(0) => "level"
     some(1) => if edge.runs_east() { "climbs east" } else { "climbs south" }
     some(_) => if edge.runs_east() { "climbs west" } else { "climbs north" }
@@ -125,7 +175,14 @@ pub fn PlainPuzzle.mark_state(self, rises: Rises, mark: Spot) -> Text {
 }
 
 // How the verdict on a lasso begins.
-pub fn PlainPuzzle.verdict(self, rises: Rises, courts: [Spot]) -> Text {
+pub fn PlainPuzzle.verdict(self, board: PlainBoard, courts: [Spot]) -> Text {
+  if @choices(board, courts) is some(choices) {
+    if choices.any((_, left) => left.is_empty()) { return "There’s no way" }
+    if @offered(board, courts).is_empty() { return "The jottings settle nothing yet." }
+    return "The jottings settle the flight"
+  }
+
+  rises = board.rises
   sums = @sums(rises, courts)
   if sums.left().abs() > sums.open.size { return "This can’t add up." }
   if sums.open.is_empty() { return "It all adds up." }

@@ -2,9 +2,10 @@
 import random
 import test_tabs { BrowserTab, css, open_tab, wait }
 import ./helpers {
-  Snapshot, court, crash, east_from, flights_set, landing, level_shown, recover, south_from, state,
+  Snapshot, court, crash, east_from, flights_set, is_pencil_on, landing, level_shown, recover,
+  south_from, state,
 }
-import ./plain_game { Edge, PlainPuzzle, Rises, Spot, flight_state, with_sign }
+import ./plain_game { Edge, PlainBoard, PlainPuzzle, Rises, Spot, flight_state, with_sign }
 
 with test_tabs
 
@@ -16,6 +17,9 @@ type Step =
   | tap_flight(u8)
   | right_click_flight(u8)
   | climb(u8, is_forward: Bool)
+  | level_flight(u8)
+  | clear_flight(u8)
+  | toggle_pencil
   | tap_mark(u8)
   | tap_court(u8)
   | pull_lasso
@@ -37,15 +41,16 @@ data Seat {
   level: Int,
   address_has_level: Bool = true,
   lasso: List<Spot> = [],
-  earlier: List<Rises> = [],
-  later: List<Rises> = [],
+  is_pencil_on: Bool = false,
+  earlier: List<PlainBoard> = [],
+  later: List<PlainBoard> = [],
 }
 
 data Game {
   // A real pointer needs Chromium, which is much slower than the simulated browser.
   has_pointer: Bool,
   puzzles: List<PlainPuzzle>,
-  boards: List<Rises>,
+  boards: List<PlainBoard>,
   solved: Set<Int> = Set(),
   last_played: Int? = none,
   on_disk: Snapshot = Snapshot {},
@@ -59,7 +64,7 @@ fn Game.new(has_pointer: Bool) -> Game {
   Game {
     has_pointer,
     puzzles: level_ids.map(id => PlainPuzzle.of(id)),
-    boards: level_ids.map(_ => Rises()),
+    boards: level_ids.map(_ => PlainBoard {}),
     seat: first_seat(),
     other: first_seat(),
   }
@@ -72,10 +77,10 @@ fn first_seat() -> Seat {
 }
 
 fn Game.puzzle(self) -> read PlainPuzzle { @puzzles[@seat.level] }
-fn Game.board(self) -> read Rises { @boards[@seat.level] }
-fn Game.is_solved(self, level: Int) -> Bool { @boards[level] == @puzzles[level].answer }
+fn Game.board(self) -> read PlainBoard { @boards[@seat.level] }
+fn Game.is_solved(self, level: Int) -> Bool { @boards[level].rises == @puzzles[level].answer }
 
-fn Game.put(edit self, take board: Rises) {
+fn Game.put(edit self, take board: PlainBoard) {
   level = @seat.level
   @boards[level] = board
   @last_played = level
@@ -87,7 +92,7 @@ fn Game.put(edit self, take board: Rises) {
 }
 
 // A change that changes nothing leaves nothing to undo.
-fn Game.change_to(edit self, take board: Rises) {
+fn Game.change_to(edit self, take board: PlainBoard) {
   if board == @board() { return }
   @seat.earlier.push(copy @board())
   @seat.later.clear()
@@ -96,25 +101,47 @@ fn Game.change_to(edit self, take board: Rises) {
 
 fn Game.set_all(edit self, rises: Rises) {
   var board = copy @board()
-  for edge, rise in rises { board[edge] = rise }
+  for edge, rise in rises { board.rises[edge] = rise }
   @change_to(board)
 }
 
 fn Game.set(edit self, edge: Edge, rise: Int?) {
   var board = copy @board()
-  if rise is some(chosen) { board[edge] = chosen } else { board.swap_remove(edge) }
+  if rise is some(chosen) { board.rises[edge] = chosen } else { board.rises.swap_remove(edge) }
   @change_to(board)
 }
 
+fn Game.jot(edit self, edge: Edge, rise: Int?) {
+  var board = copy @board()
+  if board.rises.has(edge) { return }
+  if rise is some(chosen) {
+    board.jottings[edge] = chosen
+  } else {
+    board.jottings.swap_remove(edge)
+  }
+
+  @change_to(board)
+}
+
+fn Game.set_or_jot(edit self, edge: Edge, rise: Int?) {
+  if @seat.is_pencil_on { @jot(edge, rise) } else { @set(edge, rise) }
+}
+
+fn Game.toggle_pencil(edit self) {
+  @seat.tab.click("Pencil")
+  @seat.is_pencil_on = not @seat.is_pencil_on
+}
+
 fn Game.turn(edit self, edge: Edge, order: [Int?]) {
-  now = order.find(@board().get(edge)) else panic("all four are listed")
-  @set(edge, order[(now + 1) % 4])
+  turned = if @seat.is_pencil_on { @board().jottings.get(edge) } else { @board().rises.get(edge) }
+  now = order.find(turned) else panic("all four are listed")
+  @set_or_jot(edge, order[(now + 1) % 4])
 }
 
 fn Game.pull_lasso(edit self) {
-  forced = @puzzle().forced(@board(), @seat.lasso)
-  if forced.is_empty() { return }
-  @set_all(forced)
+  offered = @puzzle().offered(@board(), @seat.lasso)
+  if offered.is_empty() { return }
+  @set_all(offered)
   @seat.lasso.clear()
 }
 
@@ -145,7 +172,7 @@ fn Game.step(edit self, step: Step) {
     :start_over => if not @board().is_empty() {
       tab.click("Start over")
       @seat.lasso.clear()
-      @change_to(Rises())
+      @change_to(PlainBoard {})
     }
     :choose_level(number) => {
       level = Int(number) % level_ids.size
@@ -164,6 +191,7 @@ fn Game.step(edit self, step: Step) {
       @seat.address_has_level = false
       @open_afresh()
     }
+    :toggle_pencil => @toggle_pencil()
     :change_tabs => @other = replace(edit @seat, copy @other)
     :reach_disk => @on_disk = Snapshot.of(tab)
     :crash => if @last_played is some(level) { @crash_and_return_to(level) }
@@ -209,6 +237,14 @@ fn Game.step_on_board(edit self, step: Step) {
       @turn(pick(puzzle.edges, number), [none, 0, -1, 1])
     }
     :climb(number, is_forward) => @climb(pick(puzzle.edges, number), is_forward)
+    :level_flight(number) => {
+      tab.press_in(flight(pick(puzzle.edges, number)), "0")
+      @set_or_jot(pick(puzzle.edges, number), 0)
+    }
+    :clear_flight(number) => {
+      tab.press_in(flight(pick(puzzle.edges, number)), "backspace")
+      @set_or_jot(pick(puzzle.edges, number), none)
+    }
     :tap_mark(number) => {
       mark = pick(puzzle.marks.keys(), number)
       @tap(landing(mark.row, mark.column))
@@ -230,6 +266,7 @@ fn Game.step_on_board(edit self, step: Step) {
     :take_hint => @take_hint()
     :nearly_finish => {
       // Chance alone would never solve a level. This leaves that to the next hint or two.
+      if @seat.is_pencil_on { @toggle_pencil() }
       for edge in puzzle.edges[1..] {
         if @is_solved(@seat.level) { break }
         if puzzle.answer[edge] != 0 {
@@ -257,22 +294,35 @@ fn Game.climb(edit self, edge: Edge, is_forward: Bool) {
     @seat.tab.press_in(flight(edge), "shift+{arrows[Int(is_forward)]}")
   }
 
-  @set(edge, if is_forward { 1 } else { -1 })
+  if not @seat.is_pencil_on {
+    @set(edge, if is_forward { 1 } else { -1 })
+  } else if not @board().jottings.has(edge) {
+    @jot(edge, if is_forward { -1 } else { 1 })
+  }
 }
 
 // Several hints may be right, so this checks that the page's is one of them, and then follows it.
 fn Game.take_hint(edit self) {
-  (tab, puzzle, board) = (copy @seat.tab, copy @puzzle(), copy @board())
+  (tab, puzzle, board) = (copy @seat.tab, copy @puzzle(), copy @board().rises)
+  showing = @board().showing()
   tab.click("Hint")
   @seat.lasso = lassoed(tab, puzzle)
   wrong = board.keys().filter(edge => board[edge] != puzzle.answer[edge])
+  misjotted = showing.filter(edge => @board().jottings[edge] == puzzle.answer[edge])
   marks = puzzle.marks.keys().filter(mark => not puzzle.mark_state(board, mark).ends_with("met"))
-  expect @seat.lasso.is_empty() == (wrong.size + marks.size > 0)
+  expect @seat.lasso.is_empty() == (wrong.size + misjotted.size + marks.size > 0)
   if not wrong.is_empty() {
     tab.click("Clear that flight")
     @set(
-      wrong.first_where(edge => state(tab, flight(edge)) == "open")
+      wrong.first_where(edge => state(tab, flight(edge)).starts_with("open"))
         else panic("no wrong flight was cleared"),
+      none,
+    )
+  } else if not misjotted.is_empty() {
+    tab.click("Rub out that jotting")
+    @jot(
+      misjotted.first_where(edge => state(tab, flight(edge)) == "open")
+        else panic("no wrong jotting was rubbed out"),
       none,
     )
   } else if not marks.is_empty() {
@@ -281,9 +331,11 @@ fn Game.take_hint(edit self) {
     tab.click("Set its flights")
     @set_all(puzzle.flights_of_mark(mark else panic("no {name} has an open flight")))
   } else {
+    expect tab.has_text(css(".advice"), "jottings left aside") == not showing.is_empty()
     tab.click(css(".reckoning .primary"))
     @pull_lasso()
-    expect @board().size > board.size and @board().all((edge, rise) => puzzle.answer[edge] == rise)
+    after = @board().rises
+    expect after.size > board.size and after.all((edge, rise) => puzzle.answer[edge] == rise)
   }
 }
 
@@ -308,7 +360,9 @@ fn Game.check_book(self) {
 
 fn Game.check(self, seat: Seat) {
   (tab, puzzle, board) = (seat.tab, @puzzles[seat.level], @boards[seat.level])
-  expect level_shown(tab) == puzzle.title and flights_set(tab) == board.size
+  expect level_shown(tab) == puzzle.title and flights_set(tab) == board.rises.size
+  expect is_pencil_on(tab) == seat.is_pencil_on
+  expect tab.count(css("#board .jotting")) == board.showing().size
   expect tab.is_disabled("Undo") == seat.earlier.is_empty()
   expect tab.is_disabled("Redo") == seat.later.is_empty()
   expect tab.is_disabled("Start over") == board.is_empty()
@@ -318,20 +372,22 @@ fn Game.check(self, seat: Seat) {
   expect puzzle.edges.map(edge => state(tab, flight(edge)))
     == puzzle.edges.map(edge => flight_state(board, edge))
   for at, _ in puzzle.clues {
-    expect state(tab, court(at.row, at.column)) == puzzle.court_state(board, at)
+    expect state(tab, court(at.row, at.column)) == puzzle.court_state(board.rises, at)
   }
 
   for at, _ in puzzle.marks {
-    expect state(tab, landing(at.row, at.column)) == puzzle.mark_state(board, at)
+    expect state(tab, landing(at.row, at.column)) == puzzle.mark_state(board.rises, at)
   }
 
   expect Set.of(lassoed(tab, puzzle)) == Set.of(seat.lasso)
   if seat.lasso.is_empty() { return }
 
-  sums = puzzle.sums(board, seat.lasso)
+  sums = puzzle.sums(board.rises, seat.lasso)
   expect tab.texts(css(".reckoning dd")) == [sums.total, sums.gained, sums.left()].map(with_sign)
   expect tab.has_text(css(".reckoning dl"), "Left for {sums.open.size} open")
   expect tab.texts(css(".verdict"))[0].starts_with(puzzle.verdict(board, seat.lasso))
+  expect tab.count(css(".taut .awaited, .awaited.settled"))
+    == puzzle.offered(board, seat.lasso).size
 }
 
 fn play(steps: [Step], has_pointer: Bool) -> Game {
@@ -400,6 +456,41 @@ test "they agree through crashes, however much had reached the disk" {
   _ = play(steps, has_pointer: false)
 }
 
+// The pencil is on for much of the time, and a lasso is often out, so that jottings meet ropes.
+fn with_jottings(steps: [Step], seed: Int) -> List<Step> {
+  var rng = random.new(seed), mixed = List<Step>()
+  for step in steps {
+    mixed.push(step)
+    if rng.chance(0.5) { continue }
+    mixed.extend([:toggle_pencil, :tap_court(u8(rng.below(256)))])
+    for _ in 0..3 {
+      n = u8(rng.below(256))
+      jots: List<Step> = [
+        :tap_flight(n),
+        :right_click_flight(n),
+        :climb(n, true),
+        :climb(n, false),
+        :level_flight(n),
+        :clear_flight(n),
+      ]
+
+      mixed.push(jots[rng.below(jots.size)])
+    }
+
+    mixed.push(if rng.chance(0.5) { :pull_lasso } else { :take_hint })
+  }
+
+  mixed
+}
+
+test "they agree when the pencil is used, and through crashes then too" {
+  set_time_limit(120s)
+  seed = each(30..38)
+  var steps = with_jottings(random_steps(seed, 12), seed), rng = random.new(seed)
+  for step in [Step.reach_disk, Step.crash] { steps.insert(rng.below(steps.size), step) }
+  _ = play(steps, has_pointer: seed == 30)
+}
+
 test "a win is kept through an undo, a reload and another tab's starting over" {
   set_time_limit(120s)
   game = play(
@@ -411,5 +502,5 @@ test "a win is kept through an undo, a reload and another tab's starting over" {
   )
 
   expect game.solved == Set.of([0, 2]) and game.seat.level == 2
-  expect game.boards.map(board => Int(board.size)) == [0, 0, 23]
+  expect game.boards.map(board => Int(board.rises.size)) == [0, 0, 23]
 }
