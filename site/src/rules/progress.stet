@@ -121,6 +121,12 @@ spec fn same_contents(a: Progress, b: Progress, id: Text) -> Bool {
   a.boards.get(id) == b.boards.get(id) and a.jottings.get(id) == b.jottings.get(id)
 }
 
+// The later copy of a board stands. Of two with the same time, one that has jottings does.
+spec fn gives_way_to(a: Progress, b: Progress, id: Text) -> Bool {
+  b.time_of(id) > a.time_of(id)
+    or (b.board_times.get(id) == a.time_of(id) and b.jottings.has(id) and not a.jottings.has(id))
+}
+
 spec fn same_last_level(a: Progress, b: Progress) -> Bool {
   a.last_level == b.last_level and a.last_level_time == b.last_level_time
 }
@@ -131,12 +137,9 @@ pub fn Progress.merge(edit self, other: Progress) {
     @solved.has(id) == ((old @solved).has(id) or other.solved.has(id))
   }
 
-  // A board comes whole from one copy. Of two with the same time, one that has jottings stands.
+  // A board's flights and jottings come together, from one copy or the other.
   claim every id: Text {
-    if other.time_of(id) > (old self).time_of(id)
-        or (other.board_times.get(id) == (old self).time_of(id)
-          and other.jottings.has(id)
-          and not (old @jottings).has(id)) {
+    if gives_way_to(old self, other, id) {
       same_board(self, other, id)
     } else {
       same_board(self, old self, id)
@@ -150,6 +153,14 @@ pub fn Progress.merge(edit self, other: Progress) {
   }
 
   for id, time in other.board_times {
+    invariant every key: Text {
+      if not _rest.has(key) and gives_way_to(old self, other, key) {
+        same_board(self, other, key)
+      } else {
+        same_board(self, old self, key)
+      }
+    }
+
     if time > @time_of(id) or @has_lost_jottings(other, id) { @copy_board(other, id, time) }
   }
 
