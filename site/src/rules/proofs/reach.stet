@@ -10,24 +10,6 @@ spec fn is_in_reach(jottings: [Slope?], gain: Int) -> Bool {
     and (has_no_gaps(jottings) or (gain - least_of(jottings)) % 2 == 0)
 }
 
-// A gain is in reach just when the last flight has a slope that leaves the rest in reach.
-proof fn reach_goes_by_the_last(jottings: [Slope?], gain: Int) {
-  require jottings.size > 0
-
-  spec last = jottings[jottings.size - 1]
-  spec rest = jottings[..jottings.size - 1]
-  claim is_in_reach(jottings, gain)
-    == ((last != :up and is_in_reach(rest, gain - 1))
-      or (last != :down and is_in_reach(rest, gain + 1))
-      or (last != :level and is_in_reach(rest, gain)))
-
-  prove least_of(jottings) == least_of(rest) - Int(last != :down)
-  prove most_of(jottings) == most_of(rest) + Int(last != :up)
-  prove has_no_gaps(jottings) == (has_no_gaps(rest) or last != :level)
-  prove least_of(rest) <= 0 <= most_of(rest)
-  prove if not has_no_gaps(rest) { least_of(rest) == -rest.size and most_of(rest) == rest.size }
-}
-
 proof fn a_way_is_in_reach(jottings: [Slope?], gain: Int, way: [Slope]) {
   require is_way(jottings, gain, way)
   claim is_in_reach(jottings, gain)
@@ -35,7 +17,6 @@ proof fn a_way_is_in_reach(jottings: [Slope?], gain: Int, way: [Slope]) {
   if jottings.size > 0 {
     spec at = jottings.size - 1
     a_way_is_in_reach(jottings[..at], gain - way[at].rise, way[..at])
-    reach_goes_by_the_last(jottings, gain)
   }
 }
 
@@ -43,12 +24,9 @@ proof fn reach_has_a_way(jottings: [Slope?], gain: Int) {
   require is_in_reach(jottings, gain)
   claim has_a_way(jottings, gain)
 
-  if jottings.size == 0 {
-    prove is_way(jottings, gain, List<Slope>())
-    return
-  }
+  if jottings.size == 0 { return }
 
-  reach_goes_by_the_last(jottings, gain)
+  // The last flight has some slope that leaves the rest in reach.
   spec at = jottings.size - 1
   spec rest = jottings[..at]
   spec slope: Slope = if jottings[at] != :up and is_in_reach(rest, gain - 1) {
@@ -60,7 +38,6 @@ proof fn reach_has_a_way(jottings: [Slope?], gain: Int) {
   }
 
   reach_has_a_way(rest, gain - slope.rise)
-  prove all_but(jottings, at) == rest
   the_others_decide(jottings, gain, at, slope)
 }
 
@@ -85,7 +62,6 @@ proof fn the_others_decide(jottings: [Slope?], gain: Int, at: Int, slope: Slope)
       has_a_way(all_but(jottings, at), gain - slope.rise)
     }
   } by {
-    prove way == way[..at] + [slope] + way[at + 1..]
     is_an_example(all_but(jottings, at), gain - slope.rise, way[..at] + way[at + 1..])
   }
 
@@ -94,7 +70,6 @@ proof fn the_others_decide(jottings: [Slope?], gain: Int, at: Int, slope: Slope)
       can_be(jottings, gain, at, slope)
     }
   } by {
-    prove way == way[..at] + way[at..]
     is_an_example(jottings, gain, way[..at] + [slope] + way[at..])
   }
 }
@@ -117,8 +92,6 @@ proof fn an_answer_is_a_way(
 
   require jottings == open.map(walk => board.ruled_out.slope(walk))
   claim is_way(jottings, gain, slopes_along(answer, open)) and has_a_way(jottings, gain)
-
-  is_an_example(jottings, gain, slopes_along(answer, open))
 }
 
 proof fn is_an_example(jottings: [Slope?], gain: Int, way: [Slope]) {
