@@ -20,6 +20,7 @@ type Step =
   | level_flight(u8)
   | clear_flight(u8)
   | toggle_pencil
+  | work_round_the_rope(u8)
   | tap_mark(u8)
   | tap_court(u8)
   | pull_lasso
@@ -245,6 +246,22 @@ fn Game.step_on_board(edit self, step: Step) {
       tab.press_in(flight(pick(puzzle.edges, number)), "backspace")
       @set_or_jot(pick(puzzle.edges, number), none)
     }
+    :work_round_the_rope(seed) => {
+      var rng = random.new(seed)
+      for edge in puzzle.sums(@board().rises, @seat.lasso).open {
+        if @is_solved(@seat.level) { break }
+        at = u8(puzzle.edges.find(edge) else panic("it's on the board"))
+        @step_on_board(
+          [
+            Step.level_flight(at),
+            :level_flight(at),
+            :climb(at, true),
+            :climb(at, false),
+            :clear_flight(at),
+          ][rng.below(5)]
+        )
+      }
+    }
     :tap_mark(number) => {
       mark = pick(puzzle.marks.keys(), number)
       @tap(landing(mark.row, mark.column))
@@ -462,8 +479,10 @@ fn with_jottings(steps: [Step], seed: Int) -> List<Step> {
   for step in steps {
     mixed.push(step)
     if rng.chance(0.5) { continue }
-    mixed.extend([:toggle_pencil, :tap_court(u8(rng.below(256)))])
-    for _ in 0..3 {
+    mixed.extend([
+      :toggle_pencil, :tap_court(u8(rng.below(256))), :work_round_the_rope(u8(rng.below(256))),
+    ])
+    for _ in 0..2 {
       n = u8(rng.below(256))
       jots: List<Step> = [
         :tap_flight(n),
