@@ -1,4 +1,5 @@
 // Stairs as text, for saving: one letter for each flight, in reading order.
+import ./board { Board }
 import ./grid { Flight, Grid }
 import ./stairs { Slope, Stairs }
 
@@ -56,6 +57,24 @@ pub fn read_stairs(grid: Grid, text: Str) -> Stairs {
   }
 
   stairs
+}
+
+// A board's flights, and then its jottings.
+pub fn write_board(grid: Grid, board: Board) -> Text {
+  claim every flight in grid.flights() { reads_back(grid, result, board, flight) }
+
+  "{write_stairs(grid, board.stairs)} {write_stairs(grid, board.ruled_out)}"
+}
+
+// What `write_stairs` wrote reads as a board with no jottings.
+pub fn read_board(grid: Grid, text: Str) -> Board {
+  (stairs, ruled_out) = text.cut(' ')
+  Board { stairs: read_stairs(grid, stairs), ruled_out: read_stairs(grid, ruled_out else "") }
+}
+
+pub spec fn reads_back(grid: Grid, text: Str, board: Board, flight: Flight) -> Bool {
+  read_board(grid, text).stairs.slopes.get(flight) == board.stairs.slopes.get(flight)
+    and read_board(grid, text).ruled_out.slopes.get(flight) == board.ruled_out.slopes.get(flight)
 }
 
 test "stairs read back as they were written" (grid: Grid, slopes: [Slope?]) {

@@ -3,8 +3,7 @@ import json { Json }
 import ./board { Board }
 import ./grid { Grid }
 import ./levels { Level, first_level }
-import ./notation { read_stairs, write_stairs }
-import ./stairs { Stairs }
+import ./notation { read_board, write_board, write_stairs }
 
 // In milliseconds since 1970. Times only serve to say which of two copies is the later.
 pub type Time = Int where it >= 0
@@ -22,28 +21,32 @@ pub data Progress {
   // A board that's started over keeps its time, so that an older copy can't bring it back.
   board_times: Map<Text, Time> = Map(),
   last_level_time: Time = never_played,
-
-  // These share their boards' times. They aren't in `boards`, so an older build can still read
-  // that.
-  jottings: Map<Text, Text> = Map(),
 }
 
 pub Progress is Json
 
 pub fn Progress.latest(self) -> Level { Level.from_id(@last_level) else first_level }
 
-pub fn Progress.board(self, level: Level, grid: Grid) -> Board {
-  Board {
-    stairs: read_stairs(grid, @boards.get(level.id()) else ""),
-    ruled_out: read_stairs(grid, @jottings.get(level.id()) else ""),
+// A board with jottings is saved twice, at one time: its flights under its id, where an older build
+// can read them, and the whole of it under this key. A new field would stop that build from saving.
+fn jotted_key(level: Level) -> Text { level.id() + "/jotted" }
+
+// The one text that a board's flights and jottings both come from. If the times differ, an older
+// build has moved since the jottings were made.
+fn Progress.text_of(self, level: Level) -> Text? {
+  if @time_of(jotted_key(level)) == @time_of(level.id()) and @boards.has(jotted_key(level)) {
+    @boards.get(jotted_key(level))
+  } else {
+    @boards.get(level.id())
   }
 }
 
-pub fn Progress.has_solved(self, level: Level) -> Bool { @solved.has(level.id()) }
-
-pub fn Progress.has_begun(self, level: Level) -> Bool {
-  @boards.has(level.id()) or @jottings.has(level.id())
+pub fn Progress.board(self, level: Level, grid: Grid) -> Board {
+  read_board(grid, @text_of(level) else "")
 }
+
+pub fn Progress.has_solved(self, level: Level) -> Bool { @solved.has(level.id()) }
+pub fn Progress.has_begun(self, level: Level) -> Bool { @text_of(level) is not none }
 
 fn Progress.time_of(self, id: Str) -> Time { @board_times.get(id) else never_played }
 
@@ -79,52 +82,53 @@ pub fn Progress.record(
 
   // Whatever the clock says, a move is later than the board that it was made on.
   claim @time_of(level.id()) > max((old self).time_of(level.id()), long_ago)
-  claim @time_of(level.id()) >= now
+  claim @time_of(level.id()) >= now and @time_of(jotted_key(level)) == @time_of(level.id())
   claim @last_level_time > max(old @last_level_time, long_ago)
 
   // What's saved for one level never ticks another, or touches its board.
   claim every other: Text {
     other == level.id()
-      or (@solved.has(other) == (old @solved).has(other) and same_board(self, old self, other))
+      or (@solved.has(other) == (old @solved).has(other)
+        and (other == jotted_key(level) or same_board(self, old self, other)))
   }
 
   // The board opens again as it was left, with even the jottings that are hidden.
   claim every flight in grid.flights() {
     @board(level, grid).stairs.slopes.get(flight) == board.stairs.slopes.get(flight)
+      and @board(level, grid).ruled_out.slopes.get(flight) == board.ruled_out.slopes.get(flight)
   }
 
-  claim every flight in grid.flights() {
-    @board(level, grid).ruled_out.slopes.get(flight) == board.ruled_out.slopes.get(flight)
+  (id, key) = (level.id(), jotted_key(level))
+  if board.stairs.slopes.is_empty() {
+    @boards.swap_remove(id)
+  } else {
+    @boards[id] = write_stairs(grid, board.stairs)
   }
 
-  id = level.id()
-  write(edit @boards, id, grid, board.stairs)
-  write(edit @jottings, id, grid, board.ruled_out)
+  if board.ruled_out.slopes.is_empty() {
+    @boards.swap_remove(key)
+  } else {
+    @boards[key] = write_board(grid, board)
+  }
+
   if is_solved and not @solved.has(id) { @solved.push(id) }
   @board_times[id] = max(@next_time(now), @time_of(id) + 1)
+  @board_times[key] = @time_of(id)
   @choose(level, now)
 }
 
-fn write(edit texts: Map<Text, Text>, id: Str, grid: Grid, stairs: Stairs) {
-  if stairs.slopes.is_empty() {
-    texts.swap_remove(id)
-  } else {
-    texts[id] = write_stairs(grid, stairs)
-  }
-}
-
 spec fn same_board(a: Progress, b: Progress, id: Text) -> Bool {
-  same_contents(a, b, id) and a.time_of(id) == b.time_of(id)
+  a.boards.get(id) == b.boards.get(id) and a.time_of(id) == b.time_of(id)
 }
 
-spec fn same_contents(a: Progress, b: Progress, id: Text) -> Bool {
-  a.boards.get(id) == b.boards.get(id) and a.jottings.get(id) == b.jottings.get(id)
+// No build saves jottings that are later than their board.
+spec fn is_in_step(progress: Progress, level: Level) -> Bool {
+  progress.time_of(jotted_key(level)) <= progress.time_of(level.id())
 }
 
-// The later copy of a board stands. Of two with the same time, one that has jottings does.
-spec fn gives_way_to(a: Progress, b: Progress, id: Text) -> Bool {
-  b.time_of(id) > a.time_of(id)
-    or (b.board_times.get(id) == a.time_of(id) and b.jottings.has(id) and not a.jottings.has(id))
+spec fn stands(source: Progress, merged: Progress, level: Level) -> Bool {
+  merged.text_of(level) == source.text_of(level)
+    and merged.time_of(level.id()) == source.time_of(level.id())
 }
 
 spec fn same_last_level(a: Progress, b: Progress) -> Bool {
@@ -137,12 +141,18 @@ pub fn Progress.merge(edit self, other: Progress) {
     @solved.has(id) == ((old @solved).has(id) or other.solved.has(id))
   }
 
-  // A board's flights and jottings come together, from one copy or the other.
   claim every id: Text {
-    if gives_way_to(old self, other, id) {
+    if other.time_of(id) > (old self).time_of(id) {
       same_board(self, other, id)
     } else {
       same_board(self, old self, id)
+    }
+  }
+
+  // A level's flights and jottings come together, from the later copy or from one that's as late.
+  claim every level: Level {
+    if is_in_step(old self, level) and is_in_step(other, level) {
+      is_in_step(self, level) and (stands(old self, self, level) or stands(other, self, level))
     }
   }
 
@@ -153,15 +163,7 @@ pub fn Progress.merge(edit self, other: Progress) {
   }
 
   for id, time in other.board_times {
-    invariant every key: Text {
-      if not _rest.has(key) and gives_way_to(old self, other, key) {
-        same_board(self, other, key)
-      } else {
-        same_board(self, old self, key)
-      }
-    }
-
-    if time > @time_of(id) or @has_lost_jottings(other, id) { @copy_board(other, id, time) }
+    if time > @time_of(id) { @copy_board(other, id, time) }
   }
 
   @add_wins(other)
@@ -169,11 +171,6 @@ pub fn Progress.merge(edit self, other: Progress) {
     @last_level = other.last_level
     @last_level_time = other.last_level_time
   }
-}
-
-// A tab that runs an older build drops every level's jottings when it saves, but keeps their times.
-fn Progress.has_lost_jottings(self, other: Progress, id: Str) -> Bool {
-  other.time_of(id) == @time_of(id) and other.jottings.has(id) and not @jottings.has(id)
 }
 
 // Takes in the first build's save. A tab that still runs that build may go on changing it, so
@@ -189,11 +186,6 @@ pub fn Progress.bring_along(edit self, untimed: Progress, seen: Progress) {
   }
 
   claim if old @last_level_time == never_played { @last_level == untimed.last_level }
-
-  // A board is taken whole, or not at all.
-  claim every id: Text {
-    same_board(self, old self, id) or same_contents(self, untimed, id)
-  }
 
   // Nothing comes back over later play, now or in a later merge.
   claim every id: Text {
@@ -213,7 +205,7 @@ pub fn Progress.bring_along(edit self, untimed: Progress, seen: Progress) {
   ids = untimed.boards.keys() + seen.boards.keys()
   for at, id in ids {
     invariant every other: Text {
-      same_board(self, old self, other) or same_contents(self, untimed, other)
+      same_board(self, old self, other) or @boards.get(other) == untimed.boards.get(other)
     }
 
     invariant every done in ids[..at] {
@@ -238,12 +230,6 @@ fn gives_way(time: Time, is_news: Bool) -> Bool {
 
 fn Progress.copy_board(edit self, other: Progress, id: Str, time: Time) {
   if other.boards.get(id) is some(board) { @boards[id] = board } else { @boards.swap_remove(id) }
-  if other.jottings.get(id) is some(text) {
-    @jottings[id] = text
-  } else {
-    @jottings.swap_remove(id)
-  }
-
   @board_times[id] = time
 }
 

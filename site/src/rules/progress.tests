@@ -1,3 +1,6 @@
+import ./levels { every_level }
+import ./notation { read_stairs }
+
 const one_court = Grid { rows: 1, columns: 1 }
 
 fn written(stairs: Str, ruled_out: Str) -> Board {
@@ -37,18 +40,20 @@ test "a board reads back with its jottings, hidden or not, and is begun if it ha
   }
 }
 
-test "jottings that an older build dropped come back, but never onto a board that it moved on" {
+test "an older build reads a jotted board's flights, and its move leaves the jottings behind" {
   var jotted = Progress {}
   jotted.record(first_level, one_court, written("u...", ".l.."), false, 0)
-  var older = Progress { ..jotted, jottings: Map() }
-  has_moved = each(false, true)
-  if has_moved {
-    older.record(first_level, one_court, written("d...", "...."), false, 0)
-  }
-
+  expect jotted.boards["lesson-1"] == "u..."
+  var older = copy jotted
+  older.boards["lesson-1"] = "d..."
+  older.board_times["lesson-1"] += 1
   for (first, second) in [(jotted, older), (older, jotted)] {
     var merged = copy first
     merged.merge(second)
-    expect merged == if has_moved { older } else { jotted }
+    expect merged.board(first_level, one_court) == written("d...", "....")
   }
+}
+
+test "no level's jottings are saved under another's id" {
+  expect every_level().all(level => Level.from_id(jotted_key(level)) is none)
 }

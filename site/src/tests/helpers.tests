@@ -42,11 +42,7 @@ pub fn visit_crooked_board(tab: BrowserTab, seed: Int) {
 
 // Loads Labyrinth 1 with these flights and jottings, which are written as they're saved.
 pub fn visit_jotted_board(tab: BrowserTab, flights: Str, ruled_out: Str) {
-  saved = `{"boards":{"labyrinth-1":"`
-    + flights
-    + `"},"jottings":{"labyrinth-1":"`
-    + ruled_out
-    + `"},"board_times":{"labyrinth-1":1799000000000}}`
+  saved = `{"boards":{"labyrinth-1/jotted":"` + "{flights} {ruled_out}" + `"}}`
   tab.store(:unsent, "timed-progress", saved, is_heard: false)
   tab.visit("/?puzzle=labyrinth-1")
 }

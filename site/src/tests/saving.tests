@@ -119,8 +119,8 @@ test "so does one that has times" {
 
 test "and so does one that has jottings" {
   tab = open_tab("/")
-  saved = `{"boards":{"lesson-4":"u......"},"jottings":{"lesson-4":"lu.d..l"},`
-    + `"board_times":{"lesson-4":1799000000000}}`
+  saved = `{"boards":{"lesson-4":"u......","lesson-4/jotted":"u...... lu.d..l"},`
+    + `"board_times":{"lesson-4":1799000000000,"lesson-4/jotted":1799000000000}}`
   tab.store(:unsent, "timed-progress", saved, is_heard: false)
   tab.visit("/?puzzle=lesson-4")
   expect flights_set(tab) == 1 and jottings(tab) == 3
@@ -129,13 +129,24 @@ test "and so does one that has jottings" {
     == ["open, can’t be level", "open, can’t climb south", "open, can’t climb north"]
 }
 
+// A tab that runs an older build can't save at all over a field that it doesn't know.
+test "a save with jottings has just the fields that it had before the pencil" {
+  tab = open_tab("/?puzzle=lesson-1")
+  tab.click("Pencil")
+  tab.press_in(east_from(1, 1), "enter")
+  text = tab.stored(:unsent, "timed-progress") else panic("it saved")
+  time = json.decode<Progress>(text).last_level_time
+  expect text.replace("{time}", "T")
+    == `{"boards":{"lesson-1/jotted":".... u..."},"solved":[],"last_level":"lesson-1",`
+      + `"board_times":{"lesson-1":T,"lesson-1/jotted":T},"last_level_time":T}`
+}
+
 test "a tab from before the pencil takes the jottings only from the level that it moves on" {
   tab = open_tab("/?puzzle=lesson-1")
   tab.click("Pencil")
   tab.press_in(east_from(1, 1), "enter")
   moved_on = each("lesson-1", "lesson-2")
   var saved = json.decode<Progress>(tab.stored(:unsent, "timed-progress") else panic("it saved"))
-  saved.jottings.clear()
   saved.boards[moved_on] = if moved_on == "lesson-1" { "...u" } else { "......u" }
   saved.board_times[moved_on] = saved.last_level_time + 1
   tab.store(:unsent, "timed-progress", json.encode(saved))
