@@ -29,7 +29,7 @@ The browser keeps your progress, and an address such as `?puzzle=abbey-3` links 
 8. The boards, the solved list and the last level played outlast a killed browser. What the first build saved comes along by itself. Wherever two copies of a board meet, the later one stands, and the first build's counts as older than any play in this one. A board's flights and jottings always come from the same copy.
 9. A jotting rules out one of a flight's three slopes, and a flight has one at most. Setting the flight hides its jotting, which counts for nothing until the flight is open again. The page never jots by itself.
 10. The pencil changes only the jottings of open flights. A drag skips those that have one, and is undone in one step. Keys that tap or drag follow the pencil, those for level rule out level, and those that clear a flight rub out its jotting. Courts, marks and buttons take no notice of it. It's off after a reload or a change of level.
-11. When a slack rope has a jotting on an open flight, its verdict goes by every way to set its open flights that obeys their jottings and makes it add up. Either there's no way, or it offers just the flights that have the same slope in every way, or the jottings settle nothing yet. It never draws on the answer.
+11. When a slack rope has a jotting on an open flight, its verdict goes by every way to set its open flights that obeys their jottings and makes it add up. Either there's no way, or it offers just the flights that have the same slope in every way, or the jottings settle nothing yet. It never draws on the answer. The flights that it offers are ringed in gold, each with what it must count along the rope.
 
 An address with no puzzle in it opens the one that was last played or chosen in any tab, even on a reload.
 
@@ -42,19 +42,21 @@ These hold for every input, in any call that returns. The claims are in site/src
 - What a taut rope or a mark forces is so in every answer that keeps the flights already set (deduction.stet).
 - Rule 6, both ways: each of those words is used when it's true, and only then. A rope is taut just when it has flights to offer. Nothing is called broken while the flights that are set can lead to an answer, and a puzzle is solved just when every court and mark is met (status.stet).
 - Rule 4, for every puzzle that the solver accepts, and the page can show no other. It has just one answer, and there's a hint from any position but that answer (puzzle.stet).
-- Rule 5, on a board of any size. A hint calls a flight wrong if and only if there's one that is, and names such a one. Otherwise it's a mark, if any has an open flight. Otherwise it's a lasso, and no smaller set of courts forces a flight, whether or not they touch (puzzle.stet and search.stet, with the lemmas in rules/proofs).
+- Rule 5, on a board of any size. A hint calls a flight wrong if and only if there's one that is, and names such a one. Otherwise it blames a jotting if and only if one that shows rules out its answer, and names such a one. Otherwise it's a mark, if any has an open flight. Otherwise it's a lasso, and no smaller set of courts forces a flight, whether or not they touch (puzzle.stet and search.stet, with the lemmas in rules/proofs).
 - The mark or the lasso that a hint shows is the reason for its move. Obeying that mark or pulling that lasso makes just that move, which sets at least one open flight and agrees with the answer (puzzle.stet).
-- A board that's recorded reads back with the same flights. Recording it leaves the other levels alone, never takes a level off the solved list, and adds this one just when it's told that it's solved (progress.stet and notation.stet). Telling it that, that no two levels share an id, and the JSON and storage beyond it, are only tested.
-- Merging two copies of the progress keeps the later of each board, the later choice of level, and just the wins that either has. A move is later than the board that it was made on, whatever the clock says, and choosing a level changes no board. The first build's save gives its wins, and its board for each level that this build has never saved, and replaces no later play (progress.stet). That the page merges every copy that it meets is only tested.
+- Rule 11, for any lasso. The rope speaks of jottings just when it's slack and has one on an open flight. It says that there's no way just when there's none, and offers exactly the flights that have one slope in every way. If an answer keeps the flights that are set and the jottings that show, the rope never says that there's no way, and what it offers is so in that answer (ways.stet).
+- Making or rubbing out a jotting changes no flight and no other jotting, and changes nothing on a flight that's set (board.stet). Which jotting a tap, a drag or a key makes is only tested.
+- A board that's recorded reads back with the same flights and jottings, and is begun just when it has either. Recording it leaves the other levels alone, never takes a level off the solved list, and adds this one just when it's told that it's solved (progress.stet and notation.stet). Telling it that, that no two levels share an id or a key for their jottings, and the JSON and storage beyond it, are only tested.
+- Merging two copies of the progress keeps the later of each board, the later choice of level, and just the wins that either has. A level's flights and jottings come together from one of the two, so long as neither has jottings that are dated after their board, which no build saves. A move is later than the board that it was made on, whatever the clock says, and choosing a level changes no board. The first build's save gives its wins, and its board for each level that this build has never saved, and replaces no later play (progress.stet). That the page merges every copy that it meets is only tested.
 
 That the monks' route is a loop of built flights which gains height and never descends is checked on every call, and that check is proved to accept just such loops (circuit.stet).
 
 ## What's only tested
 - That each of the 85 levels can be made and is accepted by the solver, that its hints come to an end, and that it has a route for the monks.
 - That the levels keep their ids, clues, marks and answers, that the page's JavaScript grows the same clues and marks, and that a game that's already saved still opens.
-- That the page follows the rules above, including rule 7. Two tabs play at random on three levels of up to 3 × 3, with hints, lassos, undo, reloads and wins. After each step, both are compared with a plain version of the game (tests/random_play.tests). The games come from fixed seeds.
+- That the page follows the rules above, including rules 7, 9 and 10. Two tabs play at random on three levels of up to 3 × 3, with jottings, hints, lassos, undo, reloads and wins. After each step, both are compared with a plain version of the game (tests/random_play.tests). The games come from fixed seeds.
 - Rule 8. Some of the random games crash, and tests/recovery.tests has the awkward orders. test/killed_browser.py kills a real Chromium.
-- The drawing: that each flight is drawn at its own slope, that the rope joins up, and that the clues, signs, sums and monks on the page are the right ones.
+- The drawing: that each flight is drawn at its own slope, that the rope joins up, and that the clues, signs, jottings, sums and monks on the page are the right ones.
 - That a tap on a clue, the middle of a flight or a mark acts on that very thing, on crooked boards too, and that a flight answers from 11 pixels away on a phone that's 360 wide (tests/aim.tests and test/looks.py).
 - That nothing crosses a clue, that no line of a note ends in a sign, and that the list of puzzles shows the focus and the current level apart.
 - That a pointer with no button down changes nothing, and that a player who uses keys always has the focus somewhere.
@@ -65,12 +67,13 @@ That the monks' route is a loop of built flights which gains height and never de
 - After a crash, the page shows an older copy for a moment, until the last one comes back. A move in that moment makes the later board, so that one level goes on from the older copy. If the clock was set back across the crash, the recovered board may stand instead, and "/" may need a reload to reach the last level.
 - A browser has no lock on its storage, so if two tabs save within a few milliseconds, one save can be overwritten. Its tab saves it again on hearing of the other, unless it has closed by then.
 - A tab that still runs the first build doesn't see later progress, and its moves come along only on levels that this build hasn't played. Its wins always do.
+- A tab that runs a build from before the pencil shows no jottings, and its move on a level drops that level's.
 
 ## The code
 | In site/src | |
 |-|-|
-| rules/ | The grid, lassos, the solver and the puzzles. It has no vars or views. |
-| rules/proofs/ | Why the search finds the smallest lasso. None of it runs. |
+| rules/ | The grid, lassos, jottings, the solver and the puzzles. It has no vars or views. |
+| rules/proofs/ | Why the search finds the smallest lasso, and why a rope needn't try every way to obey its jottings. None of it runs. |
 | drawing/ | Geometry, also with no vars or views. layout.stet explains how an impossible building is drawn with no gaps. |
 | game.stet, saves.stet, finale.stet, pointer.stet, keyboard.stet, focus.stet | The state, and the input that changes it. |
 | views/ | The markup, with a style sheet beside each file. |
