@@ -15,6 +15,7 @@ It's written in Stet, whose pages are experimental. It has only been tried in Ch
 - **Drag across courts,** or tap them, to lasso them and add up their clues. When the rope leaves its open flights no choice it goes taut, and one press sets them.
 - **Pencil,** or `P`, jots down a slope that an open flight can't have, and the flight then shows the two that are left. While it's on, a tap turns the jotting: can't climb east (or south), can't climb west (or north), can't be level, none. A drag rules out descending the way you go.
 - **Hint** shows what to do next. `?` lists the keys, and the whole game can be played by them. When a key's button goes away, the focus returns to the board.
+- **Copy a link to this board,** at the top of the page, takes your flights and jottings to another device or a friend. If the browser won't copy it, the link is shown, selected.
 
 The browser keeps your progress, and an address such as `?puzzle=abbey-3` links to a puzzle. On a phone's side, the tools and notes go beside the board.
 
@@ -29,7 +30,10 @@ The browser keeps your progress, and an address such as `?puzzle=abbey-3` links 
 8. The boards, the solved list and the last level played outlast a killed browser. What the first build saved comes along by itself. Wherever two copies of a board meet, the later one stands, and the first build's counts as older than any play in this one. A board's flights and jottings always come from the same copy.
 9. A jotting rules out one of a flight's three slopes, and a flight has one at most. Setting the flight hides its jotting, which counts for nothing until the flight is open again. The page never jots by itself.
 10. The pencil changes only the jottings of open flights. A drag skips those that have one, and is undone in one step. Keys that tap or drag follow the pencil, those for level rule out level, and those that clear a flight rub out its jotting. Courts, marks and buttons take no notice of it. It's off after a reload or a change of level.
-11. When a slack rope has a jotting on an open flight, its verdict goes by every way to set its open flights that obeys their jottings and makes it add up. Either there's no way, or it offers just the flights that have the same slope in every way, or the jottings settle nothing yet. It never draws on the answer. The flights that it offers are ringed in gold, each with what it must count along the rope.
+11. When a slack rope has a jotting on an open flight, its verdict goes by every way to set its open flights that obeys their jottings and makes it add up. Either there's no way, or it offers just the flights that have the same slope in every way, or the jottings settle nothing yet. It never draws on the answer. The flights that it offers are ringed in gold. Each shows its offered slope in gold, in place of any jotting, and its label gives both.
+12. A link to a board is the puzzle's plain link, followed by every flight and jotting, wrong or hidden ones too, and nothing else. It's at most 200 characters longer, and ends in a letter or digit. An empty or a solved board gives the plain link. Copying changes nothing.
+13. A link brings exactly the board that it was copied from. If that's cut short, doesn't fit the puzzle, was copied from another puzzle or is the answer, the puzzle opens as by a plain link, and the page says that it couldn't read the board.
+14. Opening a link saves nothing, so looking at one never costs you your own board. The link's board stays, through reloads and other tabs' moves, until you move or change level. A move saves it as usual, and takes it out of the address. If you have a different board of your own on that level, the page says so first, and that board is one Undo behind the link's.
 
 An address with no puzzle in it opens the one that was last played or chosen in any tab, even on a reload.
 
