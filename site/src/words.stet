@@ -3,6 +3,7 @@ import ./rules/board { Board }
 import ./rules/grid { Axis, Flight, Landing }
 import ./rules/place { Place }
 import ./rules/plan { Plan }
+import ./rules/stairs { Stairs }
 import ./rules/status { Status, court_status, mark_status }
 
 pub fn signed(number: Int) -> Text {
@@ -20,10 +21,12 @@ pub fn terms_of(numbers: [Int]) -> List<Text> {
 expect terms_of([-3, 0, -2, 4]) == ["−3", "+ 0", "− 2", "+ 4"]
 
 // What a screen reader says of a place. Rows and columns count from 1.
-pub fn describe(plan: Plan, board: Board, place: Place) -> Text {
+pub fn describe(plan: Plan, board: Board, offered: Stairs, place: Place) -> Text {
   match place {
-    :flight(flight) =>
-      "Flight {flight.axis.name} from landing {position(flight.start())}: {slope_of(board, flight)}"
+    :flight(flight) => {
+      state = slope_of(board, flight) + offer_of(offered, flight)
+      "Flight {flight.axis.name} from landing {position(flight.start())}: {state}"
+    }
     :court(court) => {
       status = remark(court_status(plan, board.stairs, court))
       "Court {court.row + 1}, {court.column + 1}: clue {signed(plan.clue(court))}{status}"
@@ -45,6 +48,11 @@ fn slope_of(board: Board, flight: Flight) -> Text {
     (none, some(tilted)) => "open, can’t climb {uphill(flight.axis, tilted == :up)}"
     (none, none) => "open"
   }
+}
+
+fn offer_of(offered: Stairs, flight: Flight) -> Text {
+  if offered.is_open(flight) { return "" }
+  ", offered: {slope_of(Board { stairs: offered }, flight)}"
 }
 
 table uphill(axis: Axis, is_forward: Bool) -> Str {

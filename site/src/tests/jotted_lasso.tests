@@ -10,7 +10,9 @@ with test_tabs
 const no_way = "There’s no way to add up. A jotting or a flight along the rope is wrong."
 const nothing_yet = "The jottings settle nothing yet."
 
-fn offers_nothing(tab: BrowserTab) -> Bool { tab.count(css(".reckoning .primary, .settled")) == 0 }
+fn offers_nothing(tab: BrowserTab) -> Bool {
+  tab.count(css(".reckoning .primary, .settled, .offer")) == 0
+}
 
 fn picks_out_only(tab: BrowserTab, flight: Str) -> Bool {
   (ring, place) = (tab.bounding_box(css(".awaited.settled")), tab.bounding_box(flight))
@@ -28,7 +30,12 @@ test "what's jotted round one +3 court settles its neighbor" {
 
   for place in [court(1, 1), court(1, 2)] { tab.click(place) }
   expect figures(tab) == ["+3", "0", "+3"] and tab.count(css(".rope.slack .awaited.settled")) == 4
-  expect tab.texts(css(".count.settled")) == ["+1", "+1", "+1", "0"]
+  expect sides_of(tab, 1, 2) == [
+    "open, offered: climbs east",
+    "open, offered: climbs south",
+    "open, offered: climbs west",
+    "open, can’t climb north, offered: level",
+  ]
   tab.click("Set those 4 flights")
   expect sides_of(tab, 1, 2) == ["climbs east", "climbs south", "climbs west", "level"]
   expect flights_set(tab) == 4 and figures(tab).is_empty()

@@ -1,8 +1,9 @@
 // These read the drawing itself, and check that each thing is where it belongs.
 import test_tabs { BoundingBox, BrowserTab, css, open_tab, wait }
 import ./helpers {
-  court, crooked_board, east_from, landing, open_lesson_4_with_pencil, open_marks_lesson,
-  open_on_a_phone, solve_by_hints, south_from, state, visit_crooked_board, visit_jotted_board,
+  court, crooked_board, east_from, flights_set, landing, open_lesson_4_with_pencil,
+  open_marks_lesson, open_on_a_phone, sides_of, solve_by_hints, south_from, state,
+  visit_crooked_board, visit_jotted_board,
 }
 
 with test_tabs
@@ -100,6 +101,60 @@ test "on a phone, jottings are large enough to read, and cross no clue or mark" 
   for clue in tab.bounding_boxes(css("#board :is(.clue, .mark)")) {
     expect drawn.filter(box => box.overlaps(clue)) == []
   }
+}
+
+// Which way the arrow that's offered on this flight points, in degrees clockwise from east.
+fn offered_arrow(tab: BrowserTab, flight: Str) -> Int? {
+  degrees = [0, 90, 180, -90, -180].first_where(turn => {
+    arrows = css(".offer[transform$='rotate({turn})'] .offered-climb")
+    tab.count(arrows) > 0
+      and tab.bounding_boxes(arrows).any(arrow => has_center_of(tab.bounding_box(flight), arrow))
+  })
+
+  degrees.map(turn => turn.floor_mod(360))
+}
+
+test "on a phone, each flight that jottings settle shows its slope, as large as a jotting" {
+  tab = open_on_a_phone("/?puzzle=labyrinth-3", 360, 740)
+  tab.tap("Pencil")
+  tab.tap(east_from(3, 1))
+  jotting = tab.bounding_box(css("#board .jotting"))
+  tab.tap(court(3, 1))
+  expect sides_of(tab, 3, 1) == [
+    "open, can’t climb east, offered: level",
+    "open, offered: climbs south",
+    "open, offered: climbs west",
+    "open, offered: climbs north",
+  ]
+
+  expect is_on(tab, css(".offered-level"), east_from(3, 1))
+  expect [south_from(3, 2), east_from(4, 1), south_from(3, 1)].map(side => offered_arrow(tab, side))
+    == [90, 180, 270]
+  expect flights_set(tab) == 0 and tab.count(css("#board :is(.sign, .jotting, .count)")) == 0
+  offers = tab.bounding_boxes(css(".offer"))
+  expect offers.size == 4
+  for offer in offers {
+    expect max(offer.width, offer.height) >= jotting.width
+    expect min(offer.width, offer.height) >= jotting.height
+  }
+
+  for clue in tab.bounding_boxes(css("#board .clue")) {
+    expect tab.bounding_boxes(css(".rope > *")).filter(box => box.overlaps(clue)) == []
+  }
+
+  tab.tap("Drop the lasso")
+  expect tab.count(css(".offer")) == 0 and is_on(tab, css("#board .jotting"), east_from(3, 1))
+  expect sides_of(tab, 3, 1) == ["open, can’t climb east", "open", "open", "open"]
+}
+
+test "an offered arrow points uphill where the flight descends along the rope" {
+  tab = open_tab("/?puzzle=labyrinth-3")
+  tab.click("Pencil")
+  tab.right_click(east_from(2, 1))
+  tab.click(court(2, 1))
+  expect state(tab, court(2, 1)) == "clue −3"
+  expect state(tab, east_from(2, 1)) == "open, can’t be level, offered: climbs west"
+  expect offered_arrow(tab, east_from(2, 1)) == 180
 }
 
 test "the rope's arrows go clockwise" {

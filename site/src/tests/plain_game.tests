@@ -160,6 +160,15 @@ pub fn flight_state(board: PlainBoard, edge: Edge) -> Text {
   }
 }
 
+// What the board shows in gold, which leaves out a taut rope's flights.
+pub fn PlainPuzzle.settled(self, board: PlainBoard, courts: [Spot]) -> Rises {
+  if @choices(board, courts) is none { Map() } else { @offered(board, courts) }
+}
+
+pub fn offer_state(settled: Rises, edge: Edge) -> Text {
+  if settled.has(edge) { ", offered: " + flight_state(PlainBoard { rises: settled }, edge) } else { "" }
+}
+
 pub fn PlainPuzzle.court_state(self, rises: Rises, court: Spot) -> Text {
   sums = @sums(rises, [court])
   clue = "clue {with_sign(@clues[court])}"

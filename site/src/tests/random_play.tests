@@ -5,7 +5,9 @@ import ./helpers {
   Snapshot, court, crash, east_from, flights_set, is_pencil_on, landing, level_shown, recover,
   south_from, state,
 }
-import ./plain_game { Edge, PlainBoard, PlainPuzzle, Rises, Spot, flight_state, with_sign }
+import ./plain_game {
+  Edge, PlainBoard, PlainPuzzle, Rises, Spot, flight_state, offer_state, with_sign,
+}
 
 with test_tabs
 
@@ -379,7 +381,9 @@ fn Game.check(self, seat: Seat) {
   (tab, puzzle, board) = (seat.tab, @puzzles[seat.level], @boards[seat.level])
   expect level_shown(tab) == puzzle.title and flights_set(tab) == board.rises.size
   expect is_pencil_on(tab) == seat.is_pencil_on
-  expect tab.count(css("#board .jotting")) == board.showing().size
+  settled = puzzle.settled(board, seat.lasso)
+  expect tab.count(css("#board .jotting")) == board.showing().count(edge => not settled.has(edge))
+  expect tab.count(css("#board .offer")) == settled.size
   expect tab.is_disabled("Undo") == seat.earlier.is_empty()
   expect tab.is_disabled("Redo") == seat.later.is_empty()
   expect tab.is_disabled("Start over") == board.is_empty()
@@ -387,7 +391,7 @@ fn Game.check(self, seat: Seat) {
   if @is_solved(seat.level) { return }
 
   expect puzzle.edges.map(edge => state(tab, flight(edge)))
-    == puzzle.edges.map(edge => flight_state(board, edge))
+    == puzzle.edges.map(edge => flight_state(board, edge) + offer_state(settled, edge))
   for at, _ in puzzle.clues {
     expect state(tab, court(at.row, at.column)) == puzzle.court_state(board.rises, at)
   }

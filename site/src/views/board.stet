@@ -64,6 +64,7 @@ pub view Board() {
       <Markings
         plan={game.plan}
         board={game.board}
+        offered={game.settled}
         layout={@layout}
         shows_laps={game.level.wing == :lesson}
       />

@@ -53,7 +53,7 @@ pub view Help(on.close) {
         <p>
           "With Pencil on, tap an open flight to rule out uphill one way, uphill the other, level, or nothing. "
           "A drag rules out descending as you go, so drag clockwise round a +3 court. "
-          "A lasso then offers any flights that your jottings settle."
+          "A lasso then offers any flights that your jottings settle, and shows their slopes in gold."
         </p>
       </div>
       <div>

@@ -4,11 +4,12 @@ import ../drawing/layout { Layout }
 import ../drawing/masonry { heading }
 import ../rules/board { Board }
 import ../rules/plan { Mark, Plan }
-import ../rules/stairs { Slope }
+import ../rules/stairs { Slope, Stairs }
 import ../rules/status { court_status, mark_status }
 import ../words { signed }
 
-pub view Markings(plan: Plan, board: Board, layout: Layout, shows_laps: Bool) {
+// The rope draws its own sign on the flights that are `offered`.
+pub view Markings(plan: Plan, board: Board, offered: Stairs, layout: Layout, shows_laps: Bool) {
   <g class="markings" aria-hidden="true">
     for i, court in plan.grid.courts() key i {
       center = layout.center(court)
@@ -32,6 +33,7 @@ pub view Markings(plan: Plan, board: Board, layout: Layout, shows_laps: Bool) {
     }
     for i, flight in plan.grid.flights() key i {
       ruled_out = board.jotting(flight.forward()) else continue
+      if not offered.is_open(flight) { continue }
       degrees = heading(flight.forward()).degrees()
       <g transform="translate({layout.middle(flight).svg()}) rotate({degrees})">
         <JottingSign ruled_out={ruled_out}/>

@@ -70,7 +70,7 @@ fn verdict_on_jottings(outlook: Outlook) -> Text {
       if slopes is [only] {
         "The jottings settle the flight in gold. It must {duty(only)}."
       } else {
-        "The jottings settle the flights in gold. Each shows what it must count."
+        "The jottings settle the flights in gold. Each shows the slope it must have."
       }
     }
   }

@@ -11,5 +11,5 @@
 .count text { fill: #14162e; font-size: 11.5px; font-weight: 700; text-anchor: middle; dominant-baseline: central }
 
 /* What the jottings settle. The rope itself stays slack. */
-.settled { --cord: var(--gold) }
-.awaited.settled { fill: var(--gold); fill-opacity: 0.2; stroke-width: 5; stroke-linejoin: round }
+.awaited.settled { fill: #14162e; fill-opacity: 0.85; stroke: var(--gold); stroke-width: 3; stroke-linejoin: round }
+.offer { fill: var(--gold) }

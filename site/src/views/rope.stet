@@ -1,9 +1,11 @@
-// The lasso as it lies on the board, with what each flight on it counts for.
+// The lasso as it lies on the board, with what each flight on it counts for or is offered.
 import ../drawing/layout { Layout }
 import ../drawing/masonry { Span, heading }
 import ../drawing/point { Point, line }
 import ../drawing/rope { Strand }
 import ../game
+import ../rules/grid { Walk }
+import ../rules/stairs { Slope }
 import ../words { signed }
 
 pub view Rope(layout: Layout) {
@@ -13,13 +15,9 @@ pub view Rope(layout: Layout) {
     for i, walk in @rim key i {
       strand = Strand.of(layout, @rim, walk)
       <path class="strand" d={line([strand.from, strand.to])}/>
-
-      // A count is a little outside the rope, so that it misses the clue of even the narrowest
-      // court.
-      center = strand.middle() - heading(walk).turned_right() * 2.5
       if game.settled.slope(walk) is some(slope) {
         <path class="awaited settled" d={Span.of(layout, walk.flight).outline()}/>
-        <Count center={center} rise={slope.rise} is_settled={true}/>
+        <Offer layout={layout} walk={walk} slope={slope}/>
       } else if game.stairs.is_open(walk.flight) {
         <path class="awaited" d={Span.of(layout, walk.flight).outline()}/>
         <path
@@ -28,14 +26,33 @@ pub view Rope(layout: Layout) {
           transform="translate({strand.middle().svg()}) rotate({heading(walk).degrees()})"
         />
       } else {
+        // A count is a little outside the rope, so that it misses the clue of even the narrowest
+        // court.
+        center = strand.middle() - heading(walk).turned_right() * 2.5
         <Count center={center} rise={game.stairs.rise(walk)}/>
       }
     }
   </g>
 }
 
-view Count(center: Point, rise: Int, is_settled: Bool = false) {
-  <g class="count" class.settled={is_settled} transform="translate({center.svg()})">
+// It's as long as a jotting, and twice as long as the sign on a flight that's set.
+view Offer(layout: Layout, walk: Walk, slope: Slope) {
+  live uphill = heading(if slope == :down { walk.reversed() } else { walk })
+
+  <g
+    class="offer"
+    transform="translate({layout.middle(walk.flight).svg()}) rotate({@uphill.degrees()})"
+  >
+    if slope == :level {
+      <path class="offered-level" d="M-25 -10H25V-3H-25ZM-25 3H25V10H-25Z"/>
+    } else {
+      <path class="offered-climb" d="M-25 -3.5H4V-11L25 0L4 11V3.5H-25Z"/>
+    }
+  </g>
+}
+
+view Count(center: Point, rise: Int) {
+  <g class="count" transform="translate({center.svg()})">
     <circle r="10"/>
     <text>{signed(rise)}</text>
   </g>

@@ -38,7 +38,7 @@ view Target(place: Place, layout: Layout, has_cursor: Bool, takes_focus: Bool, o
     role="button"
     tabindex={if has_cursor { 0 } else { -1 }}
     autofocus={has_cursor and takes_focus}
-    aria-label={describe(game.plan, game.board, place)}
+    aria-label={describe(game.plan, game.board, game.settled, place)}
     aria-pressed={if place is :court(court) { some(game.lasso.has(court)) } else { none }}
     on.focus={on.focus()}
     on.keydown={press_key(place, event)}
