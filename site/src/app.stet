@@ -8,6 +8,7 @@ import ./views/board { Board }
 import ./views/book { Book }
 import ./views/help { Help, Legend }
 import ./views/lessons { LessonNote }
+import ./views/links { LinkNote }
 import ./views/reckoning { Reckoning }
 import ./views/sky { Sky }
 import ./views/triumph { Triumph }
@@ -64,6 +65,7 @@ view Notes() {
         if game.hint is some(hint) { <Advice hint={hint}/> }
         if not game.lasso.courts.is_empty() { <Reckoning/> }
       }
+      <LinkNote/>
     </div>
     if game.is_solved {
       <Triumph/>

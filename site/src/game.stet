@@ -6,6 +6,7 @@ import ./rules/deduction { forced_by_lasso, obey_mark, play, tally }
 import ./rules/grid { Court, Flight, Landing, Walk }
 import ./rules/lasso { Lasso }
 import ./rules/levels { Level }
+import ./rules/link { read_code }
 import ./rules/place { Place }
 import ./rules/puzzle { Deduction, Hint }
 import ./rules/stairs { Slope, Stairs }
@@ -19,12 +20,24 @@ pub var level = @linked else saves.progress.latest()
 pub live puzzle = @level.puzzle()
 pub live plan = @puzzle.plan
 
-pub var board = saves.progress.board(@level, @plan.grid)
+// A link's board stays in the address until the first move, and nothing is saved before that. So a
+// look at a friend's board doesn't cost the player their own.
+live code = router.query("b")
+live linked_board: Board? = if @linked == @level and @code is some(code) {
+  read_code(@level, @plan, code)
+} else {
+  none
+}
+
+pub live is_from_link = @linked_board is not none
+pub live is_link_unreadable = @code is not none and not @is_from_link
+
+pub var board = @linked_board else own_board()
 pub live stairs = @board.stairs
 pub var lasso = Lasso()
 pub var is_pencil_on = false
 
-var history = undo.History<Board>.new()
+var history = fresh_history()
 
 // A hint is shown only for as long as the board and the lasso stay as it left them.
 data GivenHint { hint: Hint, board: Board, lasso: Lasso }
@@ -56,9 +69,11 @@ const slopes_in_turn: List<Slope?> = [none, some(:up), some(:down), some(:level)
 
 pub fn open(chosen: Level) {
   saves.choose(chosen)
+  if chosen != @level or not @is_from_link { make_address_plain(chosen) }
   show(chosen)
-  router.replace("?puzzle={chosen.id()}")
 }
+
+fn make_address_plain(shown: Level) { router.replace("?puzzle={shown.id()}") }
 
 pub fn toggle_pencil() { @is_pencil_on = not @is_pencil_on }
 
@@ -182,7 +197,11 @@ fn change_to(next: Board) {
   save()
 }
 
-fn save() { saves.record(@level, @plan.grid, @board, @is_solved) }
+fn save() {
+  // Otherwise a reload would bring the link's board back over this move.
+  if @code is not none { make_address_plain(@level) }
+  saves.record(@level, @plan.grid, @board, @is_solved)
+}
 
 // Progress has come from elsewhere. After a crash, that's how this tab learns which level it should
 // have opened.
@@ -190,18 +209,31 @@ pub fn catch_up() {
   show(if @linked is none and not saves.has_new_play { saves.progress.latest() } else { @level })
 }
 
-// Shows a level as it's saved. If another tab changed it, undoing here would erase that tab's work.
+// Shows a level as it's linked or saved. If another tab changed it, undoing here would erase that
+// tab's work.
 fn show(shown: Level) {
   if shown != @level {
     drop_lasso()
     @last_hint = none
     @is_pencil_on = false
     @level = shown
-  } else if saves.progress.board(@level, @plan.grid) == @board {
+  } else if not @is_from_link and own_board() == @board {
     return
   }
 
   end_stroke()
-  @history.clear()
-  @board = saves.progress.board(@level, @plan.grid)
+  @history = fresh_history()
+  @board = @linked_board else own_board()
+}
+
+fn own_board() -> Board { saves.progress.board(@level, @plan.grid) }
+
+// There's nothing to undo, unless a link's board has taken the place of the player's own.
+fn fresh_history() -> undo.History<Board> {
+  var fresh = undo.History<Board>.new()
+  if @linked_board is some(brought) and brought != own_board() and not own_board().is_empty() {
+    fresh.record(own_board())
+  }
+
+  fresh
 }

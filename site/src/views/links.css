@@ -1,0 +1,2 @@
+.link-note { border-color: var(--gold) }
+.link-note.unreadable { border-color: var(--alarm) }
