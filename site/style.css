@@ -101,7 +101,6 @@ dialog h2 { margin: 0; font: 500 1.5rem var(--font-heading) }
   }
 
   .page > header { grid-area: header; gap: 0.2rem; padding: 0 }
-  h1 { font-size: 1rem; line-height: 1.1 }
   main { display: contents }
   .tools { align-items: center; gap: 0.3rem }
   .tools button { flex: 1 1 auto; max-width: none; padding-inline: 0.3rem }
@@ -111,6 +110,12 @@ dialog h2 { margin: 0; font: 500 1.5rem var(--font-heading) }
 
   /* A lesson or the legend scrolls by itself, so that a new hint never appears out of sight above it. */
   aside > .note { min-height: 5rem; overflow-y: auto }
+}
+
+/* In the narrowest headers, the buttons would push the title onto a third line. */
+@media (max-width: 22rem), (max-width: 64rem) and (max-height: 30rem) and (min-aspect-ratio: 3/2) {
+  h1 { font-size: 0.9rem; line-height: 1.1 }
+  #choose svg { display: none }
 }
 
 /* Five tools fit across a phone only with their icons above their names. */

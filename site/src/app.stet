@@ -1,4 +1,5 @@
 import icons { Icon }
+import widgets/toasts { ToastList }
 import ./commands
 import ./focus
 import ./game
@@ -8,7 +9,7 @@ import ./views/board { Board }
 import ./views/book { Book }
 import ./views/help { Help, Legend }
 import ./views/lessons { LessonNote }
-import ./views/links { LinkNote }
+import ./views/links { CopyLink, LinkNote, LinkToCopy }
 import ./views/reckoning { Reckoning }
 import ./views/sky { Sky }
 import ./views/triumph { Triumph }
@@ -34,8 +35,10 @@ view Page() {
     match sheets.showing {
       some(:book) => <Book on.close={sheets.close()}/>
       some(:help) => <Help on.close={sheets.close()}/>
+      some(:link(address)) => <LinkToCopy address={address} on.close={sheets.close()}/>
       none => {}
     }
+    <ToastList/>
   </div>
 }
 
@@ -49,6 +52,7 @@ view Masthead() {
     >
       <Icon name={icons.layout_grid}/>{game.level.title()}
     </button>
+    <CopyLink/>
     <button class="ghost icon" aria-label="How to play" on.click={sheets.show(:help)}>
       <Icon name={icons.circle_question_mark}/>
     </button>

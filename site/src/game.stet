@@ -23,6 +23,7 @@ pub live plan = @puzzle.plan
 // A link's board stays in the address until the first move, and nothing is saved before that. So a
 // look at a friend's board doesn't cost the player their own.
 live code = router.query("b")
+
 live linked_board: Board? = if @linked == @level and @code is some(code) {
   read_code(@level, @plan, code)
 } else {

@@ -1,6 +1,6 @@
 // Which of the page's dialogs is open.
 
-pub type Sheet = book | help
+pub type Sheet = book | help | link(Text)
 
 pub var showing: Sheet? = none
 

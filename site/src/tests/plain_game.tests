@@ -166,7 +166,11 @@ pub fn PlainPuzzle.settled(self, board: PlainBoard, courts: [Spot]) -> Rises {
 }
 
 pub fn offer_state(settled: Rises, edge: Edge) -> Text {
-  if settled.has(edge) { ", offered: " + flight_state(PlainBoard { rises: settled }, edge) } else { "" }
+  if settled.has(edge) {
+    ", offered: " + flight_state(PlainBoard { rises: settled }, edge)
+  } else {
+    ""
+  }
 }
 
 pub fn PlainPuzzle.court_state(self, rises: Rises, court: Spot) -> Text {

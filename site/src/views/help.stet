@@ -63,6 +63,13 @@ pub view Help(on.close) {
           "A right click turns it back. Or drag along the walkways, and they climb as you go. "
           "Tap a mark to set its flights, and a court to put it in the lasso or take it out."
         </p>
+        <h3>"Links"</h3>
+        <p>
+          "“Copy a link to this board” is the "
+          <Icon name={icons.link}/>
+          " button at the top of the page. "
+          "Whoever opens the link can play on from your flights and jottings. A solved board’s link gives just the puzzle."
+        </p>
         <h3>"Keyboard"</h3>
         <p>
           "Tab to the board, and move with the arrows. Enter taps, and Shift with an arrow drags. "

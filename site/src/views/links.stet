@@ -1,5 +1,59 @@
-// What the page says of links to boards.
+// Copying a link to the board, and what the page says when one is opened.
+import browser
+import icons { Icon }
+import widgets/dialog { Dialog }
+import widgets/toasts
 import ../game
+import ../rules/link { link_to }
+import ../sheets
+
+action copy_link() {
+  restart if running
+
+  address =
+    window.location.origin + window.location.pathname + link_to(game.level, game.plan, game.board)
+  notice = if game.is_solved {
+    "Link copied. It opens the puzzle unsolved."
+  } else {
+    "Link copied."
+  }
+
+  if await Clipboard.write(address) {
+    toasts.show(notice, kind: :success)
+  } else {
+    sheets.show(:link(address))
+  }
+}
+
+pub view CopyLink() {
+  <button
+    class="ghost icon copy-link"
+    aria-label="Copy a link to this board"
+    title="Copy a link to this board"
+    on.click={copy_link()}
+  >
+    <Icon name={icons.link}/><span>"Copy a link to this board"</span>
+  </button>
+}
+
+pub view LinkToCopy(address: Str, on.close) {
+  <Dialog class="link-to-copy" aria-label="Copy this link" on.close={on.close()}>
+    <header>
+      <h2>"Copy this link"</h2>
+      <button class="ghost icon" aria-label="Close" on.click={on.close()}>
+        <Icon name={icons.x}/>
+      </button>
+    </header>
+    <p>"The browser won’t let the page use the clipboard, so please copy it by hand."</p>
+    <textarea
+      aria-label="Link to this board"
+      readonly
+      autofocus
+      value={address}
+      on.focus={browser.event_of(event.handle)?.target?.as<HTMLTextAreaElement>()?.select()}
+    ></textarea>
+  </Dialog>
+}
 
 // It shows from when a link is opened until the first move.
 pub view LinkNote() {
@@ -13,7 +67,7 @@ pub view LinkNote() {
     <section class="note link-note">
       if game.can_undo {
         <p>
-          "This board came from a link. Any move on it replaces your own board for this puzzle, which is one Undo further back."
+          "This board came from a link. A move on it replaces your own board for this puzzle, though Undo can still go back to that."
         </p>
         <button on.click={game.go_back()}>"Back to my own board"</button>
       } else {

@@ -1,0 +1,89 @@
+#!/usr/bin/env python3
+"""Copies links with a real browser's clipboard, and with that refused or missing."""
+import tempfile
+
+from chromium import Browser, Tab, labeled, serve_site
+
+SITE = serve_site()
+BUTTON = labeled("Copy a link to this board")
+LINK = f"{SITE}/?puzzle=lesson-4&b=4baamaaa"
+SELECTED = "(({value, selectionStart, selectionEnd}) => value.slice(selectionStart, selectionEnd))(document.activeElement)"
+
+# A page that isn't on https has only the older way to copy, and this refuses that too.
+NO_CLIPBOARD = "delete Navigator.prototype.clipboard; document.execCommand = () => false"
+
+
+def permit(browser, name, setting):
+    browser.call("Browser.setPermission", permission={"name": name}, setting=setting, origin=SITE)
+
+
+def play_lesson_4(browser, first_script=""):
+    tab = Tab(browser, f"{SITE}/?puzzle=lesson-4", first_script)
+    tab.call("Emulation.setFocusEmulationEnabled", enabled=True)
+    tab.click(labeled("Flight east from landing 1, 1"))
+    tab.click(".tools > :last-child")
+    for _ in range(3):
+        tab.click(labeled("Flight south from landing 1, 2"))
+    tab.click(labeled("Court 1, 2"))
+    return tab
+
+
+def press_the_button_by_keys(tab):
+    tab.press("Tab")
+    tab.press("Tab")
+    tab.expect(f"{BUTTON}:focus")
+    tab.press("Enter")
+
+
+def the_link_reaches_the_clipboard_and_a_move_takes_it_out_of_the_address(browser):
+    permit(browser, "clipboard-read", "granted")
+    tab = play_lesson_4(browser)
+    press_the_button_by_keys(tab)
+    tab.expect(".toast")
+    assert tab.evaluate("navigator.clipboard.readText()") == LINK
+    tab.expect("dialog", 0)
+
+    opened = Tab(browser, LINK)
+    opened.expect(".link-note")
+    opened.click(labeled("Flight east from landing 1, 2"))
+    opened.expect("#board .flight[data-slope]", 2)
+    assert opened.evaluate("location.href") == f"{SITE}/?puzzle=lesson-4"
+
+
+def expect_the_link_to_be_shown(tab, width, height):
+    tab.resize(width, height)
+    press_the_button_by_keys(tab)
+    for _ in range(2):
+        tab.expect("dialog textarea:focus")
+        assert tab.evaluate(SELECTED) == LINK
+        assert "copied" not in tab.evaluate("document.body.innerText")
+        assert tab.evaluate("[...document.querySelectorAll('html, dialog, textarea')].every(e => e.scrollWidth <= e.clientWidth)")
+        box = tab.evaluate("document.querySelector('dialog').getBoundingClientRect().toJSON()")
+        assert 0 <= box["left"] and box["right"] <= width and 0 <= box["top"] and box["bottom"] <= height, box
+
+        # Escape closes the dialog and leaves the lasso, and the button works again.
+        tab.press("Escape")
+        tab.expect("dialog", 0)
+        tab.expect(".reckoning")
+        tab.expect(f"{BUTTON}:focus")
+        tab.press("Enter")
+
+
+def a_refused_link_is_shown_selected(browser):
+    permit(browser, "clipboard-write", "denied")
+    expect_the_link_to_be_shown(play_lesson_4(browser), 360, 740)
+
+
+def so_is_one_where_there_is_no_clipboard(browser):
+    expect_the_link_to_be_shown(play_lesson_4(browser, NO_CLIPBOARD), 800, 360)
+
+
+TESTS = [
+    the_link_reaches_the_clipboard_and_a_move_takes_it_out_of_the_address,
+    a_refused_link_is_shown_selected,
+    so_is_one_where_there_is_no_clipboard,
+]
+
+for test in TESTS:
+    with tempfile.TemporaryDirectory(ignore_cleanup_errors=True) as profile, Browser(profile) as chromium:
+        test(chromium)
