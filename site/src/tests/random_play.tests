@@ -34,6 +34,8 @@ type Step =
   | choose_level(u8)
   | reload
   | come_back
+  | copy_link
+  | open_link(u8)
   | change_tabs
   | reach_disk
   | crash
@@ -43,11 +45,17 @@ data Seat {
   tab: BrowserTab,
   level: Int,
   address_has_level: Bool = true,
+
+  // A link's board, until there's a move on it.
+  linked: PlainBoard? = none,
   lasso: List<Spot> = [],
   is_pencil_on: Bool = false,
   earlier: List<PlainBoard> = [],
   later: List<PlainBoard> = [],
 }
+
+// A plain link has no board.
+data Link { address: Text, level: Int, board: PlainBoard? }
 
 data Game {
   // A real pointer needs Chromium, which is much slower than the simulated browser.
@@ -57,6 +65,7 @@ data Game {
   solved: Set<Int> = Set(),
   last_played: Int? = none,
   on_disk: Snapshot = Snapshot {},
+  links: List<Link> = [],
 
   // The steps are taken in `seat`, and `other` looks on.
   seat: Seat,
@@ -80,16 +89,25 @@ fn first_seat() -> Seat {
 }
 
 fn Game.puzzle(self) -> read PlainPuzzle { @puzzles[@seat.level] }
-fn Game.board(self) -> read PlainBoard { @boards[@seat.level] }
-fn Game.is_solved(self, level: Int) -> Bool { @boards[level].rises == @puzzles[level].answer }
+fn Game.board_at(self, seat: Seat) -> PlainBoard { seat.linked else @boards[seat.level] }
+fn Game.board(self) -> PlainBoard { @board_at(@seat) }
+fn Game.is_solved(self, seat: Seat) -> Bool { @board_at(seat).rises == @puzzles[seat.level].answer }
+
+// What there is to undo when a tab starts afresh.
+fn Game.behind_link(self, seat: Seat) -> List<PlainBoard> {
+  own = @boards[seat.level]
+  if own.is_empty() or own == @board_at(seat) { [] } else { [own] }
+}
 
 fn Game.put(edit self, take board: PlainBoard) {
   level = @seat.level
+  is_news = board != @boards[level]
   @boards[level] = board
+  @seat.linked = none
   @last_played = level
-  if @is_solved(level) { @solved.add(level) }
-  if @other.level == level {
-    @other.earlier.clear()
+  if @is_solved(@seat) { @solved.add(level) }
+  if @other.level == level and is_news {
+    @other.earlier = @behind_link(@other)
     @other.later.clear()
   }
 }
@@ -192,13 +210,31 @@ fn Game.step(edit self, step: Step) {
     :come_back => if @last_played is not none {
       tab.visit("/")
       @seat.address_has_level = false
+      @seat.linked = none
+      @open_afresh()
+    }
+    :copy_link => {
+      tab.click("Copy a link to this board")
+      address = tab.copied()?.cut_text("page.test").1 else panic("no link was copied")
+      is_plain = @board().is_empty() or @is_solved(@seat)
+      expect (address == "/?puzzle={level_ids[@seat.level]}") == is_plain
+      @links.push(Link {
+        address,
+        level: @seat.level,
+        board: if is_plain { none } else { @board() },
+      })
+    }
+    :open_link(number) => if not @links.is_empty() {
+      link = pick(@links, number)
+      tab.visit(link.address)
+      @seat = Seat { tab, level: link.level, linked: link.board }
       @open_afresh()
     }
     :toggle_pencil => @toggle_pencil()
     :change_tabs => @other = replace(edit @seat, copy @other)
     :reach_disk => @on_disk = Snapshot.of(tab)
     :crash => if @last_played is some(level) { @crash_and_return_to(level) }
-    else => if not @is_solved(@seat.level) { @step_on_board(step) }
+    else => if not @is_solved(@seat) { @step_on_board(step) }
   }
 
   // This is long enough for the other tab to hear, and for a solved board to lie flat again.
@@ -224,7 +260,14 @@ fn Game.open_afresh(edit self) {
     @last_played else panic("it was checked")
   }
 
-  @seat = Seat { tab: @seat.tab, level, address_has_level: @seat.address_has_level }
+  @seat = Seat {
+    tab: @seat.tab,
+    level,
+    address_has_level: @seat.address_has_level,
+    linked: @seat.linked,
+  }
+
+  @seat.earlier = @behind_link(@seat)
 }
 
 fn Game.step_on_board(edit self, step: Step) {
@@ -251,7 +294,7 @@ fn Game.step_on_board(edit self, step: Step) {
     :work_round_the_rope(seed) => {
       var rng = random.new(seed)
       for edge in puzzle.sums(@board().rises, @seat.lasso).open {
-        if @is_solved(@seat.level) { break }
+        if @is_solved(@seat) { break }
         at = u8(puzzle.edges.find(edge) else panic("it's on the board"))
         @step_on_board(
           [
@@ -287,7 +330,7 @@ fn Game.step_on_board(edit self, step: Step) {
       // Chance alone would never solve a level. This leaves that to the next hint or two.
       if @seat.is_pencil_on { @toggle_pencil() }
       for edge in puzzle.edges[1..] {
-        if @is_solved(@seat.level) { break }
+        if @is_solved(@seat) { break }
         if puzzle.answer[edge] != 0 {
           @climb(edge, puzzle.answer[edge] == 1)
         } else {
@@ -378,17 +421,18 @@ fn Game.check_book(self) {
 }
 
 fn Game.check(self, seat: Seat) {
-  (tab, puzzle, board) = (seat.tab, @puzzles[seat.level], @boards[seat.level])
+  (tab, puzzle, board) = (seat.tab, @puzzles[seat.level], @board_at(seat))
   expect level_shown(tab) == puzzle.title and flights_set(tab) == board.rises.size
   expect is_pencil_on(tab) == seat.is_pencil_on
+  expect tab.count(css(".link-note")) == Int(seat.linked is not none)
   settled = puzzle.settled(board, seat.lasso)
   expect tab.count(css("#board .jotting")) == board.showing().count(edge => not settled.has(edge))
   expect tab.count(css("#board .offer")) == settled.size
   expect tab.is_disabled("Undo") == seat.earlier.is_empty()
   expect tab.is_disabled("Redo") == seat.later.is_empty()
   expect tab.is_disabled("Start over") == board.is_empty()
-  expect tab.count(css(".triumph")) == Int(@is_solved(seat.level))
-  if @is_solved(seat.level) { return }
+  expect tab.count(css(".triumph")) == Int(@is_solved(seat))
+  if @is_solved(seat) { return }
 
   expect puzzle.edges.map(edge => state(tab, flight(edge)))
     == puzzle.edges.map(edge => flight_state(board, edge) + offer_state(settled, edge))
@@ -512,6 +556,21 @@ test "they agree when the pencil is used, and through crashes then too" {
   var steps = with_jottings(random_steps(seed, 12), seed), rng = random.new(seed)
   for step in [Step.reach_disk, Step.crash] { steps.insert(rng.below(steps.size), step) }
   _ = play(steps, has_pointer: seed == 30)
+}
+
+test "they agree when links are copied and opened, over the tabs' own boards" {
+  set_time_limit(120s)
+  seed = each(40..46)
+  var steps = with_jottings(random_steps(seed, 10), seed), rng = random.new(seed)
+  for _ in 0..5 {
+    steps.insert(rng.below(steps.size), :copy_link)
+    at = rng.between(steps.size / 3, steps.size)
+    steps.insert(at, [Step.undo, :reload, :change_tabs, :choose_level(0), :take_hint][rng.below(5)])
+    steps.insert(at, :open_link(u8(rng.below(256))))
+  }
+
+  for step in [Step.reach_disk, Step.crash] { steps.insert(rng.below(steps.size), step) }
+  _ = play(steps, has_pointer: false)
 }
 
 test "a win is kept through an undo, a reload and another tab's starting over" {
