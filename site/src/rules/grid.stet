@@ -88,6 +88,7 @@ pub fn Grid.courts(self) -> List<Court> {
 
 pub fn Grid.landings(self) -> List<Landing> {
   claim every landing: Landing { result.has(landing) == @has_landing(landing) }
+  claim result.size == (@rows + 1) * (@columns + 1)
 
   var landings = List<Landing>()
   for row in 0..=@rows {
@@ -99,6 +100,7 @@ pub fn Grid.landings(self) -> List<Landing> {
 
 pub fn Grid.flights(self) -> List<Flight> {
   claim every flight: Flight { result.has(flight) == @has_flight(flight) }
+  claim result.size <= 2 * (max_side + 1) * (max_side + 1)
 
   prove every flight: Flight {
     if @has_flight(flight) { @landings().has(flight.start()) }
