@@ -15,7 +15,7 @@ It's written in Stet, whose pages are experimental. It has only been tried in Ch
 - **Drag across courts,** or tap them, to lasso them and add up their clues. When the rope leaves its open flights no choice it goes taut, and one press sets them.
 - **Pencil,** or `P`, jots down a slope that an open flight can't have, and the flight then shows the two that are left. While it's on, a tap turns the jotting: can't climb east (or south), can't climb west (or north), can't be level, none. A drag rules out descending the way you go.
 - **Hint** shows what to do next. `?` lists the keys, and the whole game can be played by them. When a key's button goes away, the focus returns to the board.
-- **Copy a link to this board,** at the top of the page, takes your flights and jottings to another device or a friend. If the browser won't copy it, the link is shown, selected.
+- **Copy a link to this board,** at the top of the page and just an icon on a phone, takes your flights and jottings to another device or a friend. If the browser won't copy it, the link is shown, selected.
 
 The browser keeps your progress, and an address such as `?puzzle=abbey-3` links to a puzzle. On a phone's side, the tools and notes go beside the board.
 
@@ -52,15 +52,18 @@ These hold for every input, in any call that returns. The claims are in site/src
 - Making or rubbing out a jotting changes no flight and no other jotting, and changes nothing on a flight that's set (board.stet). Which jotting a tap, a drag or a key makes is only tested.
 - A board that's recorded reads back with the same flights and jottings, and is begun just when it has either. Recording it leaves the other levels alone, never takes a level off the solved list, and adds this one just when it's told that it's solved (progress.stet and notation.stet). Telling it that, that no two levels share an id or a key for their jottings, and the JSON and storage beyond it, are only tested.
 - Merging two copies of the progress keeps the later of each board, the later choice of level, and just the wins that either has. A level's flights and jottings come together from one of the two, so long as neither has jottings that are dated after their board, which no build saves. A move is later than the board that it was made on, whatever the clock says, and choosing a level changes no board. The first build's save gives its wins, and its board for each level that this build has never saved, and replaces no later play (progress.stet). That the page merges every copy that it meets is only tested.
+- Rule 12's link. An empty or a solved board gives the plain link, and any other adds its code. That's at most 200 characters more, and ends in a letter or digit. Two unsolved boards of a level with the same flights and jottings give the same link, whatever the clues and the answer are (link.stet).
+- An unsolved board's code reads back with exactly its flights and jottings, and any shorter code is refused (link.stet). Getting the code out of the address, and refusing one that's garbled, solved or another puzzle's, are only tested.
 
 That the monks' route is a loop of built flights which gains height and never descends is checked on every call, and that check is proved to accept just such loops (circuit.stet).
 
 ## What's only tested
 - That each of the 85 levels can be made and is accepted by the solver, that its hints come to an end, and that it has a route for the monks.
 - That the levels keep their ids, clues, marks and answers, that the page's JavaScript grows the same clues and marks, and that a game that's already saved still opens.
-- That the page follows the rules above, including rules 7, 9 and 10. Two tabs play at random on three levels of up to 3 × 3, with jottings, hints, lassos, undo, reloads and wins. After each step, both are compared with a plain version of the game (tests/random_play.tests). The games come from fixed seeds.
+- That the page follows the rules above, including rules 7, 9, 10 and 14. Two tabs play at random on three levels of up to 3 × 3, with jottings, hints, lassos, links, undo, reloads and wins. After each step, both are compared with a plain version of the game (tests/random_play.tests). The games come from fixed seeds.
 - Rule 8. Some of the random games crash, and tests/recovery.tests has the awkward orders. test/killed_browser.py kills a real Chromium.
-- The drawing: that each flight is drawn at its own slope, that the rope joins up, and that the clues, signs, jottings, sums and monks on the page are the right ones.
+- That the button copies the link and changes nothing, and that a link that's already been sent keeps its meaning. test/links.py uses a real Chromium's clipboard, and has it refuse.
+- The drawing: that each flight is drawn at its own slope, that the rope joins up, and that the clues, signs, jottings, offered slopes, sums and monks on the page are the right ones.
 - That a tap on a clue, the middle of a flight or a mark acts on that very thing, on crooked boards too, and that a flight answers from 11 pixels away on a phone that's 360 wide (tests/aim.tests and test/looks.py).
 - That nothing crosses a clue, that no line of a note ends in a sign, and that the list of puzzles shows the focus and the current level apart.
 - That a pointer with no button down changes nothing, and that a player who uses keys always has the focus somewhere.
@@ -70,13 +73,15 @@ That the monks' route is a loop of built flights which gains height and never de
 - A move reaches the disk a moment after it's made, so a kill in that moment loses it.
 - After a crash, the page shows an older copy for a moment, until the last one comes back. A move in that moment makes the later board, so that one level goes on from the older copy. If the clock was set back across the crash, the recovered board may stand instead, and "/" may need a reload to reach the last level.
 - A browser has no lock on its storage, so if two tabs save within a few milliseconds, one save can be overwritten. Its tab saves it again on hearing of the other, unless it has closed by then.
+- A level has one saved board, so a move on a link's board replaces your own. Undo goes back to yours only for as long as rule 7 keeps the undo history.
+- A link has no checksum. If one of its letters is changed to another from a to p, it opens with that flight changed.
 - A tab that still runs the first build doesn't see later progress, and its moves come along only on levels that this build hasn't played. Its wins always do.
 - A tab that runs a build from before the pencil shows no jottings, and its move on a level drops that level's.
 
 ## The code
 | In site/src | |
 |-|-|
-| rules/ | The grid, lassos, jottings, the solver and the puzzles. It has no vars or views. |
+| rules/ | The grid, lassos, jottings, links, the solver and the puzzles. It has no vars or views. |
 | rules/proofs/ | Why the search finds the smallest lasso, and why a rope needn't try every way to obey its jottings. None of it runs. |
 | drawing/ | Geometry, also with no vars or views. layout.stet explains how an impossible building is drawn with no gaps. |
 | game.stet, saves.stet, finale.stet, pointer.stet, keyboard.stet, focus.stet | The state, and the input that changes it. |
@@ -85,4 +90,4 @@ That the monks' route is a loop of built flights which gains height and never de
 
 The puzzles grow from seeds as they're opened. Saved games and links depend on their staying the same, so tests hold their fingerprints.
 
-Of Stet's parts it uses the look, icons, dialog, shortcuts and extra/undo. It leaves extra/zoomable, since a drag on the board builds stairs and can't also pan, and the largest board fits a phone. It leaves toasts and tooltips, since a hint has to stay until it's acted on, and the legend is always beside the board or one tap away.
+Of Stet's parts it uses the look, icons, dialog, shortcuts, toasts and extra/undo. It leaves extra/zoomable, since a drag on the board builds stairs and can't also pan, and the largest board fits a phone. A toast says only that a link is copied, since a hint, or a note on a link's board, has to stay until it's acted on. It leaves tooltips, since the legend is always beside the board or one tap away.

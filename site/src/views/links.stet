@@ -29,7 +29,6 @@ pub view CopyLink() {
   <button
     class="ghost icon copy-link"
     aria-label="Copy a link to this board"
-    title="Copy a link to this board"
     on.click={copy_link()}
   >
     <Icon name={icons.link}/><span>"Copy a link to this board"</span>
