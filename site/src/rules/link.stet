@@ -57,7 +57,7 @@ fn write_letters(grid: Grid, board: Board) -> Text {
   letters
 }
 
-// Unlike a save, a link that's damaged anywhere gives no board at all.
+// Unlike in a save, one letter that means nothing loses the whole board.
 fn read_letters(grid: Grid, letters: [u8]) -> Board? {
   claim every written: Board {
     if spells(letters, grid, written) { result is some(found) and is_copy(found, written, grid) }

@@ -87,7 +87,8 @@ test "a jotting counts for nothing while its flight is set, and is back when tha
   expect tab.texts(css(advice))
     == ["All is right so far. No smaller lasso than this one forces a flight."]
 
-  for expected in ["level", "open, can’t be level"] {
+  // The hint's lasso is still out, so the jotting settles that flight as soon as it's back.
+  for expected in ["level", "open, can’t be level, offered: climbs south"] {
     tab.click("Pencil")
     tab.click(middle_flight())
     expect state(tab, middle_flight()) == expected

@@ -130,9 +130,11 @@ test "on a phone, each flight that jottings settle shows its slope, as large as 
   expect is_on(tab, css(".offered-level"), east_from(3, 1))
   expect [south_from(3, 2), east_from(4, 1), south_from(3, 1)].map(side => offered_arrow(tab, side))
     == [90, 180, 270]
-  expect flights_set(tab) == 0 and tab.count(css("#board :is(.sign, .jotting, .count)")) == 0
+  expect flights_set(tab) == 0 and tab.count(css("#board :is(.sign, .count)")) == 0
   offers = tab.bounding_boxes(css(".offer"))
-  expect offers.size == 4
+  kept = tab.bounding_box(css("#board .jotting"))
+  expect offers.size == 4 and is_on(tab, css("#board .jotting"), east_from(3, 1))
+  expect (kept.width - jotting.width).abs() < 0.01 and not offers.any(offer => offer.overlaps(kept))
   for offer in offers {
     expect max(offer.width, offer.height) >= jotting.width
     expect min(offer.width, offer.height) >= jotting.height
@@ -145,6 +147,28 @@ test "on a phone, each flight that jottings settle shows its slope, as large as 
   tab.tap("Drop the lasso")
   expect tab.count(css(".offer")) == 0 and is_on(tab, css("#board .jotting"), east_from(3, 1))
   expect sides_of(tab, 3, 1) == ["open, can’t climb east", "open", "open", "open"]
+}
+
+test "no offer crosses a clue, even beside a jotting in the narrowest courts" {
+  set_time_limit(120s)
+  tab = open_on_a_phone("/", 360, 740)
+  flights = crooked_board(each(0..4)).replace("l", ".")
+  visit_jotted_board(tab, flights, "udl".repeat(28))
+  clues = tab.bounding_boxes(css("#board .clue"))
+  var plates = 0
+  for i in 0..36 {
+    tab.press_in(court(i / 6 + 1, i % 6 + 1), "enter")
+    if tab.count(css(".plate")) > 0 {
+      for plate in tab.bounding_boxes(css(".plate")) {
+        expect clues.filter(clue => clue.overlaps(plate)) == []
+        plates += 1
+      }
+    }
+
+    tab.press("escape")
+  }
+
+  expect plates > 0
 }
 
 test "an offered arrow points uphill where the flight descends along the rope" {

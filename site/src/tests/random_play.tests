@@ -426,7 +426,7 @@ fn Game.check(self, seat: Seat) {
   expect is_pencil_on(tab) == seat.is_pencil_on
   expect tab.count(css(".link-note")) == Int(seat.linked is not none)
   settled = puzzle.settled(board, seat.lasso)
-  expect tab.count(css("#board .jotting")) == board.showing().count(edge => not settled.has(edge))
+  expect tab.count(css("#board .jotting")) == board.showing().size
   expect tab.count(css("#board .offer")) == settled.size
   expect tab.is_disabled("Undo") == seat.earlier.is_empty()
   expect tab.is_disabled("Redo") == seat.later.is_empty()

@@ -8,7 +8,7 @@ import ../rules/stairs { Slope, Stairs }
 import ../rules/status { court_status, mark_status }
 import ../words { signed }
 
-// The rope draws its own sign on the flights that are `offered`.
+// The rope draws the jottings of the flights that are `offered`, to make room for its own sign.
 pub view Markings(plan: Plan, board: Board, offered: Stairs, layout: Layout, shows_laps: Bool) {
   <g class="markings" aria-hidden="true">
     for i, court in plan.grid.courts() key i {

@@ -11,5 +11,6 @@
 .count text { fill: #14162e; font-size: 11.5px; font-weight: 700; text-anchor: middle; dominant-baseline: central }
 
 /* What the jottings settle. The rope itself stays slack. */
-.awaited.settled { fill: #14162e; fill-opacity: 0.85; stroke: var(--gold); stroke-width: 3; stroke-linejoin: round }
+.awaited.settled { fill: #14162e; fill-opacity: 1; stroke: var(--gold); stroke-width: 2; stroke-linejoin: round }
+.plate { fill: #14162e }
 .offer { fill: var(--gold) }

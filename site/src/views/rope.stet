@@ -7,6 +7,7 @@ import ../game
 import ../rules/grid { Walk }
 import ../rules/stairs { Slope }
 import ../words { signed }
+import ./markings { JottingSign }
 
 pub view Rope(layout: Layout) {
   live rim = game.lasso.rim()
@@ -35,18 +36,39 @@ pub view Rope(layout: Layout) {
   </g>
 }
 
-// It's as long as a jotting, and twice as long as the sign on a flight that's set.
+// A flight's own jotting stays in sight beside its offer, on a plate that's wide enough for both.
 view Offer(layout: Layout, walk: Walk, slope: Slope) {
-  live uphill = heading(if slope == :down { walk.reversed() } else { walk })
+  middle = layout.middle(walk.flight)
+  uphill = heading(if slope == :down { walk.reversed() } else { walk })
 
-  <g
-    class="offer"
-    transform="translate({layout.middle(walk.flight).svg()}) rotate({@uphill.degrees()})"
-  >
+  if game.board.jotting(walk.flight.forward()) is some(ruled_out) {
+    aside = heading(walk).turned_right() * 11.0
+    degrees = heading(walk.flight.forward()).degrees()
+    <rect
+      class="plate"
+      x="-29"
+      y="-25"
+      width="58"
+      height="50"
+      rx="6"
+      transform="translate({middle.svg()}) rotate({degrees})"
+    />
+    <g transform="translate({(middle - aside).svg()}) rotate({degrees})">
+      <JottingSign ruled_out={ruled_out}/>
+    </g>
+    <OfferSign center={middle + aside} uphill={uphill} slope={slope}/>
+  } else {
+    <OfferSign center={middle} uphill={uphill} slope={slope}/>
+  }
+}
+
+// It's as long as a jotting, and twice as long as the sign on a flight that's set.
+view OfferSign(center: Point, uphill: Point, slope: Slope) {
+  <g class="offer" transform="translate({center.svg()}) rotate({uphill.degrees()})">
     if slope == :level {
       <path class="offered-level" d="M-25 -10H25V-3H-25ZM-25 3H25V10H-25Z"/>
     } else {
-      <path class="offered-climb" d="M-25 -3.5H4V-11L25 0L4 11V3.5H-25Z"/>
+      <path class="offered-climb" d="M-25 -3.5H4V-10L25 0L4 10V3.5H-25Z"/>
     }
   </g>
 }
