@@ -134,10 +134,10 @@ test "the longest title leaves room for the link's button, and the building is n
   (width, height, building) =
     each((320, 568, 289.0), (360, 740, 327.0), (568, 320, 251.0), (800, 360, 289.0))
   tab = open_on_a_phone("/?puzzle=labyrinth-20&b=20{"e".repeat(84)}", width, height)
+  (link, help) = (tab.bounding_box("Copy a link to this board"), tab.bounding_box("How to play"))
+  expect link.width >= help.width and link.height >= help.height
   tab.tap("Copy a link to this board")
   expect tab.bounding_box(css(".building")).width >= building
   expect is_in_sight(tab, "body", "#board, header > *, .link-note, .toast", width, height)
   expect not tab.overflows_horizontally(css("html, header, aside"))
-  (link, help) = (tab.bounding_box("Copy a link to this board"), tab.bounding_box("How to play"))
-  expect link.width >= help.width and link.height >= help.height
 }
