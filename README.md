@@ -38,22 +38,39 @@ The browser keeps your progress, and an address such as `?puzzle=abbey-3` links 
 An address with no puzzle in it opens the one that was last played or chosen in any tab, even on a reload.
 
 ## What's proved
-These hold for every input, in any call that returns. The claims are in site/src/rules, and none is about what the page draws or which function a button calls.
-- Rule 1 (stairs.stet).
-- The check that ends a puzzle accepts just the stairs that rule 2 describes (plan.stet), and a court's lap does go clockwise (grid.stet).
-- Rule 3, for any courts and any stairs. The lasso's rim is exactly its courts' unshared sides, each once (lasso.stet).
-- Each of a lasso's figures is right by itself: the clues inside, the gain along the rope, what's left, and which flights are open (deduction.stet).
-- What a taut rope or a mark forces is so in every answer that keeps the flights already set (deduction.stet).
-- Rule 6, both ways: each of those words is used when it's true, and only then. A rope is taut just when it has flights to offer. Nothing is called broken while the flights that are set can lead to an answer, and a puzzle is solved just when every court and mark is met (status.stet).
-- Rule 4, for every puzzle that the solver accepts, and the page can show no other. It has just one answer, and there's a hint from any position but that answer (puzzle.stet).
-- Rule 5, on a board of any size. A hint calls a flight wrong if and only if there's one that is, and names such a one. Otherwise it blames a jotting if and only if one that shows rules out its answer, and names such a one. Otherwise it's a mark, if any has an open flight. Otherwise it's a lasso, and no smaller set of courts forces a flight, whether or not they touch (puzzle.stet and search.stet, with the lemmas in rules/proofs).
-- The mark or the lasso that a hint shows is the reason for its move. Obeying that mark or pulling that lasso makes just that move, which sets at least one open flight and agrees with the answer (puzzle.stet).
-- Rule 11, for any lasso. The rope speaks of jottings just when it's slack and has one on an open flight. It says that there's no way just when there's none, and offers exactly the flights that have one slope in every way. If an answer keeps the flights that are set and the jottings that show, the rope never says that there's no way, and what it offers is so in that answer (ways.stet).
-- Making or rubbing out a jotting changes no flight and no other jotting, and changes nothing on a flight that's set (board.stet). Which jotting a tap, a drag or a key makes is only tested.
-- A board that's recorded reads back with the same flights and jottings, and is begun just when it has either. Recording it leaves the other levels alone, never takes a level off the solved list, and adds this one just when it's told that it's solved (progress.stet and notation.stet). Telling it that, that no two levels share an id or a key for their jottings, and the JSON and storage beyond it, are only tested.
-- Merging two copies of the progress keeps the later of each board, the later choice of level, and just the wins that either has. A level's flights and jottings come together from one of the two, so long as neither has jottings that are dated after their board, which no build saves. A move is later than the board that it was made on, whatever the clock says, and choosing a level changes no board. The first build's save gives its wins, and its board for each level that this build has never saved, and replaces no later play (progress.stet). That the page merges every copy that it meets is only tested.
-- Rule 12's link. An empty or a solved board gives the plain link, and any other adds its code. That's at most 200 characters more, and ends in a letter or digit. Two unsolved boards of a level with the same flights and jottings give the same link, whatever the clues and the answer are (link.stet).
-- An unsolved board's code reads back with exactly its flights and jottings, and any shorter code is refused (link.stet). Getting the code out of the address, and refusing one that's garbled, solved or another puzzle's, are only tested.
+The claims are in site/src/rules. They hold for every input, but don't say that the code finishes without a panic. They're about the rules alone. What the page draws, what a tap, a drag, a key or a button does, and the browser's storage, address and clipboard are only tested.
+
+**Stairs and lassos**
+- A flight changes height by one or zero, and counts oppositely when it's walked backward (rule 1, stairs.stet).
+- A puzzle counts as solved just when rule 2 says so, and a court's lap does go clockwise (plan.stet and grid.stet).
+- The gain round any lasso is the sum of its courts. The rope follows each side that its courts don't share, once (rule 3, lasso.stet).
+- A lasso's figures are right: the clues inside, the gain along the rope, what's left, and which flights are open (deduction.stet).
+- What a taut rope or a mark forces is true of every answer that keeps the flights already set (deduction.stet).
+- "Met", "broken" and "taut" are used just when rule 6 says, and a taut rope always has flights to offer. Nothing is broken while the flights that are set can lead to an answer. A puzzle is solved just when every court and mark is met (status.stet).
+
+**Puzzles and hints** (puzzle.stet and search.stet)
+- Every puzzle that the page can show has just one answer, and there's always a hint until it's solved (rule 4).
+- Hints come in rule 5's order: a wrong flight, a wrong jotting that shows, a mark with an open flight, and then a lasso. A right flight or jotting is never blamed.
+- No fewer courts than a hint's lasso force a flight, even if they don't touch. Jottings are left aside.
+- Following a hint's mark or lasso sets at least one open flight, agrees with the answer, and changes nothing else.
+
+**Jottings**
+- Making or rubbing out a jotting changes no flight and no other jotting, and does nothing on a flight that's set (board.stet).
+- Any rope's verdict on its jottings is the one in rule 11. It says that there's no way just when there's none, and offers exactly the flights that have the same slope in every way (ways.stet).
+- If your flights and the jottings that show are right, a rope never says that there's no way, and all that it offers is right (ways.stet).
+
+**Saving** (progress.stet and notation.stet)
+- A saved board reads back with the same flights and jottings, and its level is begun just when it has either.
+- Saving a board leaves the other levels alone, and never takes one off the solved list. It adds this level just when the page says that it's solved. That the page says so rightly, and that no two levels are saved under one name, are only tested.
+- When two copies of the progress are merged, the later of each board stands, and so does the later choice of level. A level is solved just when either copy says so. That the page merges every copy that it meets is only tested.
+- In a merge, a board's flights and jottings come from the same copy. This assumes that no copy dates its jottings after their board, which no build does.
+- A move counts as later than the board that it was made on, whatever the clock says. Choosing a level changes no board.
+- The first build's save brings its wins, and its board for each level that this build has never saved. It never replaces later play.
+
+**Links** (link.stet)
+- An empty or a solved board gives the plain link. Any other board's link is at most 200 characters longer, and ends in a letter or digit.
+- The link to an unsolved board depends only on its level, flights and jottings, and not on the clues or the answer.
+- The board in a link reads back with exactly the flights and jottings that it was copied from, and is refused if it's cut short. That the link opens the right puzzle, and that a board that's garbled, solved or another puzzle's is refused, are only tested.
 
 That the monks' route is a loop of built flights which gains height and never descends is checked on every call, and that check is proved to accept just such loops (circuit.stet).
 
