@@ -1,5 +1,36 @@
 # Reviews
 
+## 2027-01-09, second review, at fc7647f
+It looked where the review below didn't, in the released site in Chromium, with a mouse, keys and emulated touch. It found one small bug, and a new way into the one below, which is still open.
+
+### Bug, wider than reported below: on a scrolled phone, a drag lassos the wrong courts
+**Input.** At 412 × 915, open `?puzzle=labyrinth-3`, tap court 1, 1, and scroll to the foot of the page (303 pixels). Drag a finger straight from court 6, 1 to court 6, 4. There's no hint and no link.
+
+**Right answer.** A lasso round courts 6, 1 to 6, 4, since README.md says "Drag across courts … to lasso them". The same drag does that when the page isn't scrolled.
+
+**What it did.** The board jumped 51 pixels down in the middle of the drag. The lasso had five courts: 6, 1 and 6, 2, and then **5, 2 to 5, 4**. A fix for just a hint or a link's note would miss this.
+
+### Bug, small: on a small laptop, the first lesson's hint appears out of sight
+**Input.** At 1280 × 600, open "/" in a fresh browser. Lesson 1's instructions are cut off, so turn the wheel one notch over them to read the rest. Press Hint.
+
+**Right answer.** The hint's words, the lasso's sums and "Set those 4 flights" come into sight, as they do when the notes aren't scrolled. README.md says that Hint "shows what to do next".
+
+**What it did.** The rope was drawn, but the notes looked just as before, apart from their scroll bar. The hint and the sums were **wholly above the top of the window**, and a second press of Hint changed nothing. The player has to guess to scroll up. A lasso made by clicking the court hides its sums in the same way. It also happens at 1366 × 625 and 1366 × 650, but not at 1366 × 660, where the lesson fits.
+
+### Gaps for the owner to decide
+- **A pinch on the board sets flights, and doesn't zoom.** At 360 × 740 in Labyrinth 2, put fingers on landings 4, 4 and 4, 5, and spread them 95 pixels each way. The flights east from 4, 5 and 4, 6 now climb east. It's deliberate that a second finger takes over, but someone who only wants a closer look changes their board. Should two fingers build nothing?
+- **In high contrast (forced colors), solved, begun and new puzzles look alike** in the list. Only each wing's count, and a screen reader's labels, tell of progress.
+- **With the browser's font at 24 pixels, a phone's page overflows sideways.** Labyrinth 20 is 401 pixels wide at 360 × 740.
+
+### Tried, and found right
+- The finale on all 85 levels, against separate code: the route never descends or meets itself, and has the length and gain that the page gives. The bells ring once for each flight gained, and stop at the next level.
+- No puzzle's clues repeat another's, even turned, mirrored or negated. No hint's lasso is larger than the list says. Each level opened in about 0.1 s or less, and each hint came within 50 ms.
+- 240 unsteady drags along crooked 6 × 6 boards, by mouse and finger. A tap on every place of one such board with fingertips up to 50 pixels wide, and a finger that rests before it drags.
+- Double clicks and taps on a level in the list, on a winning button and on "On to". A click behind a dialog. Shortcuts with nothing focused, with capitals, and on a Cyrillic keyboard.
+- A tab that's frozen, or comes back by Back, after another tab's moves. Two tabs that each make 30 quick moves at once on different levels. Clocks that are decades out, storage that's cleared during play, and blocked storage, which the page warns of.
+- README.md's gaps after a crash are as brief as it says. A kill straight after a move lost that move, and one 50 ms later lost nothing. The older copy showed for under 0.1 s.
+- About 3,200 random actions in real time, with 92 wins, keys in the middle of drags, and a phone that's turned. Nothing panicked.
+
 ## 2027-01-09, at 776e8fe
 One bug, seen in the released site in Chromium, with emulated touch.
 
