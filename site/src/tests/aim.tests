@@ -1,8 +1,9 @@
 // What answers a tap at each spot of the largest board, on a small phone.
-import test_tabs { BoundingBox, BrowserTab, css, wait }
+import test_tabs { BrowserTab, css, wait }
 import ../drawing/point { Point, point }
 import ./helpers {
-  court, east_from, flights_set, landing, open_on_a_phone, south_from, state, visit_crooked_board,
+  court, east_from, flights_set, landing, middle, open_on_a_phone, south_from, state,
+  visit_crooked_board,
 }
 
 with test_tabs
@@ -12,8 +13,6 @@ fn open_labyrinth() -> BrowserTab {
   tab.set_reduced_motion(true)
   tab
 }
-
-fn middle(box: BoundingBox) -> Point { point(box.x + box.width / 2.0, box.y + box.height / 2.0) }
 
 fn tap_at(tab: BrowserTab, pixel: Point) {
   tab.finger_down(css("html"), pixel.x, pixel.y)

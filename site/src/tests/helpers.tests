@@ -1,6 +1,7 @@
 // What the page tests share. Rows and columns count from 1 here, as they do in the labels.
 import random
-import test_tabs { BrowserTab, TabStorageArea, css, open_blank_tab, open_tab, wait }
+import test_tabs { BoundingBox, BrowserTab, TabStorageArea, css, open_blank_tab, open_tab, wait }
+import ../drawing/point { Point, point }
 import ../rules/grid { Grid }
 
 // Its clues are 0 and -2, over -1 and 4. Landing 1, 2 is a pit, and landing 2, 1 is a peak.
@@ -67,6 +68,10 @@ pub fn state(tab: BrowserTab, place: Str) -> Text {
 }
 
 pub fn flights_set(tab: BrowserTab) -> Int { tab.count(css(".board .flight[data-slope]")) }
+
+pub fn middle(box: BoundingBox) -> Point {
+  point(box.x + box.width / 2.0, box.y + box.height / 2.0)
+}
 
 pub fn move_over(tab: BrowserTab, place: Str) {
   box = tab.bounding_box(place)

@@ -1,18 +1,16 @@
 // Playing on a page that's scrolled. A finger's path is fixed on the screen before it starts.
+import random
 import test_tabs { BoundingBox, BrowserTab, css, wait }
 import ../drawing/point { Point, point }
 import ./helpers {
-  court, east_from, flights_set, jottings, landing, open_on_a_phone, south_from, state,
+  court, east_from, flights_set, jottings, landing, middle, open_on_a_phone, south_from, state,
 }
 
 with test_tabs
 
 fn board(tab: BrowserTab) -> BoundingBox { tab.bounding_box(css("#board")) }
 
-fn spot(tab: BrowserTab, target: Str) -> Point {
-  box = tab.bounding_box(target)
-  point(box.x + box.width / 2.0, box.y + box.height / 2.0)
-}
+fn spot(tab: BrowserTab, target: Str) -> Point { middle(tab.bounding_box(target)) }
 
 // One finger goes through these points of the window. With just one, it's a tap.
 fn touch(tab: BrowserTab, path: [Point]) {
@@ -87,4 +85,51 @@ test "the board stays under the finger when a first move takes a link's note awa
   expect flights.map(flight => state(tab, flight))
     == ["climbs south", "climbs west", "climbs west", "climbs east"]
   expect flights_set(tab) == 4 and board(tab) == before
+}
+
+// Where a finger may land. The board's own corner is beside its places, and does nothing.
+fn spots_in_sight(tab: BrowserTab, selector: Str, height: Int) -> List<Point> {
+  if selector == "#board" {
+    box = board(tab)
+    return [point(box.x + 1.0, box.y + box.height - 1.0)].filter(at => at.y > 0.0)
+  }
+
+  if tab.count(css(selector)) == 0 { return [] }
+  tab.bounding_boxes(css(selector)).map(middle).filter(at => 0.0 < at.y < F64(height))
+}
+
+const things_to_touch: List<Text> = [
+  "#board", ".target", "[aria-label^=Court]", ".tools button", ".tools :first-child",
+  ".tools :first-child", "aside button", "aside button",
+]
+
+test "whatever is touched, only scrolling moves the board, and the notes can be read to their end" {
+  set_time_limit(240s)
+  (width, height, address) = each(
+    (412, 915, "labyrinth-3"),
+    (360, 740, "labyrinth-20&b=20{"e".repeat(84)}"),
+    (320, 568, "lesson-5&b=unreadable"),
+    (800, 600, "abbey-1"),
+    (740, 360, "priory-2"),
+    (1280, 400, "priory-2"),
+  )
+  var rng = random.new(width)
+  tab = open_on_a_phone("/?puzzle={address}", width, height)
+  tab.set_frame_rate(10)
+  for _ in 0..40 {
+    if rng.chance(0.5) {
+      tab.scroll_by(css("html"), 0.0, 2000.0)
+      notes = tab.bounding_box(css("aside"))
+      expect notes.y + notes.height <= F64(height)
+      if rng.chance(0.5) { tab.scroll_by(css("html"), 0.0, -F64(rng.below(400))) }
+    }
+
+    selector = things_to_touch[rng.below(things_to_touch.size)]
+    spots = spots_in_sight(tab, selector, height)
+    if spots.is_empty() { continue }
+    stops = if selector is ".target" | "[aria-label^=Court]" { rng.between(1, 3) } else { 1 }
+    before = board(tab)
+    touch(tab, List.filled_by(stops, _ => spots[rng.below(spots.size)]))
+    expect board(tab) == before
+  }
 }
