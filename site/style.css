@@ -72,14 +72,17 @@ aside { grid-area: panel; display: flex; flex-direction: column; gap: 0.75rem; o
 dialog > header { display: flex; align-items: center; justify-content: space-between; margin: 0 }
 dialog h2 { margin: 0; font: 500 1.5rem var(--font-heading) }
 
-/* On a narrow screen the notes go below the board, and the page scrolls. */
+/* On a narrow screen the notes go below the board, and the page scrolls. As they come and go, the
+   board mustn't be moved by a scroll bar, by the browser's following a note, or by a shorter page. */
 @media (max-width: 56rem) {
-  .page { height: auto }
+  html { overflow-y: scroll; overflow-anchor: none }
+  .page { height: auto; min-height: max(34rem, var(--least-height)) }
   .page > header { gap: 0.2rem; padding: 0.5rem 0.5rem 0.25rem 0.75rem }
   h1 { font-size: 1.15rem; line-height: 1.1 }
 
   main {
     grid-template: "stage" min(100vw - 1rem, 58dvh) "tools" auto "panel" auto / minmax(0, 1fr);
+    align-content: start;
     gap: 0.5rem;
     padding: 0 0.5rem 1rem;
   }
@@ -92,6 +95,8 @@ dialog h2 { margin: 0; font: 500 1.5rem var(--font-heading) }
 
 /* On a phone's side the board takes the height, and the tools and notes go beside it. */
 @media (max-width: 64rem) and (max-height: 30rem) and (min-aspect-ratio: 3/2) {
+  html { overflow-y: visible }
+
   .page {
     grid-template: "header tools" auto "stage panel" minmax(0, 1fr) / min(52vw, max(19rem, 100dvh - 3.5rem)) minmax(0, 1fr);
     gap: 0.25rem 0.5rem;

@@ -95,6 +95,18 @@ def no_note_ends_a_line_in_a_sign_at_any_width(browser):
             expect_no_line_to_end_in_a_sign(tab, width, 740)
 
 
+def a_scroll_bar_does_not_push_the_board_aside(browser):
+    box = "document.querySelector('#board').getBoundingClientRect().toJSON()"
+    tab = Tab(browser, f"{SITE}/?puzzle=lesson-4")
+    tab.resize(800, 800)
+    before = tab.evaluate(box)
+    assert tab.evaluate("document.documentElement.scrollHeight == innerHeight")
+    tab.click(labeled("Court 1, 1"))
+    tab.expect(".reckoning")
+    assert tab.evaluate("document.documentElement.scrollHeight > innerHeight")
+    assert tab.evaluate(box) == before
+
+
 FOCUS = ["outline", "outline-offset"]
 STANDING = ["border", "box-shadow", "background-color"]
 CURRENT = ".levels [aria-current=true]"
@@ -135,6 +147,7 @@ TESTS = [
     every_clue_flight_and_mark_answers_for_itself,
     a_long_sum_keeps_each_sign_with_its_digit,
     no_note_ends_a_line_in_a_sign_at_any_width,
+    a_scroll_bar_does_not_push_the_board_aside,
     the_current_level_shows_the_focus,
     the_focus_and_the_current_level_show_apart_however_far_it_has_got,
 ]

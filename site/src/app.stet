@@ -3,6 +3,7 @@ import widgets/toasts { ToastList }
 import ./commands
 import ./focus
 import ./game
+import ./scrolling
 import ./sheets
 import ./views/advice { Advice }
 import ./views/board { Board }
@@ -17,6 +18,7 @@ import ./views/triumph { Triumph }
 view Page() {
   <div
     class="page dark"
+    style.--least-height="{scrolling.least_height}px"
     role="presentation"
     on.keydown={
       commands.hear(event)

@@ -10,6 +10,13 @@ pub fn hear_click(click: PointerEvent) {
   if click.click_count == 0 { rescue_from(control_of(click.handle) else return) }
 }
 
+// A press beside the board's places focuses the board, which passes that on to its cursor. The
+// cursor may be out of sight, and only a player who uses keys wants the page scrolled to it.
+pub fn pass_on_from_a_press() {
+  cursor = document.query_selector("#board:not(:focus-visible) [tabindex='0']") else return
+  cursor.as<SVGElement>()?.focus(prevent_scroll: true)
+}
+
 fn control_of(event: EventHandle) -> Element? { browser.event_of(event)?.target?.as<Element>() }
 
 action rescue_from(control: Element) {

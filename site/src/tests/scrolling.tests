@@ -88,14 +88,11 @@ test "the board stays under the finger when a first move takes a link's note awa
 }
 
 // Where a finger may land. The board's own corner is beside its places, and does nothing.
-fn spots_in_sight(tab: BrowserTab, selector: Str, height: Int) -> List<Point> {
-  if selector == "#board" {
-    box = board(tab)
-    return [point(box.x + 1.0, box.y + box.height - 1.0)].filter(at => at.y > 0.0)
-  }
-
+fn spots_on(tab: BrowserTab, selector: Str) -> List<Point> {
   if tab.count(css(selector)) == 0 { return [] }
-  tab.bounding_boxes(css(selector)).map(middle).filter(at => 0.0 < at.y < F64(height))
+  tab.bounding_boxes(css(selector)).map(box => {
+    if selector == "#board" { point(box.x + 1.0, box.y + box.height - 1.0) } else { middle(box) }
+  })
 }
 
 const things_to_touch: List<Text> = [
@@ -125,11 +122,21 @@ test "whatever is touched, only scrolling moves the board, and the notes can be 
     }
 
     selector = things_to_touch[rng.below(things_to_touch.size)]
-    spots = spots_in_sight(tab, selector, height)
+    spots = spots_on(tab, selector).filter(at => 0.0 < at.y < F64(height))
     if spots.is_empty() { continue }
     stops = if selector is ".target" | "[aria-label^=Court]" { rng.between(1, 3) } else { 1 }
     before = board(tab)
     touch(tab, List.filled_by(stops, _ => spots[rng.below(spots.size)]))
     expect board(tab) == before
   }
+}
+
+test "the room that kept the board still is given up once the page is scrolled back" {
+  tab = open_on_a_phone("/?puzzle=labyrinth-1", 412, 915)
+  at_first = tab.bounding_box(css("html"))
+  tab.tap("Hint")
+  _ = scroll_to_the_foot(tab)
+  touch(tab, [spot(tab, south_from(5, 3))])
+  tab.scroll_by(css("#board"), 0.0, -2000.0)
+  expect tab.bounding_box(css("html")) == at_first
 }

@@ -2,6 +2,7 @@
 import ../drawing/camera { Camera }
 import ../drawing/layout { Layout }
 import ../finale
+import ../focus
 import ../game
 import ../motion { ease }
 import ../pointer
@@ -52,7 +53,10 @@ pub view Board() {
     role={if game.is_solved { "img" } else { "group" }}
     aria-label={if game.is_solved { "The finished stairs" } else { "The courts" }}
     tabindex="-1"
-    on.focus={@holds_focus = true}
+    on.focus={
+      @holds_focus = true
+      focus.pass_on_from_a_press()
+    }
     on.blur={@holds_focus = false}
     on.pointermove={pointer.follow(event)}
     on.pointerup={pointer.release(event)}
