@@ -95,6 +95,17 @@ test "the player's own board is one Undo behind the link's, even after a move" {
   expect shows_own_board(tab)
 }
 
+test "before a move, the note says how long Undo can bring the player's own board back" {
+  play_own_board().close()
+  tab = open_tab(link)
+  expect note(tab)
+    == "This board came from a link. A move on it replaces your own board for this puzzle. "
+      + "Undo can bring yours back only until you reload, close the tab or change puzzle, and then it’s lost."
+  tab.click(east_from(1, 2))
+  for _ in 0..2 { tab.click("Undo") }
+  expect shows_own_board(tab)
+}
+
 test "a link to the very board that the player has replaces nothing" {
   tab = open_tab(link)
   for target in ["Start over", "Undo"] { tab.click(target) }
