@@ -106,6 +106,55 @@ test "before a move, the note says how long Undo can bring the player's own boar
   expect shows_own_board(tab)
 }
 
+// What a player may do in a tab after their first move, and what the note would call it.
+table Sequel      | words: Str {
+  reload          | "reload"
+  close           | "close the tab"
+  change_puzzle   | "change puzzle"
+  choose_it_again | "choose"
+  switch_tabs     | "switch"
+  read_the_help   | "help"
+  start_over      | "start over"
+}
+
+test "whatever follows a move, the player's own board is lost just if the note warned of that" {
+  play_own_board().close()
+  var tab = open_tab(link)
+  warning = note(tab)
+  tab.click(east_from(1, 2))
+  sequel = each(Sequel.all)
+  match sequel {
+    :reload => tab.reload()
+    :close => {
+      tab.close()
+      tab = open_tab(plain)
+    }
+    :change_puzzle => for label in ["Lesson 2, new", "Lesson 4, begun"] { choose(tab, label) }
+    :choose_it_again => choose(tab, "Lesson 4, begun")
+    :switch_tabs => {
+      tab.hide()
+      wait(1h)
+      tab.show()
+    }
+    :read_the_help => for target in ["How to play", "Close"] { tab.click(target) }
+    :start_over => tab.click("Start over")
+  }
+
+  while tab.is_enabled("Undo") { tab.click("Undo") }
+  expect shows_own_board(tab) == not warning.contains(sequel.words)
+}
+
+test "Undo reaches the player's own board from 1,000 steps away, and no further" {
+  set_time_limit(240s)
+  play_own_board().close()
+  tab = open_tab(link)
+  tab.set_frame_rate(2)
+  moves = each(999, 1000)
+  for _ in 0..moves { tab.press_in(east_from(1, 2), "enter") }
+  for _ in 0..1000 { tab.press("ctrl+z") }
+  expect tab.is_disabled("Undo") and shows_own_board(tab) == (moves == 999)
+}
+
 test "a link to the very board that the player has replaces nothing" {
   tab = open_tab(link)
   for target in ["Start over", "Undo"] { tab.click(target) }

@@ -425,6 +425,8 @@ fn Game.check(self, seat: Seat) {
   expect level_shown(tab) == puzzle.title and flights_set(tab) == board.rises.size
   expect is_pencil_on(tab) == seat.is_pencil_on
   expect tab.count(css(".link-note")) == Int(seat.linked is not none)
+  has_a_board_to_lose = seat.linked is not none and not @behind_link(seat).is_empty()
+  expect tab.count(css(".link-note"), showing: "lost") == Int(has_a_board_to_lose)
   settled = puzzle.settled(board, seat.lasso)
   expect tab.count(css("#board .jotting")) == board.showing().size
   expect tab.count(css("#board .offer")) == settled.size
