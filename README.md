@@ -7,7 +7,7 @@ A logic puzzle about impossible staircases. Landings are joined by flights of st
     stet test --scripts  # also runs those in test/, which need Python 3
     stet release         # writes the site to site/dist
 
-It's written in Stet, whose pages are experimental. It has only been tried in Chromium.
+It's written in Stet, whose pages are experimental. It has only been tried in Chromium. A very large browser font can make a phone's page scroll sideways.
 
 ## How to play
 - **Tap a flight** to turn it: uphill one way, uphill the other, level, open. Or **drag along the walkways,** and they climb as you go. Arrows point uphill. A tap just beside a flight turns it too, but a drag from there is a lasso.
@@ -26,14 +26,14 @@ The browser keeps your progress, and an address such as `?puzzle=abbey-3` links 
 4. Every puzzle has exactly one answer, which needs no guessing.
 5. A hint is the smallest lasso that forces a flight. The brief only says that hints prefer that, and three things come before it here: a flight that's wrong, then a jotting that shows and rules out its flight's answer, and then a mark whose flights are still open. Marks and lassos go by set flights alone, and a lasso's hint says so while any jotting shows.
 6. A court, a mark or a rope is met when all of its flights are set and it holds, and broken when its open flights can't make it hold. A rope is taut when they have no choice. A broken clue has a dashed ring round it, and nothing on the plan crosses a clue. Jottings count for none of this, nor for a lasso's three figures.
-7. A board is its flights and its jottings, so a level with only jottings is begun. Each level's board is saved at every change, including an undo, and a level that was once solved stays on the solved list. Undo starts afresh after a reload, a change of level, or another tab's move on the same level. If two tabs move on one level at the same moment, the later board stands.
+7. A board is its flights and its jottings, so a level with only jottings is begun. Each level's board is saved at every change, including an undo, and a level that was once solved stays on the solved list. Undo goes back 1,000 steps at most. It starts afresh after a reload, a closed tab, a change of level, or another tab's move on the same level. If two tabs move on one level at the same moment, the later board stands.
 8. The boards, the solved list and the last level played outlast a killed browser. What the first build saved comes along by itself. Wherever two copies of a board meet, the later one stands, and the first build's counts as older than any play in this one. A board's flights and jottings always come from the same copy.
 9. A jotting rules out one of a flight's three slopes, and a flight has one at most. Setting the flight hides its jotting, which counts for nothing until the flight is open again. The page never jots by itself.
 10. The pencil changes only the jottings of open flights. A drag skips those that have one, and is undone in one step. Keys that tap or drag follow the pencil, those for level rule out level, and those that clear a flight rub out its jotting. Courts, marks and buttons take no notice of it. It's off after a reload or a change of level.
 11. When a slack rope has a jotting on an open flight, its verdict goes by every way to set its open flights that obeys their jottings and makes it add up. Either there's no way, or it offers just the flights that have the same slope in every way, or the jottings settle nothing yet. It never draws on the answer. The flights that it offers are ringed in gold. Each shows its offered slope in gold, beside any jotting that it has, and its label gives both.
 12. A link to a board is the puzzle's plain link, followed by every flight and jotting, wrong or hidden ones too, and nothing else. It's at most 200 characters longer, and ends in a letter or digit. An empty or a solved board gives the plain link. Copying changes nothing.
 13. A link brings exactly the board that it was copied from. If that's cut short, doesn't fit the puzzle, was copied from another puzzle or is the answer, the puzzle opens as by a plain link, and the page says that it couldn't read the board.
-14. Opening a link saves nothing, so looking at one never costs you your own board. The link's board stays, through reloads and other tabs' moves, until you move or change level. A move saves it as usual, and takes it out of the address. If you have a different board of your own on that level, the page says so first, and that board is one Undo behind the link's.
+14. Opening a link saves nothing, so looking at one never costs you your own board. The link's board stays, through reloads and other tabs' moves, until you move or change level. A move saves it as usual, and takes it out of the address. If you have a different board of your own on that level, that board is one Undo behind the link's. The page then warns first that a move replaces it, and that a reload, closing the tab or a change of puzzle then loses it.
 15. A tap or a drag acts on just the places that were under the finger, however the page is scrolled. Until the puzzle is solved, the board stays where it is on the screen, whatever the notes do. So a note that goes may leave an empty space at the foot of the page, until you scroll back. For a player who uses keys, the page still scrolls to the focus.
 
 An address with no puzzle in it opens the one that was last played or chosen in any tab, even on a reload.
@@ -92,8 +92,8 @@ That the monks' route is a loop of built flights which gains height and never de
 - A move reaches the disk a moment after it's made, so a kill in that moment loses it.
 - After a crash, the page shows an older copy for a moment, until the last one comes back. A move in that moment makes the later board, so that one level goes on from the older copy. If the clock was set back across the crash, the recovered board may stand instead, and "/" may need a reload to reach the last level.
 - A browser has no lock on its storage, so if two tabs save within a few milliseconds, one save can be overwritten. Its tab saves it again on hearing of the other, unless it has closed by then.
-- A level has one saved board, so a move on a link's board replaces your own. Undo goes back to yours only for as long as rule 7 keeps the undo history.
-- A link has no checksum. If one of its letters is changed to another from a to p, it opens with that flight changed.
+- A level has one saved board, so a move on a link's board replaces your own. Undo goes back to yours only for as long as rule 7 keeps the undo history. So besides what the page warns of, yours is lost after 1,000 moves, or once another tab moves on that level.
+- A damaged link can open without a warning, since it has no checksum. If one of its letters is changed to another from a to p, it opens with that flight changed. If it's cut before its `&b`, or its `&` has become `&amp;`, it opens as a plain link.
 - A tab that still runs the first build doesn't see later progress, and its moves come along only on levels that this build hasn't played. Its wins always do.
 - A tab that runs a build from before the pencil shows no jottings, and its move on a level drops that level's.
 

@@ -141,3 +141,12 @@ test "the longest title leaves room for the link's button, and the building is n
   expect is_in_sight(tab, "body", "#board, header > *, .link-note, .toast", width, height)
   expect not tab.overflows_horizontally(css("html, header, aside"))
 }
+
+test "a link's warning is in sight before the first move, on a small phone either way up" {
+  (width, height) = each((320, 568), (568, 320))
+  tab = open_on_a_phone("/?puzzle=lesson-4", width, height)
+  tab.tap(east_from(2, 1))
+  tab.visit("/?puzzle=lesson-4&b=4baamaaa")
+  expect tab.has_text(css(".link-note"), "lost")
+  expect is_in_sight(tab, "aside", ".link-note p", width, height)
+}
