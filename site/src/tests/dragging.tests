@@ -1,8 +1,8 @@
 import test_tabs { BrowserTab, css, open_blank_tab, open_tab, wait }
 import ../drawing/layout { pitch }
 import ./helpers {
-  court, east_from, flights_set, landing, move_over, open_marks_lesson, solve_by_hints, south_from,
-  state,
+  court, east_from, flights_set, landing, move_over, open_marks_lesson, open_on_a_phone,
+  solve_by_hints, south_from, state,
 }
 
 with test_tabs
@@ -63,7 +63,21 @@ test "on a phone, a touch that's canceled keeps what it built, and ends its stro
   expect flights_set(tab) == 1
 }
 
-test "a second finger takes over, and no flights are built between the two" {
+test "a second finger ends a drag, and what that had built is one step of Undo" {
+  tab = open_on_a_phone("/?puzzle=labyrinth-2", 360, 740)
+  touch(tab, landing(1, 1), true)
+  touch(tab, landing(1, 3), false)
+  touch(tab, court(4, 4), true, finger: 2)
+  tab.finger_up(finger: 2)
+  touch(tab, landing(1, 5), false)
+  tab.finger_up()
+  for column in 1..=2 { expect state(tab, east_from(1, column)) == "climbs east" }
+  expect flights_set(tab) == 2 and tab.count(css(".reckoning")) == 0
+  tab.click("Undo")
+  expect flights_set(tab) == 0 and tab.is_disabled("Undo")
+}
+
+test "neither of two fingers builds anything, even when the other has lifted" {
   tab = open_blank_tab()
   tab.add_touch_screen()
   tab.visit("/?puzzle=lesson-3")
@@ -73,7 +87,7 @@ test "a second finger takes over, and no flights are built between the two" {
   tab.finger_up()
   touch(tab, landing(2, 3), false, finger: 2)
   tab.finger_up(finger: 2)
-  expect state(tab, south_from(1, 3)) == "climbs south" and flights_set(tab) == 1
+  expect flights_set(tab) == 0 and tab.is_disabled("Undo")
 }
 
 // What may happen between a press and its release.
