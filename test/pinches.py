@@ -1,5 +1,6 @@
 #!/usr/bin/env python3
 """Pinches an emulated phone. A page test can't see the zoom, or keep it once the fingers lift."""
+import random
 import tempfile
 import time
 
@@ -25,36 +26,59 @@ def zoom(tab):
     return tab.evaluate("visualViewport.scale")
 
 
-def spot(tab, label):
-    """Where a place is in the part of the page that shows, which is how Chromium takes a touch."""
-    box = tab.evaluate(f"document.querySelector({labeled(label)!r}).getBoundingClientRect().toJSON()")
-    left, top, width, height = tab.evaluate("(v => [v.offsetLeft, v.offsetTop, v.width, v.height])(visualViewport)")
-    x, y = box["x"] + box["width"] / 2 - left, box["y"] + box["height"] / 2 - top
-    assert 0 < x < width and 0 < y < height, f"{label} is out of sight"
-    return x, y
+# The middle of each place that's in sight, by its name. Chromium takes a touch from the corner of
+# the part of the page that shows, in the page's own pixels.
+SPOTS = """Object.fromEntries([...document.querySelectorAll('.target')].flatMap(place => {
+  const box = place.querySelector('.shape').getBoundingClientRect(), view = visualViewport
+  const x = box.x + box.width / 2 - view.offsetLeft, y = box.y + box.height / 2 - view.offsetTop
+  return 0 < x && x < view.width && 0 < y && y < view.height ? [[place.ariaLabel.split(':')[0], [x, y]]] : []
+}))"""
 
 
-def touch(tab, *fingers):
-    """Each finger lands in turn. Then they all slide from their first point to their last, and lift."""
+class Hand:
+    def __init__(self, tab):
+        self.tab = tab
+        self.fingers = {}
 
-    def send(kind, points):
-        tab.call("Input.dispatchTouchEvent", type=kind, touchPoints=[{"x": x, "y": y, "id": i} for i, (x, y) in enumerate(points)])
-        settle(tab)
+    def send(self, kind, fingers):
+        points = [{"id": finger, "x": x, "y": y} for finger, (x, y) in fingers.items()]
+        self.tab.call("Input.dispatchTouchEvent", type=kind, touchPoints=points)
+        settle(self.tab)
 
-    for down in range(len(fingers)):
-        send("touchStart", [path[0] for path in fingers[: down + 1]])
-    if any(len(path) > 1 for path in fingers):
-        for step in range(1, 21):
-            send("touchMove", [[a + (b - a) * step / 20 for a, b in zip(path[0], path[-1])] for path in fingers])
+    def land(self, finger, spot):
+        self.fingers[finger] = spot
+        self.send("touchStart", self.fingers)
+
+    def slide(self, ends, steps=8):
+        for steps_left in range(steps, 0, -1):
+            for finger, end in ends.items():
+                self.fingers[finger] = [at + (to - at) / steps_left for at, to in zip(self.fingers[finger], end)]
+            self.send("touchMove", self.fingers)
 
         # Otherwise the page would be flung, and the next touch would only stop it.
-        time.sleep(0.2)
-    send("touchEnd", [])
+        time.sleep(0.15)
+
+    def lift(self, *fingers):
+        for finger in fingers:
+            self.send("touchEnd", {finger: self.fingers.pop(finger)})
+
+    def tap(self, spot):
+        self.land(1, spot)
+        self.lift(1)
+
+    def drag(self, start, end):
+        self.land(1, start)
+        self.slide({1: end})
+        self.lift(1)
 
 
 def spread(tab):
-    (left, y), (right, _) = spot(tab, "Landing 4, 4"), spot(tab, "Landing 4, 5")
-    touch(tab, [(left, y), (left - 95, y)], [(right, y), (right + 95, y)])
+    hand, spots = Hand(tab), tab.evaluate(SPOTS)
+    (left, y), (right, _) = spots["Landing 4, 4"], spots["Landing 4, 5"]
+    hand.land(1, (left, y))
+    hand.land(2, (right, y))
+    hand.slide({1: (left - 95, y), 2: (right + 95, y)}, steps=20)
+    hand.lift(1, 2)
 
 
 def changes(tab):
@@ -73,13 +97,77 @@ def a_pinch_zooms_and_changes_nothing(browser):
         assert zoom(tab) > 1.5, zoom(tab)
         tab.expect(".tools > :nth-child(2)[aria-disabled=true]")
 
-    touch(tab, [spot(tab, "Flight east from landing 4, 4")])
+    Hand(tab).tap(tab.evaluate(SPOTS)["Flight east from landing 4, 4"])
     tab.expect("#board .flight[data-slope]")
     assert changes(tab) == ["Flight east from landing 4, 4: climbs east"], changes(tab)
 
 
+def anywhere(tab, rng):
+    width, height = tab.evaluate("[visualViewport.width, visualViewport.height]")
+    return rng.uniform(0, width), rng.uniform(0, height)
+
+
+def fumble(tab, rng):
+    """Up to three fingers land, slide and lift in any order. The second always lands on the board."""
+    hand, places = Hand(tab), list(tab.evaluate(SPOTS).values())
+    hand.land(1, rng.choice(places) if rng.random() < 0.8 else anywhere(tab, rng))
+    if rng.random() < 0.3:
+        hand.slide({1: anywhere(tab, rng)})
+    before = changes(tab)
+    hand.land(2, rng.choice(places))
+    while hand.fingers:
+        finger = rng.randint(1, 3)
+        if finger not in hand.fingers:
+            hand.land(finger, rng.choice(places))
+        elif rng.random() < 0.7:
+            hand.lift(finger)
+        else:
+            hand.slide({down: anywhere(tab, rng) for down in hand.fingers}, steps=4)
+        assert changes(tab) == before, (before, changes(tab))
+
+
+def play_a_flight_in_sight(tab, rng):
+    spots = tab.evaluate(SPOTS)
+    flights = [
+        (f"Flight east from landing {row}, {column}", f"Landing {row}, {column}", f"Landing {row}, {column + 1}")
+        for row in range(1, 8)
+        for column in range(1, 7)
+    ]
+    flight, west, east = rng.choice([names for names in flights if all(name in spots for name in names)])
+    if rng.random() < 0.5:
+        Hand(tab).tap(spots[flight])
+        slope = "climbs east"
+    else:
+        Hand(tab).drag(spots[east], spots[west])
+        slope = "climbs west"
+    tab.expect("#board .flight[data-slope]")
+    assert changes(tab) == [f"{flight}: {slope}"], (flight, changes(tab))
+
+
+def start_afresh(tab, rng):
+    """Empties the board, and leaves the page zoomed and scrolled at random."""
+    tab.click(".tools > :nth-child(4)")
+    tab.press("Escape")
+    tab.call("Emulation.setPageScaleFactor", pageScaleFactor=rng.choice([1, 1.5, 2, 3]))
+    court = labeled(f"Court {rng.randint(1, 6)}, {rng.randint(1, 6)}")
+    tab.evaluate(f"document.querySelector({court!r}).scrollIntoView({{block: 'center', inline: 'center'}})")
+    time.sleep(0.3)
+
+
+def several_fingers_change_nothing_and_one_then_plays_where_it_lands(browser):
+    tab = open_on_a_phone(browser)
+    for seed in range(16):
+        print("seed", seed)
+        rng = random.Random(seed)
+        start_afresh(tab, rng)
+        fumble(tab, rng)
+        start_afresh(tab, rng)
+        play_a_flight_in_sight(tab, rng)
+
+
 TESTS = [
     a_pinch_zooms_and_changes_nothing,
+    several_fingers_change_nothing_and_one_then_plays_where_it_lands,
 ]
 
 for test in TESTS:
