@@ -34,7 +34,8 @@ The browser keeps your progress, and an address such as `?puzzle=abbey-3` links 
 12. A link to a board is the puzzle's plain link, followed by every flight and jotting, wrong or hidden ones too, and nothing else. It's at most 200 characters longer, and ends in a letter or digit. An empty or a solved board gives the plain link. Copying changes nothing.
 13. A link brings exactly the board that it was copied from. If that's cut short, doesn't fit the puzzle, was copied from another puzzle or is the answer, the puzzle opens as by a plain link, and the page says that it couldn't read the board.
 14. Opening a link saves nothing, so looking at one never costs you your own board. The link's board stays, through reloads and other tabs' moves, until you move or change level. A move saves it as usual, and takes it out of the address. If you have a different board of your own on that level, that board is one Undo behind the link's. The page then warns first that a move replaces it, and that a reload, closing the tab or a change of puzzle then loses it.
-15. A tap or a drag acts on just the places that were under the finger, however the page is scrolled. Until the puzzle is solved, the board stays where it is on the screen, whatever the notes do. So a note that goes may leave an empty space at the foot of the page, until you scroll back. For a player who uses keys, the page still scrolls to the focus.
+15. A tap or a drag acts on just the places that were under the finger, however the page is scrolled or zoomed. Until the puzzle is solved, the board stays where it is on the screen, whatever the notes do. So a note that goes may leave an empty space at the foot of the page, until you scroll back. For a player who uses keys, the page still scrolls to the focus.
+16. A pinch on the board zooms the page. From when a second finger lands, on the board or off it, until all are lifted, no finger sets, jots or lassos anything. What a drag had already done stays, as one step of Undo.
 
 An address with no puzzle in it opens the one that was last played or chosen in any tab, even on a reload.
 
@@ -84,6 +85,7 @@ That the monks' route is a loop of built flights which gains height and never de
 - The drawing: that each flight is drawn at its own slope, that the rope joins up, and that the clues, signs, jottings, offered slopes, sums and monks on the page are the right ones.
 - That a tap on a clue, the middle of a flight or a mark acts on that very thing, on crooked boards too, and that a flight answers from 11 pixels away on a phone that's 360 wide (tests/aim.tests and test/looks.py).
 - Rule 15. On six screens, tests/scrolling.tests scrolls and touches at random, and checks that the board hasn't moved.
+- Rule 16. In test/pinches.py, up to three fingers land, slide and lift at random on a zoomed page. The touches are emulated, and no real phone has been tried.
 - That nothing crosses a clue, that no line of a note ends in a sign, and that the list of puzzles shows the focus and the current level apart.
 - That a pointer with no button down changes nothing, and that a player who uses keys always has the focus somewhere.
 - Clicks, drags, touches, keys, saves that cross, full or damaged storage, and the fit on a phone, upright or on its side. On a side smaller than 640 × 360, a lasso's figures may need scrolling to. The bells' notes are tested, but no test listens to them.
@@ -109,4 +111,4 @@ That the monks' route is a loop of built flights which gains height and never de
 
 The puzzles grow from seeds as they're opened. Saved games and links depend on their staying the same, so tests hold their fingerprints.
 
-Of Stet's parts it uses the look, icons, dialog, shortcuts, toasts and extra/undo. It leaves extra/zoomable, since a drag on the board builds stairs and can't also pan, and the largest board fits a phone. A toast says only that a link is copied, since a hint, or a note on a link's board, has to stay until it's acted on. It leaves tooltips, since the legend is always beside the board or one tap away.
+Of Stet's parts it uses the look, icons, dialog, shortcuts, toasts and extra/undo. It leaves extra/zoomable, since a drag on the board builds stairs and can't also pan, the largest board fits a phone, and a pinch zooms the whole page. A toast says only that a link is copied, since a hint, or a note on a link's board, has to stay until it's acted on. It leaves tooltips, since the legend is always beside the board or one tap away.

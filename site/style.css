@@ -49,7 +49,7 @@ main {
 .stage { grid-area: stage; display: grid; place-items: center; grid-template: minmax(0, 1fr) / minmax(0, 1fr) }
 .board { width: 100%; height: 100%; overflow: visible; user-select: none; -webkit-user-select: none; -webkit-tap-highlight-color: transparent }
 .board:not(:focus-visible) { outline: none }
-.board.playable { touch-action: none }
+.board.playable { touch-action: pinch-zoom }
 .tools { grid-area: tools; display: flex; justify-content: center; gap: 0.5rem; container: tools / inline-size }
 .tools [aria-pressed="true"] { background: var(--gold); color: var(--ink) }
 

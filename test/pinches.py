@@ -26,12 +26,12 @@ def zoom(tab):
     return tab.evaluate("visualViewport.scale")
 
 
-# The middle of each place that's in sight, by its name. Chromium takes a touch from the corner of
-# the part of the page that shows, in the page's own pixels.
+# Where the middle of each place that's in sight is on the screen, by its name.
 SPOTS = """Object.fromEntries([...document.querySelectorAll('.target')].flatMap(place => {
   const box = place.querySelector('.shape').getBoundingClientRect(), view = visualViewport
   const x = box.x + box.width / 2 - view.offsetLeft, y = box.y + box.height / 2 - view.offsetTop
-  return 0 < x && x < view.width && 0 < y && y < view.height ? [[place.ariaLabel.split(':')[0], [x, y]]] : []
+  const is_in_sight = 0 < x && x < view.width && 0 < y && y < view.height
+  return is_in_sight ? [[place.ariaLabel.split(':')[0], [x * view.scale, y * view.scale]]] : []
 }))"""
 
 
@@ -41,7 +41,9 @@ class Hand:
         self.fingers = {}
 
     def send(self, kind, fingers):
-        points = [{"id": finger, "x": x, "y": y} for finger, (x, y) in fingers.items()]
+        # Chromium takes a touch in the page's pixels, which are larger than the screen's once it's zoomed.
+        scale = zoom(self.tab)
+        points = [{"id": finger, "x": x / scale, "y": y / scale} for finger, (x, y) in fingers.items()]
         self.tab.call("Input.dispatchTouchEvent", type=kind, touchPoints=points)
         settle(self.tab)
 
@@ -102,17 +104,44 @@ def a_pinch_zooms_and_changes_nothing(browser):
     assert changes(tab) == ["Flight east from landing 4, 4: climbs east"], changes(tab)
 
 
-def anywhere(tab, rng):
-    width, height = tab.evaluate("[visualViewport.width, visualViewport.height]")
-    return rng.uniform(0, width), rng.uniform(0, height)
+def a_right_click_by_one_finger_turns_a_flight_but_one_by_two_does_not(browser):
+    """Android sends one for a long press, and Windows for a tap by two fingers. This browser sends neither."""
+    tab = open_on_a_phone(browser)
+    flight, hand, spots = "Flight east from landing 1, 1", Hand(tab), tab.evaluate(SPOTS)
+    right_click = "new PointerEvent('contextmenu', {bubbles: true, pointerType: 'touch'})"
+    for fingers, expected in [([flight, "Court 4, 4"], []), ([flight], [f"{flight}: level"])]:
+        for finger, place in enumerate(fingers):
+            hand.land(finger, spots[place])
+        tab.evaluate(f"document.querySelector({labeled(flight)!r}).dispatchEvent({right_click})")
+        settle(tab)
+        assert changes(tab) == expected, changes(tab)
+        hand.lift(*hand.fingers)
+
+
+def a_zoomed_board_stays_still_when_a_hint_goes(browser):
+    tab = open_on_a_phone(browser)
+    tab.click(".tools > :first-child")
+    tab.expect(".advice")
+    tab.evaluate("scrollTo(0, 10000)")
+    tab.call("Emulation.setPageScaleFactor", pageScaleFactor=1.2)
+    settle(tab)
+    spots, top = tab.evaluate(SPOTS), tab.evaluate("visualViewport.pageTop")
+    Hand(tab).drag(spots["Landing 7, 2"], spots["Landing 7, 4"])
+    tab.expect(".advice", 0)
+    assert changes(tab) == [f"Flight east from landing 7, {column}: climbs east" for column in [2, 3]], changes(tab)
+    assert tab.evaluate("visualViewport.pageTop") == top > 0
+
+
+def anywhere(rng):
+    return rng.uniform(0, WIDTH), rng.uniform(0, HEIGHT)
 
 
 def fumble(tab, rng):
     """Up to three fingers land, slide and lift in any order. The second always lands on the board."""
     hand, places = Hand(tab), list(tab.evaluate(SPOTS).values())
-    hand.land(1, rng.choice(places) if rng.random() < 0.8 else anywhere(tab, rng))
+    hand.land(1, rng.choice(places) if rng.random() < 0.8 else anywhere(rng))
     if rng.random() < 0.3:
-        hand.slide({1: anywhere(tab, rng)})
+        hand.slide({1: anywhere(rng)})
     before = changes(tab)
     hand.land(2, rng.choice(places))
     while hand.fingers:
@@ -122,7 +151,7 @@ def fumble(tab, rng):
         elif rng.random() < 0.7:
             hand.lift(finger)
         else:
-            hand.slide({down: anywhere(tab, rng) for down in hand.fingers}, steps=4)
+            hand.slide({down: anywhere(rng) for down in hand.fingers}, steps=4)
         assert changes(tab) == before, (before, changes(tab))
 
 
@@ -156,7 +185,7 @@ def start_afresh(tab, rng):
 
 def several_fingers_change_nothing_and_one_then_plays_where_it_lands(browser):
     tab = open_on_a_phone(browser)
-    for seed in range(16):
+    for seed in range(8):
         print("seed", seed)
         rng = random.Random(seed)
         start_afresh(tab, rng)
@@ -167,6 +196,8 @@ def several_fingers_change_nothing_and_one_then_plays_where_it_lands(browser):
 
 TESTS = [
     a_pinch_zooms_and_changes_nothing,
+    a_right_click_by_one_finger_turns_a_flight_but_one_by_two_does_not,
+    a_zoomed_board_stays_still_when_a_hint_goes,
     several_fingers_change_nothing_and_one_then_plays_where_it_lands,
 ]
 

@@ -3,6 +3,7 @@ import widgets/toasts { ToastList }
 import ./commands
 import ./focus
 import ./game
+import ./pointer
 import ./scrolling
 import ./sheets
 import ./views/advice { Advice }
@@ -25,6 +26,7 @@ view Page() {
       focus.hear_key(event)
     }
     on.click={focus.hear_click(event)}
+    on.pointerdown={pointer.yield_to_a_pinch(event)}
   >
     <title>"{game.level.title()} · Stairs That Never Add Up"</title>
     <Sky/>

@@ -11,16 +11,25 @@ data Hold { pointer_id: Int, drag: Drag }
 
 var hold: Hold? = none
 
-// The browser sends a click at the end of a drag too, which mustn't turn the flight again.
-var has_dragged = false
+// The browser sends a click at the end of a drag too, and some send a right click for a tap by two
+// fingers. Neither may turn a flight.
+var is_tap = true
 
 // A new press takes over from any other.
 pub fn press(place: Place, event: PointerEvent) {
   let_go()
-  @has_dragged = false
+  @is_tap = true
   if event.button != 0 { return }
   start = position_of(event) else return
   @hold = Hold { pointer_id: event.id, drag: Drag(game.plan.grid, place, start) }
+}
+
+// Hears every press on the page, after `press` has. Two fingers are for zooming, so a second one
+// ends the drag, and none can start until a finger lands alone.
+pub fn yield_to_a_pinch(event: PointerEvent) {
+  if is_first_finger(event) { return }
+  let_go()
+  @is_tap = false
 }
 
 pub fn follow(event: PointerEvent) {
@@ -34,7 +43,7 @@ pub fn follow(event: PointerEvent) {
   }
 
   climbs = held.drag.move_to(position_of(event) else return)
-  @has_dragged = held.drag.has_moved
+  @is_tap = not held.drag.has_moved
   @hold = held
   if held.drag.courts.size > 1 { game.throw_lasso(held.drag.courts) }
 
@@ -55,11 +64,12 @@ pub fn let_go() {
 
 // A screen reader's click comes without a press, and its count is 0.
 pub fn click(place: Place, event: PointerEvent) {
-  if event.click_count == 0 or not @has_dragged { game.activate(place) }
+  if event.click_count == 0 or @is_tap { game.activate(place) }
 }
 
-pub fn right_click(place: Place) {
+pub fn right_click(place: Place, event: PointerEvent) {
   let_go()
+  if event.touch and not @is_tap { return }
   if place is :flight(flight) { game.turn(flight, -1) }
 }
 
@@ -67,6 +77,13 @@ pub fn right_click(place: Place) {
 fn is_pressed(event: PointerEvent) -> Bool {
   moved = browser.event_of(event.handle)?.as<MouseEvent>() else panic("it's a pointer's event")
   moved.buttons != 0
+}
+
+// It landed while no other was down. A mouse always counts as one.
+fn is_first_finger(event: PointerEvent) -> Bool {
+  pressed =
+    browser.event_of(event.handle)?.as<browser.PointerEvent>() else panic("it's a pointer's event")
+  pressed.is_primary
 }
 
 fn position_of(event: PointerEvent) -> Point? {

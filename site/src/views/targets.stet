@@ -43,7 +43,7 @@ view Target(place: Place, layout: Layout, has_cursor: Bool, takes_focus: Bool, o
     on.focus={on.focus()}
     on.keydown={press_key(place, event)}
     on.click={pointer.click(place, event)}
-    on.contextmenu.prevent={pointer.right_click(place)}
+    on.contextmenu.prevent={pointer.right_click(place, event)}
   >
     // A tap just beside a flight turns it, but a drag from there is a lasso from that court.
     if place is :flight(flight) {
