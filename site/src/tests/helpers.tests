@@ -73,6 +73,17 @@ pub fn middle(box: BoundingBox) -> Point {
   point(box.x + box.width / 2.0, box.y + box.height / 2.0)
 }
 
+// Every match is wholly inside the window, and inside a part of the page that might cut it off.
+pub fn is_in_sight(tab: BrowserTab, part: Str, selector: Str, width: Int, height: Int) -> Bool {
+  frame = tab.bounding_box(css(part))
+  tab.bounding_boxes(css("{part} :is({selector})")).all(box => {
+    box.x >= max(frame.x, 0.0)
+      and box.y >= max(frame.y, 0.0)
+      and box.x + box.width <= min(frame.x + frame.width, F64(width))
+      and box.y + box.height <= min(frame.y + frame.height, F64(height))
+  })
+}
+
 pub fn move_over(tab: BrowserTab, place: Str) {
   box = tab.bounding_box(place)
   tab.point_at(place, box.width / 2.0, box.height / 2.0)

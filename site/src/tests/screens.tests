@@ -1,5 +1,5 @@
-import test_tabs { BrowserTab, css, open_tab }
-import ./helpers { court, drag_through, east_from, open_on_a_phone }
+import test_tabs { css, open_tab }
+import ./helpers { court, drag_through, east_from, is_in_sight, open_on_a_phone }
 
 with test_tabs
 
@@ -14,17 +14,6 @@ test "the largest puzzle fits a small phone and a laptop, with its tools in sigh
       expect box.x >= 0.0 and box.x + box.width <= F64(width) and box.y + box.height <= F64(height)
     }
   }
-}
-
-// Every match is wholly inside the window, and inside a part of the page that might cut it off.
-fn is_in_sight(tab: BrowserTab, part: Str, selector: Str, width: Int, height: Int) -> Bool {
-  frame = tab.bounding_box(css(part))
-  tab.bounding_boxes(css("{part} :is({selector})")).all(box => {
-    box.x >= max(frame.x, 0.0)
-      and box.y >= max(frame.y, 0.0)
-      and box.x + box.width <= min(frame.x + frame.width, F64(width))
-      and box.y + box.height <= min(frame.y + frame.height, F64(height))
-  })
 }
 
 test "a phone on its side shows a large building, the tools and a hint together" {
