@@ -55,6 +55,11 @@ main {
 
 aside { grid-area: panel; display: flex; flex-direction: column; gap: 0.75rem; overflow-y: auto }
 
+/* In a window that's too short for the page, the notes stay inside it as the page scrolls. */
+@media (width > 56rem) {
+  aside { position: sticky; top: 0; max-height: calc(100dvh - 5rem) }
+}
+
 .announced { display: contents }
 
 .note {
@@ -109,7 +114,7 @@ dialog h2 { margin: 0; font: 500 1.5rem var(--font-heading) }
   main { display: contents }
   .tools { align-items: center; gap: 0.3rem }
   .tools button { flex: 1 1 auto; max-width: none; padding-inline: 0.3rem }
-  aside { gap: 0.25rem; width: auto; margin: 0 }
+  aside { gap: 0.25rem; width: auto; max-height: none; margin: 0 }
   .note { gap: 0.25rem; padding: 0.4rem 0.75rem }
   .note p { line-height: 1.3 }
 

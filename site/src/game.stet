@@ -45,6 +45,9 @@ data GivenHint { hint: Hint, board: Board, lasso: Lasso }
 
 var last_hint: GivenHint? = none
 
+// This counts a hint that's the same as the last one too.
+pub var hints_given = 0
+
 // All the flights of one drag are undone together. This is true once it has built its first.
 var is_mid_stroke = false
 
@@ -173,6 +176,7 @@ pub fn ask_for_hint() {
   }
 
   @last_hint = GivenHint { hint: found, board: @board, lasso: @lasso }
+  @hints_given += 1
 }
 
 pub fn start_over() {
