@@ -64,8 +64,20 @@ def solved_begun_and_new_lessons_look_different(browser):
         expect_all_to_look_different({has_focus: shape(tab, label, has_focus) for has_focus in [False, True]})
 
 
+def every_state_of_a_button_has_a_shape_of_its_own(browser):
+    for scheme in ["light", "dark"]:
+        shapes = {}
+        for standing, number in LESSONS.items():
+            for place, level in [("current", f"lesson-{number}"), ("other", "cloister-2")]:
+                tab = open_the_book(browser, level, scheme)
+                for has_focus in [False, True]:
+                    shapes[scheme, standing, place, has_focus] = shape(tab, f"Lesson {number}, {standing}", has_focus)
+        expect_all_to_look_different(shapes)
+
+
 TESTS = [
     solved_begun_and_new_lessons_look_different,
+    every_state_of_a_button_has_a_shape_of_its_own,
 ]
 
 for test in TESTS:
