@@ -37,6 +37,7 @@ The browser keeps your progress, and an address such as `?puzzle=abbey-3` links 
 15. A tap or a drag acts on just the places that were under the finger, however the page is scrolled or zoomed. Until the puzzle is solved, the board stays where it is on the screen, whatever the notes do. So a note that goes may leave an empty space at the foot of the page, until you scroll back. For a player who uses keys, the page still scrolls to the focus.
 16. A pinch on the board zooms the page. From when a second finger lands, on the board or off it, until all are lifted, no finger sets, jots or lassos anything. What a drag had already done stays, as one step of Undo.
 17. Where the notes scroll beside the board, each press of Hint brings its words into sight, and each change of lasso its sums, with their button too if there's room. A hint's words come before its sums. Otherwise the notes stay where you scrolled them. Only the notes scroll, so on a page that's pinched larger you may have to pan to them.
+18. In the list of puzzles, solved, begun and new differ by more than color, and the current puzzle and the focus stand out. With forced colors on, a solved puzzle has a tick, and a begun one has a bar.
 
 An address with no puzzle in it opens the one that was last played or chosen in any tab, even on a reload.
 
@@ -88,6 +89,7 @@ That the monks' route is a loop of built flights which gains height and never de
 - Rule 15. On six screens, tests/scrolling.tests scrolls and touches at random, and checks that the board hasn't moved.
 - Rule 16. In test/pinches.py, up to three fingers land, slide and lift at random on a zoomed page. The touches are emulated, and no real phone has been tried.
 - Rule 17, on five screens whose page and notes are scrolled at random (tests/notes_in_sight.tests).
+- Rule 18 with forced colors, by the shapes in pictures of the list (test/contrast.py).
 - That nothing crosses a clue, that no line of a note ends in a sign, and that the list of puzzles shows the focus and the current level apart.
 - That a pointer with no button down changes nothing, and that a player who uses keys always has the focus somewhere.
 - Clicks, drags, touches, keys, saves that cross, full or damaged storage, and the fit on a phone, upright or on its side. On a side smaller than 640 × 360, the figures below a hint may need scrolling to. The bells' notes are tested, but no test listens to them.
