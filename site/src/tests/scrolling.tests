@@ -140,3 +140,22 @@ test "the room that kept the board still is given up once the page is scrolled b
   tab.scroll_by(css("#board"), 0.0, -2000.0)
   expect tab.bounding_box(css("html")) == at_first
 }
+
+test "a win gives that room up too, so the finished stairs come back into sight" {
+  tab = open_on_a_phone("/?puzzle=lesson-1", 360, 740)
+  tab.set_frame_rate(4)
+  tab.tap("Hint")
+  before = scroll_to_the_foot(tab)
+  tab.press("s")
+  wait(500ms)
+  expect tab.count(css(".triumph")) == 1 and board(tab).y > before.y
+}
+
+test "a tap beside the board's places gives its cursor the focus, without scrolling to it" {
+  tab = open_on_a_phone("/?puzzle=labyrinth-1", 412, 915)
+  tab.tap("Hint")
+  before = scroll_to_the_foot(tab)
+  touch(tab, spots_on(tab, "#board"))
+  expect tab.is_focused(east_from(1, 1)) and tab.count(css(":focus-visible")) == 0
+  expect board(tab) == before
+}
