@@ -30,8 +30,14 @@ task follow_the_window {
 
 // What matters most comes last, so that it's in sight even if there's no room for the rest.
 const parts_of_a_lasso: List<Text> = [".reckoning", ".reckoning .primary", ".reckoning dl"]
+
 const parts_of_a_hint: List<Text> = [
-  ".reckoning", ".advice", ".reckoning .primary", ".advice .primary", ".reckoning dl", ".advice p",
+  ".reckoning",
+  ".advice",
+  ".reckoning .primary",
+  ".advice .primary",
+  ".reckoning dl",
+  ".advice p",
 ]
 
 var hints_shown = 0

@@ -99,8 +99,8 @@ test "before a move, the note says how long Undo can bring the player's own boar
   play_own_board().close()
   tab = open_tab(link)
   expect note(tab)
-    == "This board came from a link. A move on it replaces your own board for this puzzle. "
-      + "Undo can bring yours back only until you reload, close the tab or change puzzle, and then it’s lost."
+    == "This board came from a link. A move replaces your own board. "
+      + "Undo gets that back only until you reload, close the tab or change puzzle. Then it’s lost."
   tab.click(east_from(1, 2))
   for _ in 0..2 { tab.click("Undo") }
   expect shows_own_board(tab)

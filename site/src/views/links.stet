@@ -66,8 +66,8 @@ pub view LinkNote() {
     <section class="note link-note">
       if game.can_undo {
         <p>
-          "This board came from a link. A move on it replaces your own board for this puzzle. "
-          "Undo can bring yours back only until you reload, close the tab or change puzzle, and then it’s lost."
+          "This board came from a link. A move replaces your own board. "
+          "Undo gets that back only until you reload, close the tab or change puzzle. Then it’s lost."
         </p>
         <button on.click={game.go_back()}>"Back to my own board"</button>
       } else {
