@@ -108,6 +108,11 @@ class Tab:
         self.call("Input.dispatchKeyEvent", type="keyDown", key=key, windowsVirtualKeyCode=code, text=text)
         self.call("Input.dispatchKeyEvent", type="keyUp", key=key, windowsVirtualKeyCode=code)
 
+    def press_in(self, selector, key):
+        self.expect(selector)
+        self.evaluate(f"document.querySelector({selector!r}).focus()")
+        self.press(key)
+
     def click(self, selector):
         self.expect(selector)
         self.evaluate(clicking(selector))

@@ -78,10 +78,27 @@ def so_is_one_where_there_is_no_clipboard(browser):
     expect_the_link_to_be_shown(play_lesson_4(browser, NO_CLIPBOARD), 800, 360)
 
 
+def each_dialog_has_its_title_and_closing_it_gives_the_focus_back(browser):
+    """This is here because the last of the three opens only when the clipboard is refused."""
+    permit(browser, "clipboard-write", "denied")
+    tab = Tab(browser, f"{SITE}/?puzzle=cloister-2")
+    tab.call("Emulation.setFocusEmulationEnabled", enabled=True)
+    tab.click(labeled("Court 1, 1"))
+    for opener, title in [("#choose", "Puzzles"), (labeled("How to play"), "How to play"), (BUTTON, "Copy this link")]:
+        tab.press_in(f"button{opener}", "Enter")
+        tab.expect(f'dialog[aria-label="{title}"]')
+        assert tab.evaluate("document.querySelector('dialog h2').innerText") == title
+        tab.press_in(f"dialog {labeled('Close')}", "Enter")
+        tab.expect("dialog", 0)
+        tab.expect(f"button{opener}:focus")
+        tab.expect(labeled("Court 1, 1") + "[aria-pressed=true]")
+
+
 TESTS = [
     the_link_reaches_the_clipboard_and_a_move_takes_it_out_of_the_address,
     a_refused_link_is_shown_selected,
     so_is_one_where_there_is_no_clipboard,
+    each_dialog_has_its_title_and_closing_it_gives_the_focus_back,
 ]
 
 for test in TESTS:

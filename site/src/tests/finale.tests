@@ -100,6 +100,20 @@ test "hints alone solve a puzzle, and the next one starts flat and empty" {
   expect flights_set(tab) == 1 and tab.count(css(".target")) == 49
 }
 
+test "the last puzzle in the book leads on to no other, and is counted as solved" {
+  set_time_limit(240s)
+  tab = open_tab("/?puzzle=labyrinth-20")
+  tab.set_frame_rate(4)
+  solve_by_hints(tab)
+  expect tab.has_text(css(".triumph"), "a loop of 28 flights")
+  expect tab.has_text(css(".triumph"), "Each lap takes them 22 higher")
+  expect tab.count(css("button"), showing: "On to") == 0
+  expect tab.is_visible("That was the last puzzle in the book. The monks will go on without you.")
+  tab.reload()
+  tab.click(css("#choose"))
+  expect tab.texts(css(".score")) == ["0 of 5", "0 of 20", "0 of 20", "0 of 20", "1 of 20"]
+}
+
 test "for someone who wants less motion, the monks wait to be asked" {
   tab = open_blank_tab()
   tab.set_frame_rate(10)

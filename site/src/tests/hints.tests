@@ -1,7 +1,7 @@
 import test_tabs { css }
 import ./helpers {
-  court, drag_through, east_from, flights_set, landing, middle_flight, open_lesson_4_with_pencil,
-  open_marks_lesson, state,
+  choose, court, drag_through, east_from, flights_set, landing, middle_flight,
+  open_lesson_4_with_pencil, open_marks_lesson, state,
 }
 
 with test_tabs
@@ -31,6 +31,19 @@ test "hints go through the marks, and then throw a lasso, but set nothing by the
 
   // The hint spoke of that lasso, and not of this one.
   tab.click(court(1, 1))
+  expect tab.count(css(advice)) == 0
+}
+
+test "Undo brings back the hint that a move took away, but a change of level forgets it" {
+  tab = open_marks_lesson()
+  tab.click("Hint")
+  hint = tab.texts(css(advice))
+  expect tab.has_text(css(advice), "is a peak")
+  tab.click(east_from(3, 1))
+  expect tab.count(css(advice)) == 0
+  tab.click("Undo")
+  expect tab.texts(css(advice)) == hint
+  for label in ["Lesson 2, new", "Lesson 3, new"] { choose(tab, label) }
   expect tab.count(css(advice)) == 0
 }
 

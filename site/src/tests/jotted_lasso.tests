@@ -87,6 +87,22 @@ test "a taut rope goes by set flights alone, whatever is jotted on it" {
   expect tab.is_visible("On to Lesson 2") and tab.count(css("#board .jotting")) == 0
 }
 
+test "a rope that goes taut offers all its flights, and no label keeps what a jotting settled" {
+  tab = open_lesson_4_with_pencil()
+  for _ in 0..3 { tab.click(east_from(1, 1)) }
+  tab.click(court(1, 1))
+  expect state(tab, east_from(1, 1)) == "open, can’t be level, offered: climbs east"
+  expect tab.is_visible("Set that flight")
+  tab.click(court(1, 2))
+  expect verdict(tab).starts_with("The rope is taut")
+  expect tab.count(css(".target[aria-label*=offered]")) == 0
+  tab.click("Set those 6 flights")
+  expect flights_set(tab) == 6 and state(tab, middle_flight()) == "open"
+  tab.click("Undo")
+  expect flights_set(tab) == 0 and state(tab, east_from(1, 1)) == "open, can’t be level"
+  expect figures(tab).is_empty() and tab.count(css(".rope .strand")) == 0
+}
+
 test "a rope round the whole of a Labyrinth answers too, on a phone either way up" {
   set_time_limit(120s)
   (width, height) = each((360, 740), (800, 360))

@@ -1,4 +1,4 @@
-import test_tabs { css }
+import test_tabs { css, open_tab }
 import ./helpers {
   court, east_from, figures, flights_set, landing, open_marks_lesson, south_from, state, verdict,
 }
@@ -20,6 +20,20 @@ test "a lasso adds its clues, and counts the flights on its rim but not those wi
   expect tab.count(css(".rope .strand")) == 8 and tab.count(css(".rope .awaited")) == 5
   expect verdict(tab).starts_with("The rope is slack")
     and tab.count(css(".reckoning .primary")) == 0
+}
+
+test "the rope round a hole counts a flight there counterclockwise" {
+  tab = open_tab("/?puzzle=cloister-2")
+  for row in 1..=3 {
+    for column in 1..=3 {
+      if (row, column) != (2, 2) { tab.click(court(row, column)) }
+    }
+  }
+
+  expect figures(tab) == ["−3", "0", "−3"] and tab.is_visible("Left for 16 open flights")
+  tab.click(east_from(2, 2))
+  expect state(tab, east_from(2, 2)) == "climbs east"
+  expect figures(tab) == ["−3", "−1", "−2"] and tab.is_visible("Left for 15 open flights")
 }
 
 test "a taut lasso sets its flights, as one change" {

@@ -95,6 +95,20 @@ test "the player's own board is one Undo behind the link's, even after a move" {
   expect shows_own_board(tab)
 }
 
+test "going back to the player's own board ends the link, and Redo brings just its board again" {
+  tab = open_tab(plain)
+  tab.click(east_from(2, 1))
+  tab.visit(link)
+  tab.click(way_back)
+  expect state(tab, east_from(2, 1)) == "climbs east"
+    and (flights_set(tab), jottings(tab)) == (1, 0)
+  expect note(tab) == "" and tab.address() == plain
+  tab.click("Redo")
+  expect shows_the_links_board(tab) and note(tab) == ""
+  tab.reload()
+  expect shows_the_links_board(tab) and tab.is_disabled("Undo") and tab.is_disabled("Redo")
+}
+
 test "before a move, the note says how long Undo can bring the player's own board back" {
   play_own_board().close()
   tab = open_tab(link)
@@ -211,6 +225,16 @@ test "a board that can't be read opens as a plain link would, and the page says 
   expect note(tab).starts_with("The page couldn’t read the board")
   tab.click(east_from(1, 1))
   expect note(tab) == "" and flights_set(tab) == 3 and tab.address() == plain
+}
+
+test "choosing the same puzzle takes a board that can't be read out of the address" {
+  tab = open_tab(plain)
+  tab.click(east_from(2, 1))
+  tab.visit("{plain}&b=4baamaa")
+  expect note(tab).starts_with("The page couldn’t read the board")
+  choose(tab, "Lesson 4, begun")
+  expect note(tab) == "" and tab.address() == plain
+  expect state(tab, east_from(2, 1)) == "climbs east" and tab.is_disabled("Undo")
 }
 
 test "what a chat adds to the end of a link does no harm" {

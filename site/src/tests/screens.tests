@@ -1,7 +1,34 @@
-import test_tabs { css, open_tab }
+import test_tabs { BrowserTab, css, open_tab }
 import ./helpers { court, drag_through, east_from, is_in_sight, open_on_a_phone }
 
 with test_tabs
+
+type Side = below | beside
+
+fn side_of_the_board(tab: BrowserTab, part: Str) -> Side? {
+  (board, box) = (tab.bounding_box(css("#board")), tab.bounding_box(css(part)))
+  if box.x >= board.x + board.width { return :beside }
+  if box.y >= board.y + board.height { :below } else { none }
+}
+
+test "the layout changes at just the widths and heights where it should" {
+  tab = open_tab("/?puzzle=cloister-2")
+  screens: List<(Int, Int, Side, Side, Bool)> = [
+    (897, 700, :below, :beside, true),
+    (1025, 480, :below, :beside, false),
+    (896, 700, :below, :below, false),
+    (719, 480, :below, :below, false),
+    (720, 481, :below, :below, false),
+    (720, 480, :beside, :beside, false),
+    (1024, 480, :beside, :beside, false),
+  ]
+
+  for (width, height, tools, notes, link_has_words) in screens {
+    tab.resize(width, height)
+    expect side_of_the_board(tab, ".tools") == tools and side_of_the_board(tab, "aside") == notes
+    expect tab.has_text(css(".copy-link"), "Copy a link to this board") == link_has_words
+  }
+}
 
 test "the largest puzzle fits a small phone and a laptop, with its tools in sight" {
   tab = open_tab("/?puzzle=labyrinth-20")
