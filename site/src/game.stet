@@ -210,7 +210,9 @@ fn save() {
 
 // Progress has come from elsewhere. After a crash, that's how this tab learns which level it should
 // have opened.
-pub fn catch_up() {
+task catch_up {
+  restart on saves.arrivals
+
   show(if @linked is none and not saves.has_new_play { saves.progress.latest() } else { @level })
 }
 

@@ -1,6 +1,5 @@
 // Keeps the player's progress in the browser, through a crash and the same in every tab.
 import storage
-import ./game
 import ./rules/board { Board }
 import ./rules/grid { Grid }
 import ./rules/levels { Level }
@@ -22,6 +21,9 @@ var opened_at = @progress.next_time(Clock.now().ms())
 
 // Whether any tab has played or chosen a level since this one opened.
 pub live has_new_play = @progress.last_level_time >= @opened_at
+
+// How often progress has come from outside this tab. The game watches this, and catches up.
+pub var arrivals = 0
 
 // A save may be how this tab first hears of another's, and `hear` then runs in the middle of it.
 var is_saving = false
@@ -53,7 +55,7 @@ fn bring_along() {
   if current == earlier { return }
   save(it => it.bring_along(current, earlier))
   if not @saved.has_failed { @seen.set(current) }
-  game.catch_up()
+  @arrivals += 1
 }
 
 // Another tab has saved, or what a crash took has come back. Either may lack something.
@@ -65,7 +67,7 @@ fn hear() {
     save(_ => {})
   }
 
-  game.catch_up()
+  @arrivals += 1
 }
 
 fn save(change: pure fn(edit Progress)) {
