@@ -1,6 +1,7 @@
 import icons { Icon }
 import widgets/toasts { ToastList }
 import ./commands
+import ./current
 import ./focus
 import ./game
 import ./pointer
@@ -28,11 +29,11 @@ view Page() {
     on.click={focus.hear_click(event)}
     on.pointerdown={pointer.yield_to_a_pinch(event)}
   >
-    <title>"{game.level.title()} · Stairs That Never Add Up"</title>
+    <title>"{current.level.title()} · Stairs That Never Add Up"</title>
     <Sky/>
     <Masthead/>
     <main>
-      <div class="stage"><Board key={game.level.id()}/></div>
+      <div class="stage"><Board key={current.level.id()}/></div>
       <Toolbar/>
       <Notes/>
     </main>
@@ -51,10 +52,10 @@ view Masthead() {
     <h1>"Stairs That Never Add Up"</h1>
     <button
       id="choose"
-      aria-label="Choose a puzzle, now {game.level.title()}"
+      aria-label="Choose a puzzle, now {current.level.title()}"
       on.click={sheets.show(:book)}
     >
-      <Icon name={icons.layout_grid}/>{game.level.title()}
+      <Icon name={icons.layout_grid}/>{current.level.title()}
     </button>
     <CopyLink/>
     <button class="ghost icon" aria-label="How to play" on.click={sheets.show(:help)}>
@@ -77,8 +78,8 @@ view Notes() {
     </div>
     if game.is_solved {
       <Triumph/>
-    } else if game.level.wing == :lesson {
-      <LessonNote number={game.level.number}/>
+    } else if current.level.wing == :lesson {
+      <LessonNote number={current.level.number}/>
     } else {
       <section class="note"><Legend/></section>
     }

@@ -1,4 +1,5 @@
 // What happens once a puzzle is solved: the view swings round, and the monks set off.
+import ./current
 import ./drawing/procession { height_climbed, whole_flights }
 import ./game
 import ./motion { ease, keep_moving, prefers_stillness }
@@ -16,7 +17,7 @@ pub var walked = 0.0
 
 // This is empty until the puzzle is solved.
 pub live circuit: List<Walk> = if game.is_solved {
-  highest_circuit(game.plan.grid, game.stairs) else panic("every level has an endless stair")
+  highest_circuit(current.plan.grid, game.stairs) else panic("every level has an endless stair")
 } else {
   []
 }
@@ -36,20 +37,20 @@ pub fn toggle_plan() { @shows_plan = not @shows_plan }
 pub fn toggle_rest() { @is_resting = not @is_resting }
 
 task face_a_new_level {
-  restart on game.level
+  restart on current.level
 
   @tilt = 0.0
 }
 
 task begin_again {
-  restart on game.level, game.is_solved
+  restart on current.level, game.is_solved
 
   @walked = 0.0
   @shows_plan = false
 }
 
 task swing {
-  restart on game.level, @is_on_show
+  restart on current.level, @is_on_show
 
   from = @tilt
   if @is_on_show {

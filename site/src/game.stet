@@ -1,12 +1,11 @@
-// The puzzle that's being played, and every way to change its board.
-import router
+// The board that's being played, and every way to change it.
 import extra/undo
+import ./current
 import ./rules/board { Board }
 import ./rules/deduction { forced_by_lasso, obey_mark, play, tally }
 import ./rules/grid { Court, Flight, Landing, Walk }
 import ./rules/lasso { Lasso }
 import ./rules/levels { Level }
-import ./rules/link { read_code }
 import ./rules/place { Place }
 import ./rules/puzzle { Deduction, Hint }
 import ./rules/stairs { Slope, Stairs }
@@ -14,26 +13,7 @@ import ./rules/status { tension_of }
 import ./rules/ways { outlook_of }
 import ./saves
 
-live linked = Level.from_id(router.query("puzzle") else "")
-
-pub var level = @linked else saves.progress.latest()
-pub live puzzle = @level.puzzle()
-pub live plan = @puzzle.plan
-
-// A link's board stays in the address until the first move, and nothing is saved before that. So a
-// look at a friend's board doesn't cost the player their own.
-live code = router.query("b")
-
-live linked_board: Board? = if @linked == @level and @code is some(code) {
-  read_code(@level, @plan, code)
-} else {
-  none
-}
-
-pub live is_from_link = @linked_board is not none
-pub live is_link_unreadable = @code is not none and not @is_from_link
-
-pub var board = @linked_board else own_board()
+pub var board = current.opening_board()
 pub live stairs = @board.stairs
 pub var lasso = Lasso()
 pub var is_pencil_on = false
@@ -51,14 +31,14 @@ pub var hints_given = 0
 // All the flights of one drag are undone together. This is true once it has built its first.
 var is_mid_stroke = false
 
-pub live is_solved = @plan.is_solved_by(@stairs)
+pub live is_solved = current.plan.is_solved_by(@stairs)
 pub live can_undo = @history.can_undo()
 pub live can_redo = @history.can_redo()
 
-pub live sums = tally(@plan, @stairs, @lasso)
-pub live tension = tension_of(@plan, @stairs, @lasso)
-pub live forced = forced_by_lasso(@plan, @stairs, @lasso)
-pub live outlook = outlook_of(@plan, @board, @lasso)
+pub live sums = tally(current.plan, @stairs, @lasso)
+pub live tension = tension_of(current.plan, @stairs, @lasso)
+pub live forced = forced_by_lasso(current.plan, @stairs, @lasso)
+pub live outlook = outlook_of(current.plan, @board, @lasso)
 pub live settled = if @outlook is some(:settles(flights)) { flights } else { Stairs {} }
 
 pub live hint: Hint? = if @last_hint is some(given)
@@ -70,14 +50,6 @@ pub live hint: Hint? = if @last_hint is some(given)
 }
 
 const slopes_in_turn: List<Slope?> = [none, some(:up), some(:down), some(:level)]
-
-pub fn open(chosen: Level) {
-  saves.choose(chosen)
-  if chosen != @level or not @is_from_link { make_address_plain(chosen) }
-  show(chosen)
-}
-
-fn make_address_plain(shown: Level) { router.replace("?puzzle={shown.id()}") }
 
 pub fn toggle_pencil() { @is_pencil_on = not @is_pencil_on }
 
@@ -146,7 +118,7 @@ pub fn end_stroke() { @is_mid_stroke = false }
 
 fn obey(landing: Landing) {
   var next = copy @board
-  obey_mark(@plan, edit next.stairs, landing)
+  obey_mark(current.plan, edit next.stairs, landing)
   change_to(next)
 }
 
@@ -168,7 +140,7 @@ pub fn pull_lasso() {
 }
 
 pub fn ask_for_hint() {
-  found = @puzzle.hint(@board) else return
+  found = current.puzzle.hint(@board) else return
   @lasso = if found is :deduction(Deduction { reason: :lasso(thrown), .. }) {
     thrown
   } else {
@@ -202,45 +174,37 @@ fn change_to(next: Board) {
   save()
 }
 
-fn save() {
-  // Otherwise a reload would bring the link's board back over this move.
-  if @code is not none { make_address_plain(@level) }
-  saves.record(@level, @plan.grid, @board, @is_solved)
+fn save() { current.save(@board, @is_solved) }
+
+pub fn open(chosen: Level) {
+  current.choose(chosen)
+  show(chosen)
 }
 
-// Progress has come from elsewhere. After a crash, that's how this tab learns which level it should
-// have opened.
 task catch_up {
   restart on saves.arrivals
 
-  show(if @linked is none and not saves.has_new_play { saves.progress.latest() } else { @level })
+  show(current.level_to_resume())
 }
 
-// Shows a level as it's linked or saved. If another tab changed it, undoing here would erase that
-// tab's work.
-fn show(shown: Level) {
-  if shown != @level {
+// Undo starts afresh unless nothing has changed. Otherwise it could erase another tab's work.
+fn show(level: Level) {
+  if level != current.level {
     drop_lasso()
     @last_hint = none
     @is_pencil_on = false
-    @level = shown
-  } else if not @is_from_link and own_board() == @board {
+    current.switch_to(level)
+  } else if current.is_up_to_date(@board) {
     return
   }
 
   end_stroke()
   @history = fresh_history()
-  @board = @linked_board else own_board()
+  @board = current.opening_board()
 }
 
-fn own_board() -> Board { saves.progress.board(@level, @plan.grid) }
-
-// There's nothing to undo, unless a link's board has taken the place of the player's own.
 fn fresh_history() -> undo.History<Board> {
   var fresh = undo.History<Board>.new()
-  if @linked_board is some(brought) and brought != own_board() and not own_board().is_empty() {
-    fresh.record(own_board())
-  }
-
+  if current.board_at_stake is some(own) { fresh.record(own) }
   fresh
 }

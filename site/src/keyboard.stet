@@ -1,4 +1,5 @@
 // Playing without a pointer. One place on the board has the cursor, and the keys act on that.
+import ./current
 import ./game
 import ./rules/grid { Walk }
 import ./rules/place { Direction, Place }
@@ -7,7 +8,7 @@ import ./rules/place { Direction, Place }
 pub fn press(cursor: Place, key: KeyEvent) -> Place? {
   if key.ctrl or key.meta or key.alt { return none }
   if direction_of(key.key) is some(direction) {
-    next = cursor.neighbor(game.plan.grid, direction)
+    next = cursor.neighbor(current.plan.grid, direction)
     return (if key.shift { sweep(cursor, direction) } else { next }) else cursor
   }
 
@@ -32,8 +33,8 @@ fn sweep(cursor: Place, direction: Direction) -> Place? {
     return none
   }
 
-  crossed = try cursor.neighbor(game.plan.grid, direction)
-  beyond = try crossed.neighbor(game.plan.grid, direction)
+  crossed = try cursor.neighbor(current.plan.grid, direction)
+  beyond = try crossed.neighbor(current.plan.grid, direction)
   match (cursor, beyond) {
     (:court(from), :court(to)) => game.throw_lasso(game.lasso.courts + [from, to])
     else => _ = sweep(crossed, direction)

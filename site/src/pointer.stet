@@ -1,6 +1,7 @@
 // Turns clicks and drags on the board into moves in the game.
 import browser
 import page
+import ./current
 import ./drawing/camera { Camera }
 import ./drawing/drag { Drag }
 import ./drawing/point { Point, point }
@@ -21,7 +22,7 @@ pub fn press(place: Place, event: PointerEvent) {
   @is_tap = true
   if event.button != 0 { return }
   start = position_of(event) else return
-  @hold = Hold { pointer_id: event.id, drag: Drag(game.plan.grid, place, start) }
+  @hold = Hold { pointer_id: event.id, drag: Drag(current.plan.grid, place, start) }
 }
 
 // Hears every press on the page, after `press` has. Two fingers are for zooming, so a second one
@@ -88,7 +89,7 @@ fn is_first_finger(event: PointerEvent) -> Bool {
 
 fn position_of(event: PointerEvent) -> Point? {
   box = try page.rect("#board")
-  frame = Camera { grid: game.plan.grid }.frame()
+  frame = Camera { grid: current.plan.grid }.frame()
   frame.point_at(
     point(event.client_x - box.x, event.client_y - box.y),
     point(box.width, box.height),

@@ -1,6 +1,7 @@
 // Keeps the board still as the notes come and go, and brings new notes into sight beside it.
 import browser
 import page
+import ./current
 import ./game
 
 // As in style.css. On any wider screen, the notes can't change the page's height.
@@ -14,7 +15,7 @@ var depth = 0.0
 pub live least_height = if game.is_solved { 0.0 } else { @depth }
 
 task follow_the_window {
-  restart on game.level
+  restart on current.level
 
   @depth = 0.0
   await next_draw()

@@ -1,4 +1,5 @@
 // The picture that's played on.
+import ../current
 import ../drawing/camera { Camera }
 import ../drawing/layout { Layout }
 import ../finale
@@ -20,12 +21,12 @@ const largest_scale = 2.3
 
 // Give it the level as its key, since what it remembers suits only one grid.
 pub view Board() {
-  live gentle = Layout.of(game.plan.grid, game.stairs)
+  live gentle = Layout.of(current.plan.grid, game.stairs)
   live settled = if finale.is_on_show { @gentle.in_high_relief() } else { @gentle }
-  live camera = Camera { grid: game.plan.grid, tilt: finale.tilt }
+  live camera = Camera { grid: current.plan.grid, tilt: finale.tilt }
   live is_playable = not game.is_solved and finale.tilt == 0.0
 
-  var layout = Layout.of(game.plan.grid, game.stairs)
+  var layout = Layout.of(current.plan.grid, game.stairs)
 
   // Tab stops at this place alone, and the arrow keys move it. It outlasts a win, for an undo.
   var cursor: Place = :flight(east(0, 0))
@@ -64,13 +65,13 @@ pub view Board() {
   >
     <g transform={@camera.transform()}>
       <Plinth layout={@layout} height={@camera.plinth_height()}/>
-      <Building plan={game.plan} stairs={game.stairs} layout={@layout}/>
+      <Building plan={current.plan} stairs={game.stairs} layout={@layout}/>
       <Markings
-        plan={game.plan}
+        plan={current.plan}
         board={game.board}
         offered={game.settled}
         layout={@layout}
-        shows_laps={game.level.wing == :lesson}
+        shows_laps={current.level.wing == :lesson}
       />
       if @is_playable {
         <Rope layout={@layout}/>

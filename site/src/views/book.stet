@@ -1,6 +1,7 @@
 // The list of every level, for choosing one.
 import icons { Icon }
 import widgets/dialog { Dialog }
+import ../current
 import ../game
 import ../rules/levels { Level, Wing }
 import ../saves
@@ -28,8 +29,8 @@ pub view Book(on.close) {
             <button
               class={standing(level)}
               aria-label="{level.title()}, {standing(level)}"
-              aria-current={level == game.level}
-              autofocus={level == game.level}
+              aria-current={level == current.level}
+              autofocus={level == current.level}
               on.click={
                 game.open(level)
                 on.close()

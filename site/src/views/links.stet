@@ -3,6 +3,7 @@ import browser
 import icons { Icon }
 import widgets/dialog { Dialog }
 import widgets/toasts
+import ../current
 import ../game
 import ../rules/link { link_to }
 import ../sheets
@@ -10,8 +11,9 @@ import ../sheets
 action copy_link() {
   restart if running
 
-  address =
-    window.location.origin + window.location.pathname + link_to(game.level, game.plan, game.board)
+  address = window.location.origin
+    + window.location.pathname
+    + link_to(current.level, current.plan, game.board)
   notice = if game.is_solved {
     "Link copied. It opens the puzzle unsolved."
   } else {
@@ -56,15 +58,15 @@ pub view LinkToCopy(address: Str, on.close) {
 
 // It shows from when a link is opened until the first move.
 pub view LinkNote() {
-  if game.is_link_unreadable {
+  if current.has_unreadable_link {
     <section class="note link-note unreadable">
       <p role="alert">
         "The page couldn’t read the board in this link, which may have been cut short. The puzzle is open without it."
       </p>
     </section>
-  } else if game.is_from_link {
+  } else if current.has_linked_board {
     <section class="note link-note">
-      if game.can_undo {
+      if current.board_at_stake is not none {
         <p>
           "This board came from a link. A move replaces your own board. "
           "Undo gets that back only until you reload, close the tab or change puzzle. Then it’s lost."

@@ -1,12 +1,13 @@
 // The lasso's sums, and what follows from them.
 import icons { Icon }
+import ../current
 import ../game
 import ../rules/stairs { Slope }
 import ../rules/ways { Outlook }
 import ../words { signed, terms_of }
 
 pub view Reckoning() {
-  live clues = game.lasso.courts.map(court => Int(game.plan.clue(court)))
+  live clues = game.lasso.courts.map(court => Int(current.plan.clue(court)))
   live open = game.sums.open.size
   live offered = if game.forced is none { game.settled.slopes.size } else { @open }
 

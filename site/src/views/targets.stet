@@ -1,4 +1,5 @@
 // The clear shapes that lie over the building, and hear what the player does to each place.
+import ../current
 import ../drawing/layout { Layout, half_walkway }
 import ../drawing/masonry { Span, opening, square, verge }
 import ../game
@@ -38,7 +39,7 @@ view Target(place: Place, layout: Layout, has_cursor: Bool, takes_focus: Bool, o
     role="button"
     tabindex={if has_cursor { 0 } else { -1 }}
     autofocus={has_cursor and takes_focus}
-    aria-label={describe(game.plan, game.board, game.settled, place)}
+    aria-label={describe(current.plan, game.board, game.settled, place)}
     aria-pressed={if place is :court(court) { some(game.lasso.has(court)) } else { none }}
     on.focus={on.focus()}
     on.keydown={press_key(place, event)}

@@ -1,6 +1,7 @@
 // What the page says beside a solved puzzle.
 import icons { Icon }
 import ../bells
+import ../current
 import ../finale
 import ../game
 import ../words { signed }
@@ -18,7 +19,7 @@ pub view Triumph() {
       <div><dt>"Climbed so far"</dt><dd>{signed(finale.climbed)}</dd></div>
       <div><dt>"Nearer to heaven"</dt><dd>"0"</dd></div>
     </dl>
-    if game.level.next() is some(next) {
+    if current.level.next() is some(next) {
       <button class="primary" on.click={game.open(next)}>
         "On to {next.title()}"<Icon name={icons.arrow_right}/>
       </button>
