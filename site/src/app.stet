@@ -4,6 +4,7 @@ import ./commands
 import ./current
 import ./focus
 import ./game
+import ./hints
 import ./pointer
 import ./scrolling
 import ./sheets
@@ -71,7 +72,7 @@ view Notes() {
       if game.is_solved {
         <p class="sr-only">"Solved."</p>
       } else {
-        if game.hint is some(hint) { <Advice hint={hint}/> }
+        if hints.showing is some(hint) { <Advice hint={hint}/> }
         if not game.lasso.courts.is_empty() { <Reckoning/> }
       }
       <LinkNote/>
@@ -89,7 +90,7 @@ view Notes() {
 // A tool with nothing to do keeps the focus, so one Enter too many on Undo can't land on the board.
 view Toolbar() {
   <div class="tools">
-    <button aria-disabled={game.is_solved} on.click={game.ask_for_hint()}>
+    <button aria-disabled={game.is_solved} on.click={hints.ask()}>
       <Icon name={icons.lightbulb}/>"Hint"
     </button>
     <button aria-disabled={not game.can_undo} on.click={game.go_back()}>

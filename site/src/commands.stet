@@ -1,6 +1,7 @@
 // The keys that work anywhere on the page.
 import widgets/shortcuts { Command }
 import ./game
+import ./hints
 import ./sheets
 
 pub type Action = hint | pencil | pull_lasso | undo | redo | drop_lasso | help
@@ -20,7 +21,7 @@ var listener = shortcuts.Listener()
 pub fn hear(key: KeyEvent) {
   chosen = @listener.press(key, commands) else return
   match chosen {
-    :hint => game.ask_for_hint()
+    :hint => hints.ask()
     :pencil => if not key.repeat { game.toggle_pencil() }
     :pull_lasso => game.pull_lasso()
     :undo => game.go_back()

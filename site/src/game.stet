@@ -7,7 +7,6 @@ import ./rules/grid { Court, Flight, Landing, Walk }
 import ./rules/lasso { Lasso }
 import ./rules/levels { Level }
 import ./rules/place { Place }
-import ./rules/puzzle { Deduction, Hint }
 import ./rules/stairs { Slope, Stairs }
 import ./rules/status { tension_of }
 import ./rules/ways { outlook_of }
@@ -20,15 +19,7 @@ pub var is_pencil_on = false
 
 var history = fresh_history()
 
-// A hint is shown only for as long as the board and the lasso stay as it left them.
-data GivenHint { hint: Hint, board: Board, lasso: Lasso }
-
-var last_hint: GivenHint? = none
-
-// This counts a hint that's the same as the last one too.
-pub var hints_given = 0
-
-// All the flights of one drag are undone together. This is true once it has built its first.
+// A stroke is the flights of one drag, which are undone together. This is true after its first.
 var is_mid_stroke = false
 
 pub live is_solved = current.plan.is_solved_by(@stairs)
@@ -40,14 +31,6 @@ pub live tension = tension_of(current.plan, @stairs, @lasso)
 pub live forced = forced_by_lasso(current.plan, @stairs, @lasso)
 pub live outlook = outlook_of(current.plan, @board, @lasso)
 pub live settled = if @outlook is some(:settles(flights)) { flights } else { Stairs {} }
-
-pub live hint: Hint? = if @last_hint is some(given)
-    and given.board == @board
-    and given.lasso == @lasso {
-  given.hint
-} else {
-  none
-}
 
 const slopes_in_turn: List<Slope?> = [none, some(:up), some(:down), some(:level)]
 
@@ -105,15 +88,7 @@ fn dragged_along(walk: Walk) -> Board {
   next
 }
 
-pub fn extend_stroke(walk: Walk) {
-  next = dragged_along(walk)
-  if next == @board { return }
-  if not @is_mid_stroke { @history.record(@board) }
-  @is_mid_stroke = true
-  @board = next
-  save()
-}
-
+pub fn extend_stroke(walk: Walk) { change_to(dragged_along(walk), is_in_a_stroke: true) }
 pub fn end_stroke() { @is_mid_stroke = false }
 
 fn obey(landing: Landing) {
@@ -139,18 +114,6 @@ pub fn pull_lasso() {
   drop_lasso()
 }
 
-pub fn ask_for_hint() {
-  found = current.puzzle.hint(@board) else return
-  @lasso = if found is :deduction(Deduction { reason: :lasso(thrown), .. }) {
-    thrown
-  } else {
-    Lasso()
-  }
-
-  @last_hint = GivenHint { hint: found, board: @board, lasso: @lasso }
-  @hints_given += 1
-}
-
 pub fn start_over() {
   if @board.is_empty() { return }
   drop_lasso()
@@ -166,10 +129,10 @@ pub fn go_forward() {
   if @history.redo(edit @board) { save() }
 }
 
-fn change_to(next: Board) {
+fn change_to(next: Board, is_in_a_stroke: Bool = false) {
   if next == @board { return }
-  end_stroke()
-  @history.record(@board)
+  if not (is_in_a_stroke and @is_mid_stroke) { @history.record(@board) }
+  @is_mid_stroke = is_in_a_stroke
   @board = next
   save()
 }
@@ -191,7 +154,6 @@ task catch_up {
 fn show(level: Level) {
   if level != current.level {
     drop_lasso()
-    @last_hint = none
     @is_pencil_on = false
     current.switch_to(level)
   } else if current.is_up_to_date(@board) {

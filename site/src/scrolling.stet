@@ -3,6 +3,7 @@ import browser
 import page
 import ./current
 import ./game
+import ./hints
 
 // As in style.css. On any wider screen, the notes can't change the page's height.
 const narrow_screen = "(max-width: 56rem)"
@@ -44,10 +45,10 @@ const parts_of_a_hint: List<Text> = [
 var hints_shown = 0
 
 task show_what_is_new {
-  restart on game.lasso, game.hints_given
+  restart on game.lasso, hints.given_so_far
 
-  is_hint = @hints_shown != game.hints_given
-  @hints_shown = game.hints_given
+  is_hint = @hints_shown != hints.given_so_far
+  @hints_shown = hints.given_so_far
   await next_draw()
   for selector in if is_hint { parts_of_a_hint } else { parts_of_a_lasso } {
     if document.query_selector(selector) is some(part) { bring_into_sight(part) }

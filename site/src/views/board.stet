@@ -5,6 +5,7 @@ import ../drawing/layout { Layout }
 import ../finale
 import ../focus
 import ../game
+import ../hints
 import ../motion { ease }
 import ../pointer
 import ../rules/grid { east }
@@ -75,7 +76,7 @@ pub view Board() {
       />
       if @is_playable {
         <Rope layout={@layout}/>
-        if game.hint is some(hint) { <Glow hint={hint} layout={@layout}/> }
+        if hints.showing is some(hint) { <Glow hint={hint} layout={@layout}/> }
         <Targets layout={@layout} cursor={edit @cursor} takes_focus={@holds_focus}/>
       }
     </g>
