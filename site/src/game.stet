@@ -2,14 +2,14 @@
 import extra/undo
 import ./current
 import ./rules/board { Board }
-import ./rules/deduction { forced_by_lasso, obey_mark, play, tally }
+import ./rules/deduction { obey_mark, tally }
 import ./rules/grid { Court, Flight, Landing, Walk }
 import ./rules/lasso { Lasso }
 import ./rules/levels { Level }
 import ./rules/place { Place }
-import ./rules/stairs { Slope, Stairs }
+import ./rules/stairs { Slope }
 import ./rules/status { tension_of }
-import ./rules/ways { outlook_of }
+import ./rules/verdict { verdict_of }
 import ./saves
 
 pub var board = current.opening_board()
@@ -28,9 +28,9 @@ pub live can_redo = @history.can_redo()
 
 pub live sums = tally(current.plan, @stairs, @lasso)
 pub live tension = tension_of(current.plan, @stairs, @lasso)
-pub live forced = forced_by_lasso(current.plan, @stairs, @lasso)
-pub live outlook = outlook_of(current.plan, @board, @lasso)
-pub live settled = if @outlook is some(:settles(flights)) { flights } else { Stairs {} }
+pub live verdict = verdict_of(current.plan, @board, @lasso)
+pub live offered = @verdict.offered()
+pub live settled = @verdict.settled()
 
 const slopes_in_turn: List<Slope?> = [none, some(:up), some(:down), some(:level)]
 
@@ -104,11 +104,10 @@ fn toggle(court: Court) {
 pub fn throw_lasso(courts: [Court]) { @lasso = Lasso.of(courts) }
 pub fn drop_lasso() { @lasso = Lasso() }
 
-// Sets the flights that the lasso forces, or that its jottings settle. It has nothing more to say
-// after that, so it's dropped.
+// Sets the flights that the rope offers. It has nothing more to say after that, so it's dropped.
 pub fn pull_lasso() {
   var next = copy @board
-  if @forced is some(move) { play(edit next.stairs, move) } else { next.stairs.set_all(@settled) }
+  next.stairs.set_all(@offered)
   if next == @board { return }
   change_to(next)
   drop_lasso()

@@ -21,10 +21,10 @@ pub fn terms_of(numbers: [Int]) -> List<Text> {
 expect terms_of([-3, 0, -2, 4]) == ["−3", "+ 0", "− 2", "+ 4"]
 
 // What a screen reader says of a place. Rows and columns count from 1.
-pub fn describe(plan: Plan, board: Board, offered: Stairs, place: Place) -> Text {
+pub fn describe(plan: Plan, board: Board, settled: Stairs, place: Place) -> Text {
   match place {
     :flight(flight) => {
-      state = slope_of(board, flight) + offer_of(offered, flight)
+      state = slope_of(board, flight) + offer_of(settled, flight)
       "Flight {flight.axis.name} from landing {position(flight.start())}: {state}"
     }
     :court(court) => {
@@ -50,9 +50,10 @@ fn slope_of(board: Board, flight: Flight) -> Text {
   }
 }
 
-fn offer_of(offered: Stairs, flight: Flight) -> Text {
-  if offered.is_open(flight) { return "" }
-  ", offered: {slope_of(Board { stairs: offered }, flight)}"
+// A label gives an offer only where the board shows one, on a flight that the jottings settle.
+fn offer_of(settled: Stairs, flight: Flight) -> Text {
+  if settled.is_open(flight) { return "" }
+  ", offered: {slope_of(Board { stairs: settled }, flight)}"
 }
 
 table uphill(axis: Axis, is_forward: Bool) -> Str {

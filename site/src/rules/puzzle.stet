@@ -9,6 +9,7 @@ import ./lasso { Lasso }
 import ./plan { Plan, is_answer }
 import ./search { none_is_taut, smallest_forcing_lasso }
 import ./stairs { Stairs }
+import ./verdict { verdict_of }
 
 // The solver looks no further than lassos of this many courts.
 pub const largest_lasso = 6
@@ -218,8 +219,14 @@ pub fn taking_a_hint_helps(puzzle: Puzzle, board: Board) -> ProofOnly<Bool> {
   var after = copy stairs
   match deduction.reason {
     :mark(landing) => obey_mark(puzzle.plan, edit after, landing)
-    :lasso(lasso) =>
-      play(edit after, forced_by_lasso(puzzle.plan, stairs, lasso) else return proof_only(false))
+    :lasso(lasso) => {
+      offered = verdict_of(puzzle.plan, board, lasso).offered()
+      prove is_played(Stairs {}, deduction.move, offered) and leads_to(offered, puzzle.answer)
+      after.set_all(offered)
+      prove is_played(stairs, deduction.move, after)
+      prove leads_to(stairs, after)
+      prove leads_to(after, puzzle.answer)
+    }
   }
 
   proof_only(

@@ -70,7 +70,7 @@ pub view Board() {
       <Markings
         plan={current.plan}
         board={game.board}
-        offered={game.settled}
+        settled={game.settled}
         layout={@layout}
         shows_laps={current.level.wing == :lesson}
       />

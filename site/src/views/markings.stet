@@ -8,8 +8,8 @@ import ../rules/stairs { Slope, Stairs }
 import ../rules/status { court_status, mark_status }
 import ../words { signed }
 
-// The rope draws the jottings of the flights that are `offered`, to make room for its own sign.
-pub view Markings(plan: Plan, board: Board, offered: Stairs, layout: Layout, shows_laps: Bool) {
+// The rope draws the jottings of the flights that are `settled`, to make room for its own sign.
+pub view Markings(plan: Plan, board: Board, settled: Stairs, layout: Layout, shows_laps: Bool) {
   <g class="markings" aria-hidden="true">
     for i, court in plan.grid.courts() key i {
       center = layout.center(court)
@@ -33,7 +33,7 @@ pub view Markings(plan: Plan, board: Board, offered: Stairs, layout: Layout, sho
     }
     for i, flight in plan.grid.flights() key i {
       ruled_out = board.jotting(flight.forward()) else continue
-      if not offered.is_open(flight) { continue }
+      if not settled.is_open(flight) { continue }
       degrees = heading(flight.forward()).degrees()
       <g transform="translate({layout.middle(flight).svg()}) rotate({degrees})">
         <JottingSign ruled_out={ruled_out}/>

@@ -3,13 +3,12 @@ import icons { Icon }
 import ../current
 import ../game
 import ../rules/stairs { Slope }
-import ../rules/ways { Outlook }
 import ../words { signed, terms_of }
 
 pub view Reckoning() {
   live clues = game.lasso.courts.map(court => Int(current.plan.clue(court)))
   live open = game.sums.open.size
-  live offered = if game.forced is none { game.settled.slopes.size } else { @open }
+  live offered = game.offered.slopes.size
 
   <section class="note reckoning {game.tension.name}">
     <header>
@@ -39,7 +38,7 @@ pub view Reckoning() {
         <dd>{signed(game.sums.missing())}</dd>
       </div>
     </dl>
-    <p class="verdict" class.no-way={game.outlook == :no_way}>{verdict(@open)}</p>
+    <p class="verdict" class.no-way={game.verdict == :jotted(:no_way)}>{verdict_in_words()}</p>
     if @offered > 0 {
       <button class="primary" on.click={game.pull_lasso()}>
         if @offered == 1 { "Set that flight" } else { "Set those {@offered} flights" }
@@ -48,32 +47,22 @@ pub view Reckoning() {
   </section>
 }
 
-fn verdict(open: Int) -> Text {
-  if game.outlook is some(outlook) { return verdict_on_jottings(outlook) }
-  if game.forced is some(move) {
-    flights = if open == 1 { "Its last flight" } else { "Every open flight" }
-    return "The rope is taut. {flights} must {duty(move.slope)}."
-  }
-
-  match game.tension {
-    :hopeless => "This can’t add up. A flight along the rope must be wrong."
-    :complete => "It all adds up."
-    else => "The rope is slack, so it forces nothing yet. Try other courts."
-  }
-}
-
-fn verdict_on_jottings(outlook: Outlook) -> Text {
-  match outlook {
-    :no_way => "There’s no way to add up. A jotting or a flight along the rope is wrong."
-    :nothing_yet => "The jottings settle nothing yet."
-    :settles(flights) => {
-      slopes = game.sums.open.filter_map(walk => flights.slope(walk))
-      if slopes is [only] {
-        "The jottings settle the flight in gold. It must {duty(only)}."
-      } else {
-        "The jottings settle the flights in gold. Each shows the slope it must have."
-      }
-    }
+fn verdict_in_words() -> Text {
+  // These are the slopes that are offered, as they're met by following the rope.
+  slopes = game.sums.open.filter_map(walk => game.offered.slope(walk))
+  match (game.verdict, slopes[..]) {
+    (:hopeless, _) => "This can’t add up. A flight along the rope must be wrong."
+    (:complete, _) => "It all adds up."
+    (:taut(_), [only]) => "The rope is taut. Its last flight must {duty(only)}."
+    (:taut(_), _) => "The rope is taut. Every open flight must {duty(slopes[0])}."
+    (:slack, _) => "The rope is slack, so it forces nothing yet. Try other courts."
+    (:jotted(:no_way), _) =>
+      "There’s no way to add up. A jotting or a flight along the rope is wrong."
+    (:jotted(:nothing_yet), _) => "The jottings settle nothing yet."
+    (:jotted(:settles(_)), [only]) =>
+      "The jottings settle the flight in gold. It must {duty(only)}."
+    (:jotted(:settles(_)), _) =>
+      "The jottings settle the flights in gold. Each shows the slope it must have."
   }
 }
 
