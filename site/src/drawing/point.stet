@@ -21,3 +21,8 @@ pub fn Point.svg(self) -> Text { "{@x.to_fixed(1)} {@y.to_fixed(1)}" }
 // The `d` of an SVG path through these points.
 pub fn line(points: [Point]) -> Text { "M" + points.map(corner => corner.svg()).join("L") }
 pub fn polygon(corners: [Point]) -> Text { line(corners) + "Z" }
+
+// The `transform` that brings a sign to this point, and turns its east to face this way.
+pub fn placed(center: Point, facing: Point) -> Text {
+  "translate({center.svg()}) rotate({facing.degrees()})"
+}

@@ -2,7 +2,9 @@
 // has a jotting.
 import ../drawing/layout { Layout }
 import ../drawing/masonry { heading }
+import ../drawing/point { Point, placed }
 import ../rules/board { Board }
+import ../rules/grid { Flight }
 import ../rules/plan { Mark, Plan }
 import ../rules/stairs { Slope, Stairs }
 import ../rules/status { court_status, mark_status }
@@ -26,18 +28,16 @@ pub view Markings(plan: Plan, board: Board, settled: Stairs, layout: Layout, sho
     }
     for i, flight in plan.grid.flights() key i {
       slope = board.stairs.slope(flight.forward()) else continue
-      way = heading(if slope == :down { flight.backward() } else { flight.forward() })
-      <g class="sign" transform="translate({layout.middle(flight).svg()}) rotate({way.degrees()})">
+      uphill = heading(if slope == :down { flight.backward() } else { flight.forward() })
+      <g class="sign" transform={placed(layout.middle(flight), uphill)}>
         if slope == :level { <LevelSign/> } else { <UphillSign/> }
       </g>
     }
     for i, flight in plan.grid.flights() key i {
       ruled_out = board.jotting(flight.forward()) else continue
-      if not settled.is_open(flight) { continue }
-      degrees = heading(flight.forward()).degrees()
-      <g transform="translate({layout.middle(flight).svg()}) rotate({degrees})">
-        <JottingSign ruled_out={ruled_out}/>
-      </g>
+      if settled.is_open(flight) {
+        <Jotting flight={flight} center={layout.middle(flight)} ruled_out={ruled_out}/>
+      }
     }
     for i, landing in plan.marks.keys() key i {
       <g
@@ -48,6 +48,11 @@ pub view Markings(plan: Plan, board: Board, settled: Stairs, layout: Layout, sho
       </g>
     }
   </g>
+}
+
+// It lies along its flight. `ruled_out` is for someone who walks that forward.
+pub view Jotting(flight: Flight, center: Point, ruled_out: Slope) {
+  <g transform={placed(center, heading(flight.forward()))}><JottingSign ruled_out={ruled_out}/></g>
 }
 
 // Each sign is drawn at the origin, and this one points east.

@@ -1,13 +1,13 @@
 // The lasso as it lies on the board, with what each flight on it counts for or is offered.
 import ../drawing/layout { Layout }
 import ../drawing/masonry { Span, heading }
-import ../drawing/point { Point, line }
+import ../drawing/point { Point, line, placed }
 import ../drawing/rope { Strand }
 import ../game
 import ../rules/grid { Walk }
 import ../rules/stairs { Slope }
 import ../words { signed }
-import ./markings { JottingSign }
+import ./markings { Jotting }
 
 pub view Rope(layout: Layout) {
   live rim = game.lasso.rim()
@@ -18,14 +18,10 @@ pub view Rope(layout: Layout) {
       <path class="strand" d={line([strand.from, strand.to])}/>
       if game.settled.slope(walk) is some(slope) {
         <path class="awaited settled" d={Span.of(layout, walk.flight).outline()}/>
-        <Offer layout={layout} walk={walk} slope={slope}/>
+        <SettledSlope layout={layout} walk={walk} slope={slope}/>
       } else if game.stairs.is_open(walk.flight) {
         <path class="awaited" d={Span.of(layout, walk.flight).outline()}/>
-        <path
-          class="direction"
-          d="M-6 -7L8 0L-6 7Z"
-          transform="translate({strand.middle().svg()}) rotate({heading(walk).degrees()})"
-        />
+        <path class="direction" d="M-6 -7L8 0L-6 7Z" transform={placed(strand.middle(), heading(walk))}/>
       } else {
         // A count is a little outside the rope, so that it misses the clue of even the narrowest
         // court.
@@ -37,25 +33,15 @@ pub view Rope(layout: Layout) {
 }
 
 // A flight's own jotting stays in sight beside its offer, on a plate that's wide enough for both.
-view Offer(layout: Layout, walk: Walk, slope: Slope) {
+view SettledSlope(layout: Layout, walk: Walk, slope: Slope) {
   middle = layout.middle(walk.flight)
   uphill = heading(if slope == :down { walk.reversed() } else { walk })
 
   if game.board.jotting(walk.flight.forward()) is some(ruled_out) {
     aside = heading(walk).turned_right() * 11.0
-    degrees = heading(walk.flight.forward()).degrees()
-    <rect
-      class="plate"
-      x="-29"
-      y="-25"
-      width="58"
-      height="50"
-      rx="6"
-      transform="translate({middle.svg()}) rotate({degrees})"
-    />
-    <g transform="translate({(middle - aside).svg()}) rotate({degrees})">
-      <JottingSign ruled_out={ruled_out}/>
-    </g>
+    along = placed(middle, heading(walk.flight.forward()))
+    <rect class="plate" x="-29" y="-25" width="58" height="50" rx="6" transform={along}/>
+    <Jotting flight={walk.flight} center={middle - aside} ruled_out={ruled_out}/>
     <OfferSign center={middle + aside} uphill={uphill} slope={slope}/>
   } else {
     <OfferSign center={middle} uphill={uphill} slope={slope}/>
@@ -64,7 +50,7 @@ view Offer(layout: Layout, walk: Walk, slope: Slope) {
 
 // It's as long as a jotting, and twice as long as the sign on a flight that's set.
 view OfferSign(center: Point, uphill: Point, slope: Slope) {
-  <g class="offer" transform="translate({center.svg()}) rotate({uphill.degrees()})">
+  <g class="offer" transform={placed(center, uphill)}>
     if slope == :level {
       <path class="offered-level" d="M-25 -10H25V-3H-25ZM-25 3H25V10H-25Z"/>
     } else {
