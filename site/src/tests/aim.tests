@@ -1,12 +1,15 @@
 // What answers a tap at each spot of the largest board, on a small phone.
-import test_tabs { BrowserTab, css, wait }
-import ../drawing/point { Point, point }
+import test_tabs { BrowserTab, css }
+import ../drawing/point { point }
 import ./helpers {
-  court, east_from, flights_set, landing, middle, open_on_a_phone, south_from, state,
-  visit_crooked_board,
+  court, east_from, flights_set, landing, middle, middle_of, open_on_a_phone, south_from, state,
+  touch, visit_crooked_board,
 }
 
 with test_tabs
+
+// Nothing on this page is animated, so one touch can come soon after another.
+const pause = 50ms
 
 fn open_labyrinth() -> BrowserTab {
   tab = open_on_a_phone("/?puzzle=labyrinth-1", 360, 740)
@@ -14,21 +17,15 @@ fn open_labyrinth() -> BrowserTab {
   tab
 }
 
-fn tap_at(tab: BrowserTab, pixel: Point) {
-  tab.finger_down(css("html"), pixel.x, pixel.y)
-  tab.finger_up()
-  wait(50ms)
-}
-
 test "a tap 11 pixels from a flight turns it, and one on a clue lassos its court" {
   tab = open_labyrinth()
   for offset in [-11.0, 11.0] {
-    tap_at(tab, middle(tab.bounding_box(east_from(2, 1))) + point(0.0, offset))
+    touch(tab, [middle_of(tab, east_from(2, 1)) + point(0.0, offset)], pause: pause)
     expect state(tab, east_from(2, 1)) == "climbs east" and tab.count(css(".reckoning")) == 0
     tab.click("Undo")
   }
 
-  tap_at(tab, middle(tab.bounding_boxes(css(".clue", text: "−3"))[0]))
+  touch(tab, [middle(tab.bounding_boxes(css(".clue", text: "−3"))[0])], pause: pause)
   expect tab.attribute(court(1, 1), "aria-pressed") == "true" and flights_set(tab) == 0
 }
 
@@ -42,7 +39,7 @@ test "a flight in any row or column answers from 11 pixels to either side, even 
       (south_from(step, line), point(11.0, 0.0)),
     ] {
       for side in [-1.0, 1.0] {
-        tap_at(tab, middle(tab.bounding_box(flight)) + aside * side)
+        touch(tab, [middle_of(tab, flight) + aside * side], pause: pause)
         expect state(tab, flight).starts_with("climbs") and tab.count(css(".reckoning")) == 0
         tab.click("Undo")
       }
@@ -58,7 +55,8 @@ test "each corner of a clue lassos its court, even in the narrowest" {
   for line in 1..=6 {
     clue = clues[(line - 1) * 7]
     for taps, corner in [point(-1.0, -1.0), point(1.0, -1.0), point(1.0, 1.0), point(-1.0, 1.0)] {
-      tap_at(tab, middle(clue) + point(corner.x * clue.width, corner.y * clue.height) * 0.45)
+      offset = point(corner.x * clue.width, corner.y * clue.height) * 0.45
+      touch(tab, [middle(clue) + offset], pause: pause)
       expect tab.attribute(court(line, line), "aria-pressed") == "{taps % 2 == 0}"
       expect tab.is_disabled("Undo")
     }
@@ -67,9 +65,9 @@ test "each corner of a clue lassos its court, even in the narrowest" {
 
 test "a tap anywhere on a mark sets its flights" {
   tab = open_labyrinth()
-  mark = middle(tab.bounding_box(landing(3, 3)))
+  mark = middle_of(tab, landing(3, 3))
   for offset in [point(-7.0, 0.0), point(7.0, 0.0), point(0.0, -7.0), point(0.0, 7.0)] {
-    tap_at(tab, mark + offset)
+    touch(tab, [mark + offset], pause: pause)
     expect state(tab, landing(3, 3)) == "peak, met" and flights_set(tab) == 4
     tab.click("Undo")
   }
@@ -78,9 +76,7 @@ test "a tap anywhere on a mark sets its flights" {
 test "a drag from a court's floor is a lasso, even from where a tap would turn a flight" {
   tab = open_labyrinth()
   (below, courts, flights) = each((11.0, 3, 0), (5.0, 0, 3))
-  start = middle(tab.bounding_box(east_from(2, 1))) + point(0.0, below)
-  tab.finger_down(css("html"), start.x, start.y)
-  tab.finger_move(css("html"), start.x + 110.0, start.y)
-  tab.finger_up()
+  start = middle_of(tab, east_from(2, 1)) + point(0.0, below)
+  touch(tab, [start, start + point(110.0, 0.0)], pause: pause)
   expect tab.count(css("#board [aria-pressed=true]")) == courts and flights_set(tab) == flights
 }

@@ -1,21 +1,11 @@
-import test_tabs { BrowserTab, css, open_blank_tab, open_tab, wait }
+import test_tabs { css, open_blank_tab, open_tab, wait }
 import ../drawing/layout { pitch }
 import ./helpers {
   court, east_from, flights_set, landing, move_over, open_marks_lesson, open_on_a_phone,
-  solve_by_hints, south_from, state,
+  put_finger_on, slide_finger_to, solve_by_hints, south_from, state,
 }
 
 with test_tabs
-
-fn touch(tab: BrowserTab, place: Str, is_down: Bool, finger: Int = 1) {
-  box = tab.bounding_box(place)
-  (x, y) = (box.width / 2.0, box.height / 2.0)
-  if is_down {
-    tab.finger_down(place, x, y, finger: finger)
-  } else {
-    tab.finger_move(place, x, y, finger: finger)
-  }
-}
 
 test "a drag along the walkways builds a climb, which is undone in one step" {
   tab = open_marks_lesson()
@@ -50,12 +40,9 @@ test "a drag across courts throws a new lasso, and builds nothing" {
 }
 
 test "on a phone, a touch that's canceled keeps what it built, and ends its stroke" {
-  tab = open_blank_tab()
-  tab.add_touch_screen()
-  tab.resize(390, 800)
-  tab.visit("/?puzzle=lesson-3")
-  touch(tab, landing(3, 1), true)
-  touch(tab, landing(3, 2), false)
+  tab = open_on_a_phone("/?puzzle=lesson-3", 390, 800)
+  put_finger_on(tab, landing(3, 1))
+  slide_finger_to(tab, landing(3, 2))
   tab.cancel_touch()
   tab.tap(south_from(1, 3))
   expect state(tab, east_from(3, 1)) == "climbs east" and flights_set(tab) == 2
@@ -65,11 +52,11 @@ test "on a phone, a touch that's canceled keeps what it built, and ends its stro
 
 test "a second finger ends a drag, and what that had built is one step of Undo" {
   tab = open_on_a_phone("/?puzzle=labyrinth-2", 360, 740)
-  touch(tab, landing(1, 1), true)
-  touch(tab, landing(1, 3), false)
-  touch(tab, court(4, 4), true, finger: 2)
+  put_finger_on(tab, landing(1, 1))
+  slide_finger_to(tab, landing(1, 3))
+  put_finger_on(tab, court(4, 4), finger: 2)
   tab.finger_up(finger: 2)
-  touch(tab, landing(1, 5), false)
+  slide_finger_to(tab, landing(1, 5))
   tab.finger_up()
   for column in 1..=2 { expect state(tab, east_from(1, column)) == "climbs east" }
   expect flights_set(tab) == 2 and tab.count(css(".reckoning")) == 0
@@ -81,11 +68,11 @@ test "neither of two fingers builds anything, even when the other has lifted" {
   tab = open_blank_tab()
   tab.add_touch_screen()
   tab.visit("/?puzzle=lesson-3")
-  touch(tab, landing(3, 1), true)
-  touch(tab, landing(1, 3), true, finger: 2)
-  touch(tab, landing(3, 2), false)
+  put_finger_on(tab, landing(3, 1))
+  put_finger_on(tab, landing(1, 3), finger: 2)
+  slide_finger_to(tab, landing(3, 2))
   tab.finger_up()
-  touch(tab, landing(2, 3), false, finger: 2)
+  slide_finger_to(tab, landing(2, 3), finger: 2)
   tab.finger_up(finger: 2)
   expect flights_set(tab) == 0 and tab.is_disabled("Undo")
 }

@@ -35,9 +35,7 @@ pub fn crooked_board(seed: Int) -> Text {
 }
 
 pub fn visit_crooked_board(tab: BrowserTab, seed: Int) {
-  board = crooked_board(seed)
-  tab.store(:local, "progress", "\{\"boards\":\{\"labyrinth-1\":\"{board}\"}}", is_heard: false)
-  tab.visit("/?puzzle=labyrinth-1")
+  visit_jotted_board(tab, crooked_board(seed), ".".repeat(84))
   expect flights_set(tab) == 84
 }
 
@@ -73,6 +71,18 @@ pub fn middle(box: BoundingBox) -> Point {
   point(box.x + box.width / 2.0, box.y + box.height / 2.0)
 }
 
+pub fn middle_of(tab: BrowserTab, target: Str) -> Point { middle(tab.bounding_box(target)) }
+
+pub fn has_center_of(outer: BoundingBox, inner: BoundingBox) -> Bool {
+  center = middle(inner)
+  outer.x < center.x < outer.x + outer.width and outer.y < center.y < outer.y + outer.height
+}
+
+// Just one element matches `drawn`, and its middle is on this place.
+pub fn is_on(tab: BrowserTab, drawn: Str, place: Str) -> Bool {
+  has_center_of(tab.bounding_box(place), tab.bounding_box(drawn))
+}
+
 // Every match is wholly inside the window, and inside a part of the page that might cut it off.
 pub fn is_in_sight(tab: BrowserTab, part: Str, selector: Str, width: Int, height: Int) -> Bool {
   frame = tab.bounding_box(css(part))
@@ -97,6 +107,38 @@ pub fn drag_through(tab: BrowserTab, landings: [(Int, Int)]) {
   }
 
   tab.pointer_up()
+}
+
+// One finger goes through these points of the window, and lifts. With just one, it's a tap.
+pub fn touch(tab: BrowserTab, path: [Point], pause: Duration = 500ms) {
+  for i, at in path {
+    y = at.y - tab.bounding_box(css("html")).y
+    if i == 0 {
+      tab.finger_down(css("html"), at.x, y)
+    } else {
+      tab.finger_move(css("html"), at.x, y)
+    }
+  }
+
+  tab.finger_up()
+  wait(pause)
+}
+
+// Unlike `touch`, these two leave the finger down, in the middle of the place.
+pub fn put_finger_on(tab: BrowserTab, place: Str, finger: Int = 1) {
+  box = tab.bounding_box(place)
+  tab.finger_down(place, box.width / 2.0, box.height / 2.0, finger: finger)
+}
+
+pub fn slide_finger_to(tab: BrowserTab, place: Str, finger: Int = 1) {
+  box = tab.bounding_box(place)
+  tab.finger_move(place, box.width / 2.0, box.height / 2.0, finger: finger)
+}
+
+pub fn lasso_the_whole_labyrinth(tab: BrowserTab) {
+  for row in 1..=6 {
+    for column in 1..=6 { tab.press_in(court(row, column), "enter") }
+  }
 }
 
 pub fn is_pencil_on(tab: BrowserTab) -> Bool { tab.attribute("Pencil", "aria-pressed") == "true" }

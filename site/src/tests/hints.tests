@@ -1,6 +1,6 @@
 import test_tabs { css }
 import ./helpers {
-  choose, court, drag_through, east_from, flights_set, landing, middle_flight,
+  choose, court, drag_through, east_from, flights_set, landing, middle_flight, middle_of,
   open_lesson_4_with_pencil, open_marks_lesson, state,
 }
 
@@ -69,9 +69,8 @@ test "a wrong flight comes before a wrong jotting, and a lasso's hint leaves rig
     (middle_flight(), "Rub out that jotting"),
   ] {
     tab.click("Hint")
-    (ring, place) = (tab.bounding_box(css(".glow.mistake")), tab.bounding_box(flight))
-    expect (ring.x + ring.width / 2.0 - place.x - place.width / 2.0).abs() < 2.0
-    expect (ring.y + ring.height / 2.0 - place.y - place.height / 2.0).abs() < 2.0
+    gap = middle_of(tab, css(".glow.mistake")) - middle_of(tab, flight)
+    expect gap.x.abs() < 2.0 and gap.y.abs() < 2.0
     tab.click(button)
     expect state(tab, flight) == "open" and tab.count(css(".glow")) == 0
   }

@@ -1,23 +1,18 @@
 // What a rope says of the jottings on it.
 import test_tabs { BrowserTab, css, open_tab }
 import ./helpers {
-  court, drag_through, east_from, figures, flights_set, jottings, middle_flight,
-  open_lesson_4_with_pencil, open_on_a_phone, sides_of, south_from, state, verdict,
+  court, drag_through, east_from, figures, flights_set, is_on, jottings, lasso_the_whole_labyrinth,
+  middle_flight, open_lesson_4_with_pencil, open_on_a_phone, sides_of, south_from, state, verdict,
 }
 
 with test_tabs
 
 const no_way = "There’s no way to add up. A jotting or a flight along the rope is wrong."
 const nothing_yet = "The jottings settle nothing yet."
+const gold_ring = ".awaited.settled"
 
 fn offers_nothing(tab: BrowserTab) -> Bool {
   tab.count(css(".reckoning .primary, .settled, .offer")) == 0
-}
-
-fn picks_out_only(tab: BrowserTab, flight: Str) -> Bool {
-  (ring, place) = (tab.bounding_box(css(".awaited.settled")), tab.bounding_box(flight))
-  (x, y) = (ring.x + ring.width / 2.0, ring.y + ring.height / 2.0)
-  place.x < x < place.x + place.width and place.y < y < place.y + place.height
 }
 
 test "what's jotted round one +3 court settles its neighbor" {
@@ -53,7 +48,7 @@ test "S sets just the flights that are settled" {
   tab.click(court(1, 1))
   expect verdict(tab)
     == "The jottings settle the flight in gold. It must climb as you follow the rope."
-  expect picks_out_only(tab, east_from(1, 1)) and tab.is_visible("Set that flight")
+  expect is_on(tab, css(gold_ring), east_from(1, 1)) and tab.is_visible("Set that flight")
   tab.press("s")
   expect state(tab, east_from(1, 1)) == "climbs east" and flights_set(tab) == 1
   expect figures(tab).is_empty()
@@ -69,7 +64,7 @@ test "flights that can't be level settle the last by whether the sum is odd, and
   for side in [east_from(2, 1), south_from(2, 2), east_from(3, 1)] { tab.right_click(side) }
   tab.click(court(2, 1))
   expect verdict(tab) == "The jottings settle the flight in gold. It must be level."
-  expect picks_out_only(tab, south_from(2, 1))
+  expect is_on(tab, css(gold_ring), south_from(2, 1))
   tab.right_click(south_from(2, 1))
   expect verdict(tab) == no_way and offers_nothing(tab)
   expect state(tab, court(2, 1)) == "clue −1" and figures(tab) == ["−1", "0", "−1"]
@@ -111,7 +106,7 @@ test "a rope round the whole of a Labyrinth answers too, on a phone either way u
   clockwise = [(1, 1), (1, 7), (7, 7), (7, 1), (1, 1)]
   for (corners, expected) in [(clockwise[..], no_way), (clockwise.reversed()[..], nothing_yet)] {
     drag_through(tab, corners)
-    for i in 0..36 { tab.press_in(court(i / 6 + 1, i % 6 + 1), "enter") }
+    lasso_the_whole_labyrinth(tab)
     expect jottings(tab) == 24 and figures(tab) == ["−4", "0", "−4"] and verdict(tab) == expected
     expect not tab.overflows_horizontally(css("html, aside"))
     tab.click("Start over")

@@ -1,21 +1,12 @@
 // These read the drawing itself, and check that each thing is where it belongs.
 import test_tabs { BoundingBox, BrowserTab, css, open_tab, wait }
 import ./helpers {
-  court, crooked_board, east_from, flights_set, landing, open_lesson_4_with_pencil,
-  open_marks_lesson, open_on_a_phone, sides_of, solve_by_hints, south_from, state,
-  visit_crooked_board, visit_jotted_board,
+  court, crooked_board, east_from, flights_set, has_center_of, is_on, landing, middle,
+  open_lesson_4_with_pencil, open_marks_lesson, open_on_a_phone, sides_of, solve_by_hints,
+  south_from, state, visit_crooked_board, visit_jotted_board,
 }
 
 with test_tabs
-
-fn has_center_of(outer: BoundingBox, inner: BoundingBox) -> Bool {
-  (x, y) = (inner.x + inner.width / 2.0, inner.y + inner.height / 2.0)
-  outer.x < x < outer.x + outer.width and outer.y < y < outer.y + outer.height
-}
-
-fn is_on(tab: BrowserTab, drawn: Str, place: Str) -> Bool {
-  has_center_of(tab.bounding_box(place), tab.bounding_box(drawn))
-}
 
 test "each clue is in its court, and each mark and sign is on its place" {
   tab = open_marks_lesson()
@@ -76,8 +67,8 @@ test "a jotting shows the two slopes that are left, each arrow at the end that i
   for (arrows, levels) in turns {
     tab.click(flight)
     expect is_on(tab, css("#board .jotting"), flight) and tab.count(css("#board .sign")) == 0
-    middle = diagonal(tab.bounding_box(css("#board .jotting")))
-    expect tab.bounding_boxes(css("#board .may-climb")).map(box => diagonal(box) > middle) == arrows
+    center = diagonal(tab.bounding_box(css("#board .jotting")))
+    expect tab.bounding_boxes(css("#board .may-climb")).map(box => diagonal(box) > center) == arrows
     expect tab.count(css("#board .may-be-level")) == levels
   }
 
@@ -87,7 +78,7 @@ test "a jotting shows the two slopes that are left, each arrow at the end that i
 }
 
 // This grows as a box's center goes east or south.
-fn diagonal(box: BoundingBox) -> F64 { box.x + box.y + (box.width + box.height) / 2.0 }
+fn diagonal(box: BoundingBox) -> F64 { middle(box).x + middle(box).y }
 
 test "on a phone, jottings are large enough to read, and cross no clue or mark" {
   tab = open_on_a_phone("/", 360, 740)
@@ -186,11 +177,11 @@ test "the rope's arrows go clockwise" {
   tab.click(court(1, 1))
 
   // These are the middles of its north, east, south and west sides.
-  for (middle, degrees) in [
+  for (side, degrees) in [
     ("56.0 20.0", 0), ("92.0 56.0", 90), ("56.0 92.0", 180), ("20.0 56.0", 270),
   ] {
     transform =
-      tab.attribute(css(".direction[transform^='translate({middle})']"), "transform") else ""
+      tab.attribute(css(".direction[transform^='translate({side})']"), "transform") else ""
     angle = (transform.cut_text("rotate(").1 else "").replace(")", "").to_int()
     expect angle.map(drawn => drawn.floor_mod(360)) == degrees
   }

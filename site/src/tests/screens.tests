@@ -1,5 +1,7 @@
 import test_tabs { BrowserTab, css, open_tab }
-import ./helpers { court, drag_through, east_from, is_in_sight, open_on_a_phone }
+import ./helpers {
+  court, drag_through, east_from, is_in_sight, lasso_the_whole_labyrinth, open_on_a_phone,
+}
 
 with test_tabs
 
@@ -77,7 +79,7 @@ test "on any phone's side, every kind of note is in sight beside the whole board
 
   expect is_in_sight(tab, "aside", ".triumph h2, .triumph .primary", width, height)
   tab.visit("/?puzzle=labyrinth-1")
-  for i in 0..36 { tab.press_in(court(i / 6 + 1, i % 6 + 1), "enter") }
+  lasso_the_whole_labyrinth(tab)
   expect tab.bounding_box(css(".building")).width >= 270.0
   expect is_in_sight(tab, "aside", ".reckoning", width, height)
 }
@@ -102,7 +104,7 @@ test "so is every note on jottings" {
   tab.visit("/?puzzle=labyrinth-1")
   tab.press("p")
   drag_through(tab, [(1, 1), (1, 7), (7, 7), (7, 1), (1, 1)])
-  for i in 0..36 { tab.press_in(court(i / 6 + 1, i % 6 + 1), "enter") }
+  lasso_the_whole_labyrinth(tab)
   expect tab.count(css(".no-way")) == 1 and is_in_sight(tab, "aside", ".reckoning", width, height)
 }
 

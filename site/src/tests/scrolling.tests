@@ -3,29 +3,13 @@ import random
 import test_tabs { BoundingBox, BrowserTab, css, wait }
 import ../drawing/point { Point, point }
 import ./helpers {
-  court, east_from, flights_set, jottings, landing, middle, open_on_a_phone, south_from, state,
+  court, east_from, flights_set, jottings, landing, middle, middle_of, open_on_a_phone, south_from,
+  state, touch,
 }
 
 with test_tabs
 
 fn board(tab: BrowserTab) -> BoundingBox { tab.bounding_box(css("#board")) }
-
-fn spot(tab: BrowserTab, target: Str) -> Point { middle(tab.bounding_box(target)) }
-
-// One finger goes through these points of the window. With just one, it's a tap.
-fn touch(tab: BrowserTab, path: [Point]) {
-  for i, at in path {
-    y = at.y - tab.bounding_box(css("html")).y
-    if i == 0 {
-      tab.finger_down(css("html"), at.x, y)
-    } else {
-      tab.finger_move(css("html"), at.x, y)
-    }
-  }
-
-  tab.finger_up()
-  wait(500ms)
-}
 
 // Returns where that leaves the board.
 fn scroll_to_the_foot(tab: BrowserTab) -> BoundingBox {
@@ -45,10 +29,10 @@ test "the board stays under the finger when a move takes a hint away" {
   tab.tap("Hint")
   before = scroll_to_the_foot(tab)
   if gesture == :two_taps {
-    flight = spot(tab, south_from(5, 3))
+    flight = middle_of(tab, south_from(5, 3))
     for _ in 0..2 { touch(tab, [flight]) }
   } else {
-    touch(tab, [spot(tab, landing(5, 3)), spot(tab, landing(6, 3))])
+    touch(tab, [middle_of(tab, landing(5, 3)), middle_of(tab, landing(6, 3))])
   }
 
   expect (state(tab, south_from(5, 3)), flights_set(tab), jottings(tab)) == match gesture {
@@ -65,7 +49,7 @@ test "the board stays under the finger when a new lasso changes the sums" {
   tab.set_frame_rate(10)
   tab.tap(court(1, 1))
   before = scroll_to_the_foot(tab)
-  touch(tab, [spot(tab, court(6, 1)), spot(tab, court(6, 4))])
+  touch(tab, [middle_of(tab, court(6, 1)), middle_of(tab, court(6, 4))])
   expect tab.count(css("#board [aria-pressed=true]")) == 4
   for column in 1..=4 {
     expect tab.attribute(court(6, column), "aria-pressed") == "true"
@@ -80,7 +64,7 @@ test "the board stays under the finger when a first move takes a link's note awa
   tab.tap(east_from(2, 1))
   tab.visit("/?puzzle=lesson-4&b=4baamaaa")
   before = scroll_to_the_foot(tab)
-  touch(tab, [landing(1, 3), landing(2, 3), landing(2, 1)].map(place => spot(tab, place)))
+  touch(tab, [landing(1, 3), landing(2, 3), landing(2, 1)].map(place => middle_of(tab, place)))
   flights = [south_from(1, 3), east_from(2, 2), east_from(2, 1), east_from(1, 1)]
   expect flights.map(flight => state(tab, flight))
     == ["climbs south", "climbs west", "climbs west", "climbs east"]
@@ -136,7 +120,7 @@ test "the room that kept the board still is given up once the page is scrolled b
   at_first = tab.bounding_box(css("html"))
   tab.tap("Hint")
   _ = scroll_to_the_foot(tab)
-  touch(tab, [spot(tab, south_from(5, 3))])
+  touch(tab, [middle_of(tab, south_from(5, 3))])
   tab.scroll_by(css("#board"), 0.0, -2000.0)
   expect tab.bounding_box(css("html")) == at_first
 }
