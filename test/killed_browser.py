@@ -63,7 +63,7 @@ def a_move_before_the_recovery_stands(profile):
         expect_the_win_and_the_moves(Tab(browser, f"{SITE}/?puzzle=cloister-1"))
 
 
-def the_first_builds_save_does_not_come_back(profile):
+def an_untimed_save_does_not_come_back(profile):
     saved = json.dumps({"boards": {"lesson-1": "u...", "lesson-2": "d......"}, "last_level": "lesson-2"})
     with Browser(profile) as browser:
         Tab(browser, SITE).evaluate(f"localStorage.progress = {saved!r}")
@@ -101,7 +101,7 @@ def jottings_outlast_a_kill(profile):
 TESTS = [
     play_outlasts_a_kill,
     a_move_before_the_recovery_stands,
-    the_first_builds_save_does_not_come_back,
+    an_untimed_save_does_not_come_back,
     jottings_outlast_a_kill,
 ]
 

@@ -1,4 +1,5 @@
 // Keeps the player's progress in the browser, through a crash and the same in every tab.
+// rules/progress.stet says what the three saved formats are, and which slot holds each.
 import storage
 import ./rules/board { Board }
 import ./rules/grid { Grid }
@@ -9,7 +10,7 @@ import ./rules/progress { Progress }
 // whatever has been saved in between.
 live saved = storage.slot("timed-progress", Progress {}, area: :unsent, on.outside_change: hear())
 
-// What the first build saved, which is only read, and what it was when it was last brought along.
+// The untimed save, which is only read, and what it was when it was last brought along.
 // They share an area, so that a crash takes them back together.
 live untimed = storage.slot("progress", Progress {}, on.outside_change: bring_along())
 live seen = storage.slot("progress-seen", Progress {})
@@ -28,7 +29,7 @@ pub var arrivals = 0
 // A save may be how this tab first hears of another's, and `hear` then runs in the middle of it.
 var is_saving = false
 
-task keep_the_first_builds_save { bring_along() }
+task keep_the_untimed_save { bring_along() }
 
 pub fn record(level: Level, grid: Grid, board: Board, is_solved: Bool) {
   now = read_clock()

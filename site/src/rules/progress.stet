@@ -1,4 +1,14 @@
 // What the browser keeps between visits. Levels are named by their ids.
+//
+// The page has saved in three formats, and a `Progress` reads them all. A player's browser may hold
+// any of them, and a tab that was left open before an update may still be writing an earlier one.
+//
+// 1. The untimed format has `boards`, `solved` and `last_level`, in the slot "progress". The page
+//    now only reads it. "progress-seen" has a copy of it, from when it was last brought along.
+// 2. The timed format adds the times that let two copies be merged, in the slot "timed-progress".
+// 3. The jotted format is what the page writes today. It has the timed format's slot and fields,
+//    since a new field would stop a tab on that format from saving. So a board with jottings is
+//    saved twice, at one time: its flights under its id, and the whole of it under `jotted_key`.
 import json { Json }
 import ./board { Board }
 import ./grid { Grid }
@@ -10,7 +20,7 @@ pub type Time = Int where it >= 0
 
 const never_played = 0
 
-// The time of all that the first build saved, which kept no times.
+// The time that's given to all that comes from an untimed save.
 const long_ago = 1
 
 pub data Progress {
@@ -27,12 +37,10 @@ pub Progress is Json
 
 pub fn Progress.latest(self) -> Level { Level.from_id(@last_level) else first_level }
 
-// A board with jottings is saved twice, at one time: its flights under its id, where an older build
-// can read them, and the whole of it under this key. A new field would stop that build from saving.
 fn jotted_key(level: Level) -> Text { level.id() + "/jotted" }
 
-// The one text that a board's flights and jottings both come from. If the times differ, an older
-// build has moved since the jottings were made.
+// The one text that a board's flights and jottings both come from. If the times differ, a tab on
+// the timed format has moved since the jottings were made.
 fn Progress.text_of(self, level: Level) -> Text? {
   if @time_of(jotted_key(level)) == @time_of(level.id()) and @boards.has(jotted_key(level)) {
     @boards.get(jotted_key(level))
@@ -121,7 +129,7 @@ spec fn same_board(a: Progress, b: Progress, id: Text) -> Bool {
   a.boards.get(id) == b.boards.get(id) and a.time_of(id) == b.time_of(id)
 }
 
-// No build saves jottings that are later than their board.
+// In none of the formats are jottings later than their board.
 spec fn is_in_step(progress: Progress, level: Level) -> Bool {
   progress.time_of(jotted_key(level)) <= progress.time_of(level.id())
 }
@@ -173,8 +181,8 @@ pub fn Progress.merge(edit self, other: Progress) {
   }
 }
 
-// Takes in the first build's save. A tab that still runs that build may go on changing it, so
-// `seen` is that save as it was when it was last brought along.
+// Takes in an untimed save. A tab that's still on that format may go on changing it, so `seen` is
+// that save as it was when it was last brought along.
 pub fn Progress.bring_along(edit self, untimed: Progress, seen: Progress) {
   claim every id: Text {
     @solved.has(id) == ((old @solved).has(id) or untimed.solved.has(id))

@@ -40,7 +40,7 @@ test "a board reads back with its jottings, hidden or not, and is begun if it ha
   }
 }
 
-test "an older build reads a jotted board's flights, and its move leaves the jottings behind" {
+test "a tab on the timed format reads a jotted board's flights, and its move drops the jottings" {
   var jotted = Progress {}
   jotted.record(first_level, one_court, written("u...", ".l.."), false, 0)
   expect jotted.boards["lesson-1"] == "u..."

@@ -1,4 +1,4 @@
-// Copies of the progress that turn up late: the first build's, and the one that a crash took.
+// Copies of the progress that turn up late: an untimed save, and the one that a crash took.
 import test_tabs { BrowserTab, css, open_blank_tab, open_tab, wait }
 import ./helpers {
   Snapshot, choose, crash, east_from, flights_set, is_pencil_on, jottings, level_shown, recover,
@@ -7,11 +7,11 @@ import ./helpers {
 
 with test_tabs
 
-const first_builds_save = `{"boards":{"lesson-1":"u...","lesson-2":"d......"},"solved":["lesson-3"],"last_level":"lesson-2"}`
+const untimed_save = `{"boards":{"lesson-1":"u...","lesson-2":"d......"},"solved":["lesson-3"],"last_level":"lesson-2"}`
 
-fn open_first_builds_save() -> BrowserTab {
+fn open_untimed_save() -> BrowserTab {
   tab = open_blank_tab()
-  tab.store(:local, "progress", first_builds_save)
+  tab.store(:local, "progress", untimed_save)
   tab.visit("/")
   tab
 }
@@ -25,8 +25,8 @@ fn book_has(tab: BrowserTab, labels: [Str]) -> Bool {
 
 fn turn(tab: BrowserTab, flight: Str) { tab.press_in(flight, "enter") }
 
-test "the first build's save comes along, and doesn't come back after a start over" {
-  tab = open_first_builds_save()
+test "an untimed save comes along, and doesn't come back after a start over" {
+  tab = open_untimed_save()
   expect level_shown(tab) == "Lesson 2" and state(tab, east_from(1, 1)) == "climbs west"
   expect book_has(tab, ["Lesson 1, begun", "Lesson 3, solved"])
   tab.click("Start over")
@@ -37,9 +37,9 @@ test "the first build's save comes along, and doesn't come back after a start ov
   }
 }
 
-test "it comes along even if nothing can be saved" {
+test "an untimed save comes along even if nothing can be saved" {
   tab = open_blank_tab()
-  tab.store(:local, "progress", first_builds_save)
+  tab.store(:local, "progress", untimed_save)
   tab.set_storage_full(true)
   for _ in 0..2 {
     tab.visit("/")
@@ -47,8 +47,8 @@ test "it comes along even if nothing can be saved" {
   }
 }
 
-test "play in a tab that still runs the first build comes along, but not over this build's" {
-  tab = open_first_builds_save()
+test "play in a tab that's still on the untimed format comes along, but not over timed play" {
+  tab = open_untimed_save()
   turn(tab, east_from(1, 2))
   later = `{"boards":{"lesson-2":"lllllll","lesson-4":"uu....."},"solved":["lesson-5"],"last_level":"lesson-4"}`
   tab.store(:local, "progress", later, is_heard: each(true, false))
@@ -57,8 +57,8 @@ test "play in a tab that still runs the first build comes along, but not over th
   expect book_has(tab, ["Lesson 1, new", "Lesson 3, solved", "Lesson 4, begun", "Lesson 5, solved"])
 }
 
-test "once it has come along, a crash that loses it or takes it back loses nothing" {
-  before = open_first_builds_save()
+test "once an untimed save has come along, a crash that loses it or takes it back loses nothing" {
+  before = open_untimed_save()
   latest = Snapshot.of(before)
   var on_disk = Snapshot {}
   if each(true, false) {
@@ -135,7 +135,7 @@ test "another tab's play isn't taken for a recovery, and changes the level only 
   expect level_shown(idle) == "Lesson 2"
 }
 
-test "a save from before the pencil opens as it was, and jottings outlast a crash" {
+test "a save in the timed format opens as it was, and jottings outlast a crash" {
   before = open_tab("/")
   saved = `{"boards":{"lesson-1":"udud","cloister-1":"u.d.l..................."},`
     + `"solved":["lesson-1"],"last_level":"cloister-1","last_level_time":1799000000001,`

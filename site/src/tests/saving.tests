@@ -91,7 +91,7 @@ test "two tabs on one level share its stairs, and one on another level is left a
 
 // Players' browsers hold text like this. Writing and reading could change together, and still pass
 // every round trip.
-test "a game that's already in a player's browser opens as it was left" {
+test "a game that's saved in the untimed format opens as it was left" {
   tab = open_blank_tab()
   saved = `{"boards":{"lesson-3":"du.u.....dl."},"solved":["abbey-2"],"last_level":"lesson-3"}`
   tab.store(:local, "progress", saved)
@@ -104,7 +104,7 @@ test "a game that's already in a player's browser opens as it was left" {
   expect tab.is_visible("Abbey 2, solved") and tab.is_visible("Lesson 3, begun")
 }
 
-test "so does one that has times" {
+test "a game that's saved in the timed format opens as it was left, even beside an untimed save" {
   tab = open_tab("/")
   saved = `{"boards":{"lesson-2":"d.....l"},"solved":["abbey-2"],"last_level":"lesson-2",`
     + `"board_times":{"lesson-1":1799000000000,"lesson-2":1799000000001},`
@@ -117,7 +117,7 @@ test "so does one that has times" {
   expect tab.is_visible("Abbey 2, solved") and tab.is_visible("Lesson 1, new")
 }
 
-test "and so does one that has jottings" {
+test "a game that's saved in the jotted format opens as it was left" {
   tab = open_tab("/")
   saved = `{"boards":{"lesson-4":"u......","lesson-4/jotted":"u...... lu.d..l"},`
     + `"board_times":{"lesson-4":1799000000000,"lesson-4/jotted":1799000000000}}`
@@ -129,8 +129,8 @@ test "and so does one that has jottings" {
     == ["open, can’t be level", "open, can’t climb south", "open, can’t climb north"]
 }
 
-// A tab that runs an older build can't save at all over a field that it doesn't know.
-test "a save with jottings has just the fields that it had before the pencil" {
+// A tab on the timed format can't save at all over a field that it doesn't know.
+test "a save with jottings has just the fields of the timed format" {
   tab = open_tab("/?puzzle=lesson-1")
   tab.click("Pencil")
   tab.press_in(east_from(1, 1), "enter")
@@ -141,7 +141,7 @@ test "a save with jottings has just the fields that it had before the pencil" {
       + `"board_times":{"lesson-1":T,"lesson-1/jotted":T},"last_level_time":T}`
 }
 
-test "a tab from before the pencil takes the jottings only from the level that it moves on" {
+test "a tab on the timed format takes the jottings only from the level that it moves on" {
   tab = open_tab("/?puzzle=lesson-1")
   tab.click("Pencil")
   tab.press_in(east_from(1, 1), "enter")
