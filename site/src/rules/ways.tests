@@ -42,7 +42,7 @@ test "one court's outlook is what trying every way gives, for any clue and any j
   }
 }
 
-test "so is any lasso's, with flights that are set and jottings that are hidden" (
+test "any lasso's outlook is what trying every way gives, with set flights and hidden jottings" (
   clues: [Clue; 4],
   inside: [Bool; 4],
   flights: [(Bool, Slope?, Slope?); 12],

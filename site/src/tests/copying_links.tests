@@ -57,7 +57,7 @@ test "a link has the flights and jottings but no lasso, and copying it changes n
   expect says_it_is_unreadable(misfit)
 }
 
-test "it has wrong flights and hidden jottings too" {
+test "a link has wrong flights and hidden jottings too" {
   tab = open_lesson_4_with_pencil()
   for _ in 0..2 { tab.click(middle_flight()) }
   tab.click("Pencil")

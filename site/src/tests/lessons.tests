@@ -24,7 +24,7 @@ test "the first lesson is a clockwise drag" {
   expect level_shown(tab) == "Lesson 2" and tab.count(css(".miniature")) == 0
 }
 
-test "in the second, the shared flight counts against the neighbor" {
+test "in the second lesson, the shared flight counts against the neighbor" {
   tab = open_lesson(2, "Up for one, down for the other")
   climb(tab, [(1, 1), (1, 2), (2, 2), (2, 1), (1, 1)])
   tab.click(court(1, 2))
@@ -33,7 +33,7 @@ test "in the second, the shared flight counts against the neighbor" {
   expect tab.is_visible("On to Lesson 3")
 }
 
-test "the third has one level flight, which takes three taps" {
+test "the third lesson has one level flight, which takes three taps" {
   tab = open_lesson(3, "Peaks and pits")
   for mark in [landing(1, 2), landing(2, 1)] { tab.click(mark) }
   climb(tab, [(2, 2), (2, 3), (3, 3), (3, 2), (2, 2)])
@@ -42,7 +42,7 @@ test "the third has one level flight, which takes three taps" {
   expect tab.is_visible("On to Lesson 4") and tab.count(css(".flight[data-slope=level]")) == 1
 }
 
-test "in the fourth, neither court is taut alone, but both together are" {
+test "in the fourth lesson, neither court is taut alone, but both together are" {
   tab = open_lesson(4, "The lasso")
   for place in [court(1, 1), court(1, 2)] {
     tab.click(place)
@@ -54,7 +54,7 @@ test "in the fourth, neither court is taut alone, but both together are" {
   expect tab.is_visible("3 + 3") and tab.is_visible("Set those 6 flights")
 }
 
-test "the fifth needs a lasso of three courts after its peak" {
+test "the fifth lesson needs a lasso of three courts after its peak" {
   tab = open_lesson(5, "Find the taut rope")
   tab.click(landing(1, 1))
   tab.click("Hint")

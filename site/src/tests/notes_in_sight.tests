@@ -84,7 +84,7 @@ test "wherever the notes are beside the board, each hint and each lasso's sums c
   }
 }
 
-test "otherwise the notes stay where they were scrolled" {
+test "with no new hint or lasso, the notes stay where they were scrolled" {
   tab = open_tab("/")
   tab.set_frame_rate(10)
   tab.resize(1280, 600)

@@ -506,12 +506,12 @@ test "the board, its sums, undo, reloads and the solved list agree with a plain 
   _ = play(random_steps(each(0..10), 50), has_pointer: false)
 }
 
-test "they agree when it's played by clicks and drags too" {
+test "the page agrees with a plain game when it's played by clicks and drags" {
   set_time_limit(120s)
   _ = play(random_steps(each(10..12), 30), has_pointer: true)
 }
 
-test "they agree through crashes, however much had reached the disk" {
+test "the page agrees with a plain game through crashes, however much had reached the disk" {
   set_time_limit(120s)
   seed = each(20..25)
   var steps = random_steps(seed, 30), rng = random.new(seed)
@@ -552,7 +552,7 @@ fn with_jottings(steps: [Step], seed: Int) -> List<Step> {
   mixed
 }
 
-test "they agree when the pencil is used, and through crashes then too" {
+test "the page agrees with a plain game when the pencil is used, and through crashes then too" {
   set_time_limit(120s)
   seed = each(30..38)
   var steps = with_jottings(random_steps(seed, 12), seed), rng = random.new(seed)
@@ -560,7 +560,7 @@ test "they agree when the pencil is used, and through crashes then too" {
   _ = play(steps, has_pointer: seed == 30)
 }
 
-test "they agree when links are copied and opened, over the tabs' own boards" {
+test "the page agrees with a plain game when links are opened over the tabs' own boards" {
   set_time_limit(120s)
   seed = each(40..46)
   var steps = with_jottings(random_steps(seed, 10), seed), rng = random.new(seed)

@@ -84,7 +84,7 @@ test "on any phone's side, every kind of note is in sight beside the whole board
   expect is_in_sight(tab, "aside", ".reckoning", width, height)
 }
 
-test "so is every note on jottings" {
+test "on a phone's side, every note on jottings is in sight" {
   set_time_limit(120s)
   (width, height) = each((800, 360), (640, 360))
   tab = open_on_a_phone("/?puzzle=lesson-4", width, height)
@@ -115,8 +115,8 @@ test "random clicks, keys and reloads don't make the page panic" {
   tab.run_random_steps(50)
 }
 
-// The widths are the building's from when there were four tools.
-test "all five tools fit a phone either way up, and the building is no smaller for it" {
+// Each screen's third number is the least width that the building may have there, in pixels.
+test "all five tools fit a phone either way up, and leave the building large" {
   (width, height, building) = each(
     (320, 568, 289.0),
     (360, 740, 327.0),
@@ -147,8 +147,8 @@ test "the tools fit in one row at every width, up to a laptop's" {
   }
 }
 
-// The widths are the building's from before there was a button for links.
-test "the longest title leaves room for the link's button, and the building is no smaller" {
+// Each screen's third number is the least width that the building may have there, in pixels.
+test "the longest title leaves room for the link's button, and for a large building" {
   (width, height, building) =
     each((320, 568, 289.0), (360, 740, 327.0), (568, 320, 251.0), (800, 360, 289.0))
   tab = open_on_a_phone("/?puzzle=labyrinth-20&b=20{"e".repeat(84)}", width, height)

@@ -125,7 +125,7 @@ test "the room that kept the board still is given up once the page is scrolled b
   expect tab.bounding_box(css("html")) == at_first
 }
 
-test "a win gives that room up too, so the finished stairs come back into sight" {
+test "a win gives up the room that kept the board still, so the stairs come back into sight" {
   tab = open_on_a_phone("/?puzzle=lesson-1", 360, 740)
   tab.set_frame_rate(4)
   tab.tap("Hint")

@@ -21,7 +21,11 @@ pub view Rope(layout: Layout) {
         <SettledSlope layout={layout} walk={walk} slope={slope}/>
       } else if game.stairs.is_open(walk.flight) {
         <path class="awaited" d={Span.of(layout, walk.flight).outline()}/>
-        <path class="direction" d="M-6 -7L8 0L-6 7Z" transform={placed(strand.middle(), heading(walk))}/>
+        <path
+          class="direction"
+          d="M-6 -7L8 0L-6 7Z"
+          transform={placed(strand.middle(), heading(walk))}
+        />
       } else {
         // A count is a little outside the rope, so that it misses the clue of even the narrowest
         // court.
