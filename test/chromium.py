@@ -7,6 +7,7 @@ import shutil
 import signal
 import subprocess
 import sys
+import tempfile
 import threading
 import time
 
@@ -126,3 +127,21 @@ def clicking(selector):
 
 def labeled(start):
     return f'[aria-label^="{start}"]'
+
+
+def run_in_fresh_profiles(*tests):
+    """Gives each test an empty folder, for the browsers that it starts."""
+    for test in tests:
+        with new_profile() as profile:
+            test(profile)
+
+
+def run_in_fresh_browsers(*tests):
+    """Gives each test a Browser that has never seen the page."""
+    for test in tests:
+        with new_profile() as profile, Browser(profile) as browser:
+            test(browser)
+
+
+def new_profile():
+    return tempfile.TemporaryDirectory(ignore_cleanup_errors=True)

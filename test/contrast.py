@@ -1,9 +1,8 @@
 #!/usr/bin/env python3
 """Looks at the list of puzzles with forced colors on, where the browser drops fills and shadows."""
 import json
-import tempfile
 
-from chromium import Browser, Tab, labeled, serve_site
+from chromium import Tab, labeled, run_in_fresh_browsers, serve_site
 
 SITE = serve_site()
 SAVED = {"boards": {"lesson-2": "d......"}, "solved": ["lesson-1"]}
@@ -75,11 +74,7 @@ def every_state_of_a_button_has_a_shape_of_its_own(browser):
         expect_all_to_look_different(shapes)
 
 
-TESTS = [
+run_in_fresh_browsers(
     solved_begun_and_new_lessons_look_different,
     every_state_of_a_button_has_a_shape_of_its_own,
-]
-
-for test in TESTS:
-    with tempfile.TemporaryDirectory(ignore_cleanup_errors=True) as profile, Browser(profile) as chromium:
-        test(chromium)
+)

@@ -1,10 +1,9 @@
 #!/usr/bin/env python3
 """Kills a real browser, and looks at what the next one opens."""
 import json
-import tempfile
 import time
 
-from chromium import Browser, Tab, clicking, labeled, serve_site
+from chromium import Browser, Tab, clicking, labeled, run_in_fresh_profiles, serve_site
 
 SITE = serve_site()
 SET_FLIGHTS = "#board .flight[data-slope]"
@@ -98,13 +97,9 @@ def jottings_outlast_a_kill(profile):
         tab.expect(labeled("Priory 1, begun"))
 
 
-TESTS = [
+run_in_fresh_profiles(
     play_outlasts_a_kill,
     a_move_before_the_recovery_stands,
     an_untimed_save_does_not_come_back,
     jottings_outlast_a_kill,
-]
-
-for test in TESTS:
-    with tempfile.TemporaryDirectory(ignore_cleanup_errors=True) as folder:
-        test(folder)
+)

@@ -1,8 +1,6 @@
 #!/usr/bin/env python3
 """Copies links with a real browser's clipboard, and with that refused or missing."""
-import tempfile
-
-from chromium import Browser, Tab, labeled, serve_site
+from chromium import Tab, labeled, run_in_fresh_browsers, serve_site
 
 SITE = serve_site()
 BUTTON = labeled("Copy a link to this board")
@@ -74,7 +72,7 @@ def a_refused_link_is_shown_selected(browser):
     expect_the_link_to_be_shown(play_lesson_4(browser), 360, 740)
 
 
-def so_is_one_where_there_is_no_clipboard(browser):
+def a_link_is_shown_selected_where_there_is_no_clipboard(browser):
     expect_the_link_to_be_shown(play_lesson_4(browser, NO_CLIPBOARD), 800, 360)
 
 
@@ -94,13 +92,9 @@ def each_dialog_has_its_title_and_closing_it_gives_the_focus_back(browser):
         tab.expect(labeled("Court 1, 1") + "[aria-pressed=true]")
 
 
-TESTS = [
+run_in_fresh_browsers(
     the_link_reaches_the_clipboard_and_a_move_takes_it_out_of_the_address,
     a_refused_link_is_shown_selected,
-    so_is_one_where_there_is_no_clipboard,
+    a_link_is_shown_selected_where_there_is_no_clipboard,
     each_dialog_has_its_title_and_closing_it_gives_the_focus_back,
-]
-
-for test in TESTS:
-    with tempfile.TemporaryDirectory(ignore_cleanup_errors=True) as profile, Browser(profile) as chromium:
-        test(chromium)
+)

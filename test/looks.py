@@ -2,9 +2,8 @@
 """Checks what only a real browser's styles, shapes and line breaks show."""
 import json
 import random
-import tempfile
 
-from chromium import Browser, Tab, labeled, serve_site
+from chromium import Tab, labeled, run_in_fresh_browsers, serve_site
 
 SITE = serve_site()
 
@@ -142,7 +141,7 @@ def the_focus_and_the_current_level_show_apart_however_far_it_has_got(browser):
         assert style(tab, CURRENT, *STANDING) == current, standing
 
 
-TESTS = [
+run_in_fresh_browsers(
     a_broken_clue_is_not_struck_out,
     every_clue_flight_and_mark_answers_for_itself,
     a_long_sum_keeps_each_sign_with_its_digit,
@@ -150,8 +149,4 @@ TESTS = [
     a_scroll_bar_does_not_push_the_board_aside,
     the_current_level_shows_the_focus,
     the_focus_and_the_current_level_show_apart_however_far_it_has_got,
-]
-
-for test in TESTS:
-    with tempfile.TemporaryDirectory(ignore_cleanup_errors=True) as profile, Browser(profile) as chromium:
-        test(chromium)
+)

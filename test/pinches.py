@@ -1,10 +1,9 @@
 #!/usr/bin/env python3
 """Pinches an emulated phone. A page test can't see the zoom, or keep it once the fingers lift."""
 import random
-import tempfile
 import time
 
-from chromium import Browser, Tab, labeled, serve_site
+from chromium import Tab, labeled, run_in_fresh_browsers, serve_site
 
 SITE = serve_site()
 WIDTH, HEIGHT = 360, 740
@@ -194,13 +193,9 @@ def several_fingers_change_nothing_and_one_then_plays_where_it_lands(browser):
         play_a_flight_in_sight(tab, rng)
 
 
-TESTS = [
+run_in_fresh_browsers(
     a_pinch_zooms_and_changes_nothing,
     a_right_click_by_one_finger_turns_a_flight_but_one_by_two_does_not,
     a_zoomed_board_stays_still_when_a_hint_goes,
     several_fingers_change_nothing_and_one_then_plays_where_it_lands,
-]
-
-for test in TESTS:
-    with tempfile.TemporaryDirectory(ignore_cleanup_errors=True) as profile, Browser(profile) as chromium:
-        test(chromium)
+)
