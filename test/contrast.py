@@ -1,8 +1,7 @@
 #!/usr/bin/env python3
 """Looks at the list of puzzles with forced colors on, where the browser drops fills and shadows."""
-import json
-
 from chromium import Tab, labeled, run_in_fresh_browsers, serve_site
+from page import open_the_book, saving
 
 SITE = serve_site()
 SAVED = {"boards": {"lesson-2": "d......"}, "solved": ["lesson-1"]}
@@ -28,14 +27,12 @@ EDGES = """(async png => {
 })"""
 
 
-def open_the_book(browser, level, scheme):
-    tab = Tab(browser, f"{SITE}/?puzzle={level}", f"localStorage.progress = {json.dumps(SAVED)!r}")
+def open_in_forced_colors(browser, level, scheme):
+    tab = Tab(browser, f"{SITE}/?puzzle={level}", saving(SAVED))
     tab.resize(1280, 800)
     features = {"forced-colors": "active", "prefers-color-scheme": scheme, "prefers-reduced-motion": "reduce"}
     tab.call("Emulation.setEmulatedMedia", features=[{"name": name, "value": value} for name, value in features.items()])
-    tab.press("Tab")
-    tab.press("Enter")
-    tab.expect(".levels [aria-current=true]:focus-visible")
+    open_the_book(tab)
     tab.evaluate(MAKE_ALIKE)
     return tab
 
@@ -56,7 +53,7 @@ def expect_all_to_look_different(shapes):
 
 
 def solved_begun_and_new_lessons_look_different(browser):
-    tab = open_the_book(browser, "cloister-2", "light")
+    tab = open_in_forced_colors(browser, "cloister-2", "light")
     labels = [f"Lesson {number}, {standing}" for standing, number in LESSONS.items()] + ["Cloister 2, new"]
     expect_all_to_look_different({label: shape(tab, label, has_focus=False) for label in labels})
     for label in labels:
@@ -68,7 +65,7 @@ def every_state_of_a_button_has_a_shape_of_its_own(browser):
         shapes = {}
         for standing, number in LESSONS.items():
             for place, level in [("current", f"lesson-{number}"), ("other", "cloister-2")]:
-                tab = open_the_book(browser, level, scheme)
+                tab = open_in_forced_colors(browser, level, scheme)
                 for has_focus in [False, True]:
                     shapes[scheme, standing, place, has_focus] = shape(tab, f"Lesson {number}, {standing}", has_focus)
         expect_all_to_look_different(shapes)

@@ -1,9 +1,9 @@
 #!/usr/bin/env python3
 """Kills a real browser, and looks at what the next one opens."""
-import json
 import time
 
 from chromium import Browser, Tab, clicking, labeled, run_in_fresh_profiles, serve_site
+from page import saving, tool
 
 SITE = serve_site()
 SET_FLIGHTS = "#board .flight[data-slope]"
@@ -63,14 +63,14 @@ def a_move_before_the_recovery_stands(profile):
 
 
 def an_untimed_save_does_not_come_back(profile):
-    saved = json.dumps({"boards": {"lesson-1": "u...", "lesson-2": "d......"}, "last_level": "lesson-2"})
+    saved = {"boards": {"lesson-1": "u...", "lesson-2": "d......"}, "last_level": "lesson-2"}
     with Browser(profile) as browser:
-        Tab(browser, SITE).evaluate(f"localStorage.progress = {saved!r}")
+        Tab(browser, SITE).evaluate(saving(saved))
         browser.quit()
     with Browser(profile) as browser:
         tab = Tab(browser, SITE)
         tab.expect(labeled("Flight east from landing 1, 1: climbs west"))
-        tab.click(".tools > :nth-child(4)")
+        tab.click(tool(tab, "Start over"))
         time.sleep(3)
     with Browser(profile) as browser:
         for _ in range(2):
@@ -84,7 +84,7 @@ def an_untimed_save_does_not_come_back(profile):
 def jottings_outlast_a_kill(profile):
     with Browser(profile) as browser:
         tab = Tab(browser, f"{SITE}/?puzzle=priory-1")
-        tab.click(".tools > :last-child")
+        tab.click(tool(tab, "Pencil"))
         for column in (1, 2):
             tab.click(labeled(f"Flight east from landing 1, {column}"))
         time.sleep(3)

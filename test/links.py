@@ -1,6 +1,7 @@
 #!/usr/bin/env python3
 """Copies links with a real browser's clipboard, and with that refused or missing."""
 from chromium import Tab, labeled, run_in_fresh_browsers, serve_site
+from page import tool
 
 SITE = serve_site()
 BUTTON = labeled("Copy a link to this board")
@@ -19,7 +20,7 @@ def play_lesson_4(browser, first_script=""):
     tab = Tab(browser, f"{SITE}/?puzzle=lesson-4", first_script)
     tab.call("Emulation.setFocusEmulationEnabled", enabled=True)
     tab.click(labeled("Flight east from landing 1, 1"))
-    tab.click(".tools > :last-child")
+    tab.click(tool(tab, "Pencil"))
     for _ in range(3):
         tab.click(labeled("Flight south from landing 1, 2"))
     tab.click(labeled("Court 1, 2"))

@@ -1,9 +1,9 @@
 #!/usr/bin/env python3
 """Checks what only a real browser's styles, shapes and line breaks show."""
-import json
 import random
 
 from chromium import Tab, labeled, run_in_fresh_browsers, serve_site
+from page import CURRENT_LEVEL, open_the_book, saving
 
 SITE = serve_site()
 
@@ -42,7 +42,7 @@ MISSES = """(() => {
 def every_clue_flight_and_mark_answers_for_itself(browser):
     tab = Tab(browser, SITE)
     boards = {f"labyrinth-{n}": "".join(random.Random(n).choices("udl.", k=84)) for n in range(1, 21)}
-    tab.evaluate(f"localStorage.progress = {json.dumps({'boards': boards})!r}")
+    tab.evaluate(saving({"boards": boards}))
     tab.resize(1280, 800)
     for level, board in boards.items():
         tab.call("Page.navigate", url=f"{SITE}/?puzzle={level}")
@@ -108,37 +108,30 @@ def a_scroll_bar_does_not_push_the_board_aside(browser):
 
 FOCUS = ["outline", "outline-offset"]
 STANDING = ["border", "box-shadow", "background-color"]
-CURRENT = ".levels [aria-current=true]"
-
-
-def open_the_book_by_keys(browser, level):
-    tab = Tab(browser, f"{SITE}/?puzzle={level}")
-    tab.press("Tab")
-    tab.press("Enter")
-    tab.expect(f"{CURRENT}:focus-visible")
-    return tab
 
 
 def the_current_level_shows_the_focus(browser):
-    tab = open_the_book_by_keys(browser, "priory-2")
-    focused = style(tab, CURRENT, *FOCUS)
+    tab = Tab(browser, f"{SITE}/?puzzle=priory-2")
+    open_the_book(tab)
+    focused = style(tab, CURRENT_LEVEL, *FOCUS)
     tab.press("Tab")
-    assert style(tab, CURRENT, *FOCUS) != focused
+    assert style(tab, CURRENT_LEVEL, *FOCUS) != focused
 
 
 def the_focus_and_the_current_level_show_apart_however_far_it_has_got(browser):
     saved = {"boards": {"lesson-1": "u...", "lesson-2": "d......"}, "solved": ["abbey-1", "abbey-2"]}
-    Tab(browser, SITE).evaluate(f"localStorage.progress = {json.dumps(saved)!r}")
-    neighbor = f"{CURRENT} + button"
+    Tab(browser, SITE).evaluate(saving(saved))
+    neighbor = f"{CURRENT_LEVEL} + button"
     for level, standing in [("priory-2", "new"), ("lesson-1", "begun"), ("abbey-1", "solved")]:
-        tab = open_the_book_by_keys(browser, level)
-        tab.expect(f"{CURRENT}.{standing} + .{standing}")
-        focused, unfocused = style(tab, CURRENT, *FOCUS), style(tab, neighbor, *FOCUS)
-        current = style(tab, CURRENT, *STANDING)
+        tab = Tab(browser, f"{SITE}/?puzzle={level}")
+        open_the_book(tab)
+        tab.expect(f"{CURRENT_LEVEL}.{standing} + .{standing}")
+        focused, unfocused = style(tab, CURRENT_LEVEL, *FOCUS), style(tab, neighbor, *FOCUS)
+        current = style(tab, CURRENT_LEVEL, *STANDING)
         assert focused != unfocused and current != style(tab, neighbor, *STANDING), standing
         tab.press("Tab")
-        assert (style(tab, neighbor, *FOCUS), style(tab, CURRENT, *FOCUS)) == (focused, unfocused), standing
-        assert style(tab, CURRENT, *STANDING) == current, standing
+        assert (style(tab, neighbor, *FOCUS), style(tab, CURRENT_LEVEL, *FOCUS)) == (focused, unfocused), standing
+        assert style(tab, CURRENT_LEVEL, *STANDING) == current, standing
 
 
 run_in_fresh_browsers(

@@ -4,6 +4,7 @@ import random
 import time
 
 from chromium import Tab, labeled, run_in_fresh_browsers, serve_site
+from page import tool
 
 SITE = serve_site()
 WIDTH, HEIGHT = 360, 740
@@ -92,11 +93,11 @@ def a_pinch_zooms_and_changes_nothing(browser):
     for has_pencil in [True, False]:
         tab = open_on_a_phone(browser)
         if has_pencil:
-            tab.click(".tools > :last-child")
+            tab.click(tool(tab, "Pencil"))
         spread(tab)
         assert changes(tab) == [], changes(tab)
         assert zoom(tab) > 1.5, zoom(tab)
-        tab.expect(".tools > :nth-child(2)[aria-disabled=true]")
+        tab.expect(tool(tab, "Undo") + "[aria-disabled=true]")
 
     Hand(tab).tap(tab.evaluate(SPOTS)["Flight east from landing 4, 4"])
     tab.expect("#board .flight[data-slope]")
@@ -119,7 +120,7 @@ def a_right_click_by_one_finger_turns_a_flight_but_one_by_two_does_not(browser):
 
 def a_zoomed_board_stays_still_when_a_hint_goes(browser):
     tab = open_on_a_phone(browser)
-    tab.click(".tools > :first-child")
+    tab.click(tool(tab, "Hint"))
     tab.expect(".advice")
     tab.evaluate("scrollTo(0, 10000)")
     tab.call("Emulation.setPageScaleFactor", pageScaleFactor=1.2)
@@ -174,7 +175,7 @@ def play_a_flight_in_sight(tab, rng):
 
 def start_afresh(tab, rng):
     """Empties the board, and leaves the page zoomed and scrolled at random."""
-    tab.click(".tools > :nth-child(4)")
+    tab.click(tool(tab, "Start over"))
     tab.press("Escape")
     tab.call("Emulation.setPageScaleFactor", pageScaleFactor=rng.choice([1, 1.5, 2, 3]))
     court = labeled(f"Court {rng.randint(1, 6)}, {rng.randint(1, 6)}")
