@@ -37,6 +37,7 @@ body { min-height: 100dvh; background: none }
 .page { display: grid; grid-template-rows: auto 1fr; max-width: 88rem; height: 100dvh; min-height: 34rem; margin: auto; background: none }
 .page > header { display: flex; align-items: center; gap: 0.5rem; padding: 0.9rem 1.5rem }
 h1 { margin: 0 auto 0 0; font-size: 1.6rem; font-weight: 500 }
+.copy-link span { display: none }
 
 main {
   display: grid;
@@ -55,11 +56,6 @@ main {
 
 aside { grid-area: panel; display: flex; flex-direction: column; gap: 0.75rem; overflow-y: auto }
 
-/* In a window that's too short for the page, the notes stay inside it as the page scrolls. */
-@media (width > 56rem) {
-  aside { position: sticky; top: 0; max-height: calc(100dvh - 5rem) }
-}
-
 .announced { display: contents }
 
 .note {
@@ -77,8 +73,31 @@ aside { grid-area: panel; display: flex; flex-direction: column; gap: 0.75rem; o
 dialog > header { display: flex; align-items: center; justify-content: space-between; margin: 0 }
 dialog h2 { margin: 0; font: 500 1.5rem var(--font-heading) }
 
-/* On a narrow screen the notes go below the board, and the page scrolls. As they come and go, the
-   board mustn't be moved by a scroll bar, by the browser's following a note, or by a shorter page. */
+/* The page has three layouts. Every rule that depends on which it has is below, and not in a view's
+   own sheet, so that those which have to change together are side by side.
+
+   Layout           Tools             Notes             When
+   Wide             below the board   beside it         wider than 56rem
+   Narrow           below the board   below the tools   up to 56rem
+   A phone's side   beside the board  beside it         short and much wider than tall
+
+   A screen is always wide or narrow, so those two blocks must have the same limit, and so must
+   `narrow_screen` in scrolling.stet. A phone's side is one of them too, and overrides its rules. */
+
+/* Wide. The rules above have already laid it out. */
+@media (width > 56rem) {
+  /* In a window that's too short for the page, the notes stay inside it as the page scrolls. */
+  aside { position: sticky; top: 0; max-height: calc(100dvh - 5rem) }
+
+  /* A phone's side has no room for these words, so this height must be at least that one's. */
+  @media (height > 30rem) {
+    .copy-link { width: auto; padding-inline: 0.75rem }
+    .copy-link span { display: inline }
+  }
+}
+
+/* Narrow. The page scrolls, and as the notes come and go, the board mustn't be moved by a scroll
+   bar, by the browser's following a note, or by a shorter page. scrolling.stet sets --least-height. */
 @media (max-width: 56rem) {
   html { overflow-y: scroll; overflow-anchor: none }
   .page { height: auto; min-height: max(34rem, var(--least-height)) }
@@ -96,9 +115,21 @@ dialog h2 { margin: 0; font: 500 1.5rem var(--font-heading) }
   .tools button { flex: 1 1 auto; max-width: 9rem; min-height: 2.6rem; padding-inline: 0.3rem }
   aside { gap: 0.5rem; width: min(100%, 38rem); margin-inline: auto }
   .note { gap: 0.45rem; padding: 0.7rem 0.9rem }
+
+  /* A lesson's words, and a rope's verdict and button, go first, to be in sight with the board. */
+  .miniature, .reckoning dl { order: 1 }
+
+  /* Each line here scrolls more of the board out of sight at the foot of the page. */
+  .link-note.note p { line-height: 1.25 }
+
+  /* In the narrowest headers, the buttons would push the title onto a third line. */
+  @media (max-width: 22rem) {
+    h1 { font-size: 0.9rem }
+    #choose svg { display: none }
+  }
 }
 
-/* On a phone's side the board takes the height, and the tools and notes go beside it. */
+/* A phone's side. The board takes the height, and the header is only as wide as the board. */
 @media (max-width: 64rem) and (max-height: 30rem) and (min-aspect-ratio: 3/2) {
   html { overflow-y: visible }
 
@@ -111,6 +142,8 @@ dialog h2 { margin: 0; font: 500 1.5rem var(--font-heading) }
   }
 
   .page > header { grid-area: header; gap: 0.2rem; padding: 0 }
+  h1 { font-size: 0.9rem; line-height: 1.1 }
+  #choose svg { display: none }
   main { display: contents }
   .tools { align-items: center; gap: 0.3rem }
   .tools button { flex: 1 1 auto; max-width: none; padding-inline: 0.3rem }
@@ -120,12 +153,11 @@ dialog h2 { margin: 0; font: 500 1.5rem var(--font-heading) }
 
   /* A lesson or the legend scrolls by itself, so that a new hint never appears out of sight above it. */
   aside > .note { min-height: 5rem; overflow-y: auto }
-}
+  .miniature { order: 1 }
 
-/* In the narrowest headers, the buttons would push the title onto a third line. */
-@media (max-width: 22rem), (max-width: 64rem) and (max-height: 30rem) and (min-aspect-ratio: 3/2) {
-  h1 { font-size: 0.9rem; line-height: 1.1 }
-  #choose svg { display: none }
+  /* All of a lasso's note has to fit below a hint. */
+  .reckoning header { margin-block: -0.25rem }
+  .reckoning dl { gap: 0.1rem; line-height: 1.2 }
 }
 
 /* Five tools fit across a phone only with their icons above their names. */

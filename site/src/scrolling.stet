@@ -5,7 +5,8 @@ import ./current
 import ./game
 import ./hints
 
-// As in style.css. On any wider screen, the notes can't change the page's height.
+// This has to match the narrow layout in style.css, and tests/screens.tests checks that it does.
+// In no other layout can the notes change the page's height.
 const narrow_screen = "(max-width: 56rem)"
 
 // How far down the page the window reaches, in pixels.

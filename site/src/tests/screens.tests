@@ -32,6 +32,15 @@ test "the layout changes at just the widths and heights where it should" {
   }
 }
 
+test "the script that keeps the board still starts at just the width where the notes go below it" {
+  tab = open_tab("/?puzzle=cloister-2")
+  for rems in reverse 48..=64 {
+    tab.resize(rems * 16, 700)
+    style = tab.attribute(css(".page"), "style") else ""
+    expect style.contains("--least-height: 700px") == (side_of_the_board(tab, "aside") == :below)
+  }
+}
+
 test "the largest puzzle fits a small phone and a laptop, with its tools in sight" {
   tab = open_tab("/?puzzle=labyrinth-20")
   expect tab.title() == "Labyrinth 20 · Stairs That Never Add Up"

@@ -13,14 +13,3 @@ dt small { margin-left: 0.6rem; color: var(--muted-foreground) }
 dd { margin: 0; font: 600 1.3rem var(--font-heading) }
 .reckoning .verdict { color: var(--cord) }
 .verdict.no-way { --cord: #ff8fa1 }
-
-/* On a phone, the verdict and its button go first, where they're in sight along with the board. */
-@media (max-width: 56rem) {
-  dl { order: 1 }
-}
-
-/* On a phone's side, all of it has to fit below a hint. */
-@media (max-width: 64rem) and (max-height: 30rem) and (min-aspect-ratio: 3/2) {
-  header { margin-block: -0.25rem }
-  dl { gap: 0.1rem; line-height: 1.2 }
-}
