@@ -6,8 +6,8 @@ import ./focus
 import ./game
 import ./hints
 import ./pointer
-import ./scrolling
 import ./sheets
+import ./steady_board
 import ./views/advice { Advice }
 import ./views/board { Board }
 import ./views/book { Book }
@@ -21,7 +21,7 @@ import ./views/triumph { Triumph }
 view Page() {
   <div
     class="page dark"
-    style.--least-height="{scrolling.least_height}px"
+    style.--least-height="{steady_board.least_height}px"
     role="presentation"
     on.keydown={
       commands.hear(event)

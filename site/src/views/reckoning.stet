@@ -2,6 +2,7 @@
 import icons { Icon }
 import ../current
 import ../game
+import ../notes_in_sight { NotePart }
 import ../rules/stairs { Slope }
 import ../words { signed, terms_of }
 
@@ -10,14 +11,14 @@ pub view Reckoning() {
   live open = game.sums.open.size
   live offered = game.offered.slopes.size
 
-  <section class="note reckoning {game.tension.name}">
+  <section class="note reckoning {game.tension.name}" data-part={NotePart.lasso_note.name}>
     <header>
       <h2>"Lasso round {@clues.size.with_noun("court", "courts")}"</h2>
       <button class="ghost icon small" aria-label="Drop the lasso" on.click={game.drop_lasso()}>
         <Icon name={icons.x}/>
       </button>
     </header>
-    <dl>
+    <dl data-part={NotePart.lasso_sums.name}>
       <div>
         <dt>
           "Clues inside"
@@ -40,7 +41,7 @@ pub view Reckoning() {
     </dl>
     <p class="verdict" class.no-way={game.verdict == :jotted(:no_way)}>{verdict_in_words()}</p>
     if @offered > 0 {
-      <button class="primary" on.click={game.pull_lasso()}>
+      <button class="primary" data-part={NotePart.lasso_button.name} on.click={game.pull_lasso()}>
         if @offered == 1 { "Set that flight" } else { "Set those {@offered} flights" }
       </button>
     }
