@@ -70,9 +70,6 @@ aside { grid-area: panel; display: flex; flex-direction: column; gap: 0.75rem; o
 .note h2 { margin: 0; font: 500 1.3rem var(--font-heading) }
 .note p { margin: 0; line-height: 1.5 }
 
-dialog > header { display: flex; align-items: center; justify-content: space-between; margin: 0 }
-dialog h2 { margin: 0; font: 500 1.5rem var(--font-heading) }
-
 /* The page has three layouts. Every rule that depends on which it has is below, and not in a view's
    own sheet, so that those which have to change together are side by side.
 

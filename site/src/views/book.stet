@@ -1,19 +1,12 @@
 // The list of every level, for choosing one.
-import icons { Icon }
-import widgets/dialog { Dialog }
 import ../current
 import ../game
 import ../rules/levels { Level, Wing }
 import ../saves
+import ./titled_dialog { TitledDialog }
 
 pub view Book(on.close) {
-  <Dialog class="book" aria-label="Puzzles" on.close={on.close()}>
-    <header>
-      <h2>"Puzzles"</h2>
-      <button class="ghost icon" aria-label="Close" on.click={on.close()}>
-        <Icon name={icons.x}/>
-      </button>
-    </header>
+  <TitledDialog class="book" title="Puzzles" on.close={on.close()}>
     for wing in Wing.all {
       levels = wing.all_levels()
       <section>
@@ -42,7 +35,7 @@ pub view Book(on.close) {
         </div>
       </section>
     }
-  </Dialog>
+  </TitledDialog>
 }
 
 fn standing(level: Level) -> Literal {

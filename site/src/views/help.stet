@@ -1,9 +1,9 @@
 // The rules at a glance, and the fuller help behind the question mark.
 import icons { Icon }
-import widgets/dialog { Dialog }
 import widgets/shortcuts
 import ../commands { commands }
 import ./markings { JottingSign, LapSign, LevelSign, MarkSign, UphillSign }
+import ./titled_dialog { TitledDialog }
 
 pub view Legend() {
   <ul class="legend">
@@ -36,13 +36,7 @@ view Entry(words: Str, children: view()) {
 }
 
 pub view Help(on.close) {
-  <Dialog class="help" aria-label="How to play" on.close={on.close()}>
-    <header>
-      <h2>"How to play"</h2>
-      <button class="ghost icon" aria-label="Close" on.click={on.close()}>
-        <Icon name={icons.x}/>
-      </button>
-    </header>
+  <TitledDialog class="help" title="How to play" on.close={on.close()}>
     <p>
       "Set every flight so that every clue and mark holds. Each puzzle has one answer, and needs no guessing."
     </p>
@@ -78,5 +72,5 @@ pub view Help(on.close) {
         <shortcuts.Sheet commands={commands}/>
       </div>
     </div>
-  </Dialog>
+  </TitledDialog>
 }

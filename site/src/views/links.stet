@@ -1,12 +1,12 @@
 // Copying a link to the board, and what the page says when one is opened.
 import browser
 import icons { Icon }
-import widgets/dialog { Dialog }
 import widgets/toasts
 import ../current
 import ../game
 import ../rules/link { link_to }
 import ../sheets
+import ./titled_dialog { TitledDialog }
 
 action copy_link() {
   restart if running
@@ -38,13 +38,7 @@ pub view CopyLink() {
 }
 
 pub view LinkToCopy(address: Str, on.close) {
-  <Dialog class="link-to-copy" aria-label="Copy this link" on.close={on.close()}>
-    <header>
-      <h2>"Copy this link"</h2>
-      <button class="ghost icon" aria-label="Close" on.click={on.close()}>
-        <Icon name={icons.x}/>
-      </button>
-    </header>
+  <TitledDialog class="link-to-copy" title="Copy this link" on.close={on.close()}>
     <p>"The browser won’t let the page use the clipboard, so please copy it by hand."</p>
     <textarea
       aria-label="Link to this board"
@@ -53,7 +47,7 @@ pub view LinkToCopy(address: Str, on.close) {
       value={address}
       on.focus={browser.event_of(event.handle)?.target?.as<HTMLTextAreaElement>()?.select()}
     ></textarea>
-  </Dialog>
+  </TitledDialog>
 }
 
 // It shows from when a link is opened until the first move.
