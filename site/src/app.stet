@@ -9,7 +9,7 @@ import ./pointer
 import ./sheets
 import ./steady_board
 import ./views/advice { Advice }
-import ./views/board { Board }
+import ./views/board_picture { BoardPicture }
 import ./views/book { Book }
 import ./views/help { Help, Legend }
 import ./views/lessons { LessonNote }
@@ -34,7 +34,7 @@ view Page() {
     <Sky/>
     <Masthead/>
     <main>
-      <div class="stage"><Board key={current.level.id()}/></div>
+      <div class="stage"><BoardPicture key={current.level.id()}/></div>
       <Toolbar/>
       <Notes/>
     </main>

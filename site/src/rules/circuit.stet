@@ -19,26 +19,26 @@ pub fn is_endless(stairs: Stairs, walks: [Walk]) -> Bool {
 }
 
 // A walk that doesn't descend, and the position of the landing that it leads to.
-data Way { walk: Walk, to: Int, rise: Int }
+data Leg { walk: Walk, to: Int, rise: Int }
 
-data Search { path: List<Way> = [], best: List<Walk> = [], best_gain: Int = 0, tries_left: Int = 0 }
+data Search { path: List<Leg> = [], best: List<Walk> = [], best_gain: Int = 0, tries_left: Int = 0 }
 
 // The highest endless stair that the search finds. It visits no landing twice, so monks never meet.
 pub fn highest_circuit(grid: Grid, stairs: Stairs) -> List<Walk>? {
   claim if result is some(walks) { is_endless(stairs, walks) }
 
-  ways = grid.landings().map(landing => ways_from(grid, stairs, landing))
+  legs = grid.landings().map(landing => legs_from(grid, stairs, landing))
   var search = Search {}
-  for home in 0..ways.size {
+  for home in 0..legs.size {
     search.tries_left = tries_from_each_landing
-    search.explore(ways, home, home)
+    search.explore(legs, home, home)
   }
 
   if is_endless(stairs, search.best) { search.best } else { none }
 }
 
-fn ways_from(grid: Grid, stairs: Stairs, landing: Landing) -> List<Way> {
-  grid.exits(landing).filter(walk => stairs.rise(walk) >= 0).map(walk => Way {
+fn legs_from(grid: Grid, stairs: Stairs, landing: Landing) -> List<Leg> {
+  grid.exits(landing).filter(walk => stairs.rise(walk) >= 0).map(walk => Leg {
     walk,
     to: walk.to().row * (grid.columns + 1) + walk.to().column,
     rise: stairs.rise(walk),
@@ -46,21 +46,21 @@ fn ways_from(grid: Grid, stairs: Stairs, landing: Landing) -> List<Way> {
 }
 
 // A loop is sought only from its first landing, so the path keeps to landings after `home`.
-fn Search.explore(edit self, ways: [List<Way>], home: Int, at: Int) {
-  for way in ways[at] {
+fn Search.explore(edit self, legs: [List<Leg>], home: Int, at: Int) {
+  for leg in legs[at] {
     if @tries_left == 0 { return }
-    if way.to < home or @path.any(earlier => earlier.to == way.to) { continue }
+    if leg.to < home or @path.any(earlier => earlier.to == leg.to) { continue }
     @tries_left -= 1
-    @path.push(way)
-    if way.to == home { @keep_if_best() } else { @explore(ways, home, way.to) }
+    @path.push(leg)
+    if leg.to == home { @keep_if_best() } else { @explore(legs, home, leg.to) }
     _ = @path.pop()
   }
 }
 
 fn Search.keep_if_best(edit self) {
-  gain = @path.sum(way => way.rise)
+  gain = @path.sum(leg => leg.rise)
   if gain > @best_gain {
-    @best = @path.map(way => way.walk)
+    @best = @path.map(leg => leg.walk)
     @best_gain = gain
   }
 }

@@ -49,10 +49,10 @@ pub fn smallest_forcing_lasso(plan: Plan, stairs: Stairs, max_courts: Int) -> La
 
   courts = plan.grid.courts()
   cells = courts.map(court => cell_of(plan, stairs, court))
-  spec board = Board { plan, stairs, courts, cells }
-  proof cells_are_linked(board)
+  spec survey = Survey { plan, stairs, courts, cells }
+  proof cells_are_linked(survey)
   for size in 1..=max_courts {
-    invariant if can_be_finished(board) { none_forces(cells, size - 1) }
+    invariant if can_be_finished(survey) { none_forces(cells, size - 1) }
 
     for first in 0..cells.size {
       invariant every target: List<Int> {
@@ -62,18 +62,18 @@ pub fn smallest_forcing_lasso(plan: Plan, stairs: Stairs, max_courts: Int) -> La
       }
 
       if grow(cells, Patch {}, [first], size) is some(patch) {
-        proof the_find_is_smallest(board, patch.members)
+        proof the_find_is_smallest(survey, patch.members)
         return Lasso.of(patch.members.map(at => courts[at]))
       }
     }
 
-    proof one_size_is_done(board, size)
+    proof one_size_is_done(survey, size)
   }
 
   prove every answer: Stairs {
-    if is_finished_by(board, answer) { none_is_taut(plan, stairs, answer, max_courts) }
+    if is_finished_by(survey, answer) { none_is_taut(plan, stairs, answer, max_courts) }
   } by {
-    no_lasso_is_taut(board, answer, max_courts)
+    no_lasso_is_taut(survey, answer, max_courts)
   }
 
   none

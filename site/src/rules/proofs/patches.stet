@@ -1,8 +1,9 @@
 // Why a patch's running sums say whether its lasso is taut.
 part of search
 
-// What the search works from. Only proofs build one.
-data Board { plan: Plan, stairs: Stairs, courts: List<Court>, cells: List<Cell> }
+// What the search works from: the plan and stairs, and a cell that sums up each court. Only proofs
+// build one.
+data Survey { plan: Plan, stairs: Stairs, courts: List<Court>, cells: List<Cell> }
 
 spec fn position(plan: Plan, court: Court) -> Int { court.row * plan.grid.columns + court.column }
 
@@ -31,23 +32,25 @@ spec fn describes(plan: Plan, stairs: Stairs, court: Court, cell: Cell) -> Bool 
 }
 
 // Each court of the grid is at its position, and so is the cell that describes it.
-spec fn is_surveyed(board: Board) -> Bool {
-  board.cells.size == board.courts.size
-    and (every court: Court { board.courts.has(court) == board.plan.grid.has_court(court) })
-    and every at, court in board.courts {
-      at == position(board.plan, court)
-        and describes(board.plan, board.stairs, court, board.cells[at])
+spec fn is_accurate(survey: Survey) -> Bool {
+  survey.cells.size == survey.courts.size
+    and (every court: Court {
+      survey.courts.has(court) == survey.plan.grid.has_court(court)
+    })
+    and every at, court in survey.courts {
+      at == position(survey.plan, court)
+        and describes(survey.plan, survey.stairs, court, survey.cells[at])
     }
 }
 
-spec fn is_finished_by(board: Board, answer: Stairs) -> Bool {
-  is_answer(board.plan, answer) and leads_to(board.stairs, answer)
+spec fn is_finished_by(survey: Survey, answer: Stairs) -> Bool {
+  is_answer(survey.plan, answer) and leads_to(survey.stairs, answer)
 }
 
-spec fn courts_at(board: Board, members: [Int]) -> [Court] {
-  require every at in members { 0 <= at < board.courts.size }
+spec fn courts_at(survey: Survey, members: [Int]) -> [Court] {
+  require every at in members { 0 <= at < survey.courts.size }
 
-  members.map(at => board.courts[at])
+  members.map(at => survey.courts[at])
 }
 
 // Different courts have different positions.
@@ -66,31 +69,31 @@ proof fn links_to_neighbors(plan: Plan, neighbors: [Court], links: [Int]) {
   }
 }
 
-proof fn cells_are_linked(board: Board) {
-  require is_surveyed(board)
-  claim are_linked(board.cells)
+proof fn cells_are_linked(survey: Survey) {
+  require is_accurate(survey)
+  claim are_linked(survey.cells)
 }
 
-proof fn links_are_open_flights(board: Board, at: Int, other: Int) {
-  require is_surveyed(board) and 0 <= at < board.cells.size and 0 <= other < board.cells.size
-  claim board.cells[at].links.has(other)
-    == share_an_open_flight(board.stairs, board.courts[at], board.courts[other])
+proof fn links_are_open_flights(survey: Survey, at: Int, other: Int) {
+  require is_accurate(survey) and 0 <= at < survey.cells.size and 0 <= other < survey.cells.size
+  claim survey.cells[at].links.has(other)
+    == share_an_open_flight(survey.stairs, survey.courts[at], survey.courts[other])
 }
 
-proof fn sides_of(board: Board, members: [Int]) {
-  require every at in members { 0 <= at < board.courts.size }
+proof fn sides_of(survey: Survey, members: [Int]) {
+  require every at in members { 0 <= at < survey.courts.size }
   claim every walk: Walk {
-    is_side(courts_at(board, members), walk)
-      == any at in members { board.courts[at].lap().has(walk) }
+    is_side(courts_at(survey, members), walk)
+      == any at in members { survey.courts[at].lap().has(walk) }
   }
 }
 
-proof fn sides_grow(board: Board, members: [Int]) {
-  require members.size > 0 and every at in members { 0 <= at < board.courts.size }
+proof fn sides_grow(survey: Survey, members: [Int]) {
+  require members.size > 0 and every at in members { 0 <= at < survey.courts.size }
   claim every walk: Walk {
-    is_side(courts_at(board, members), walk)
-      == (is_side(courts_at(board, members[..members.size - 1]), walk)
-        or board.courts[members[members.size - 1]].lap().has(walk))
+    is_side(courts_at(survey, members), walk)
+      == (is_side(courts_at(survey, members[..members.size - 1]), walk)
+        or survey.courts[members[members.size - 1]].lap().has(walk))
   }
 }
 
@@ -158,24 +161,26 @@ proof fn one_more_link(links: [Int], earlier: [Int], members: [Int], last: Int) 
 }
 
 // A cell has one link into a patch for each open flight that it shares with it.
-proof fn links_are_shared_flights(board: Board, members: [Int], added: Int) {
-  require is_surveyed(board) and is_set_of(board.cells, members) and 0 <= added < board.cells.size
-  claim board.cells[added].links.count(at => members.has(at))
-    == open_sides(board.stairs, board.courts[added])
-      .count(walk => is_side(courts_at(board, members), walk.reversed()))
+proof fn links_are_shared_flights(survey: Survey, members: [Int], added: Int) {
+  require is_accurate(survey)
+    and is_set_of(survey.cells, members)
+    and 0 <= added < survey.cells.size
+  claim survey.cells[added].links.count(at => members.has(at))
+    == open_sides(survey.stairs, survey.courts[added])
+      .count(walk => is_side(courts_at(survey, members), walk.reversed()))
 
   last = members.last() else return
   earlier = members[..members.size - 1]
-  (links, court, other) = (board.cells[added].links, board.courts[added], board.courts[last])
-  links_are_shared_flights(board, earlier, added)
+  (links, court, other) = (survey.cells[added].links, survey.courts[added], survey.courts[last])
+  links_are_shared_flights(survey, earlier, added)
   prove links.all_distinct(at => at)
-    and links.has(last) == share_an_open_flight(board.stairs, court, other)
+    and links.has(last) == share_an_open_flight(survey.stairs, court, other)
   one_more_link(links, earlier, members, last)
   one_more_shared_flight(
-    board.stairs,
+    survey.stairs,
     court,
-    courts_at(board, earlier),
-    courts_at(board, members),
+    courts_at(survey, earlier),
+    courts_at(survey, members),
     other,
   )
 }
@@ -208,54 +213,66 @@ proof fn joining(answer: Stairs, rim: [Walk], walks: [Walk]) {
 }
 
 // The open flights on a patch's rope, built up a court at a time as the search's sums are.
-spec fn open_rim(board: Board, members: [Int]) -> [Walk] {
-  require every at in members { 0 <= at < board.courts.size }
+spec fn open_rim(survey: Survey, members: [Int]) -> [Walk] {
+  require every at in members { 0 <= at < survey.courts.size }
 
   last = members.last() else return []
-  joined(open_rim(board, members[..members.size - 1]), open_sides(board.stairs, board.courts[last]))
+  joined(
+    open_rim(survey, members[..members.size - 1]),
+    open_sides(survey.stairs, survey.courts[last]),
+  )
 }
 
 // A patch's running sums are the number of its rope's open flights, and their gain in the answer.
-proof fn sums_are_the_rims(board: Board, answer: Stairs, members: [Int]) {
-  require is_surveyed(board) and is_finished_by(board, answer) and is_set_of(board.cells, members)
+proof fn sums_are_the_rims(survey: Survey, answer: Stairs, members: [Int]) {
+  require is_accurate(survey)
+    and is_finished_by(survey, answer)
+    and is_set_of(survey.cells, members)
 
-  spec rim = open_rim(board, members)
+  spec rim = open_rim(survey, members)
   claim rim.all_distinct(walk => walk)
   claim every walk: Walk {
-    rim.has(walk) == is_awaited(board.stairs, courts_at(board, members), walk)
+    rim.has(walk) == is_awaited(survey.stairs, courts_at(survey, members), walk)
   }
 
-  claim rim.size == open_round(board.cells, members)
-  claim rim.sum(walk => answer.rise(walk)) == missing_from(board.cells, members)
+  claim rim.size == open_round(survey.cells, members)
+  claim rim.sum(walk => answer.rise(walk)) == missing_from(survey.cells, members)
 
   last = members.last() else return
   earlier = members[..members.size - 1]
-  court = board.courts[last]
-  sums_are_the_rims(board, answer, earlier)
-  sides = open_sides(board.stairs, court)
-  sides_grow(board, members)
-  prove not courts_at(board, earlier).has(court)
-  sides_are_unshared(courts_at(board, earlier), court)
+  court = survey.courts[last]
+  sums_are_the_rims(survey, answer, earlier)
+  sides = open_sides(survey.stairs, court)
+  sides_grow(survey, members)
+  prove not courts_at(survey, earlier).has(court)
+  sides_are_unshared(courts_at(survey, earlier), court)
   prove every walk: Walk {
-    sides.has(walk) == (court.lap().has(walk) and board.stairs.is_open(walk.flight))
+    sides.has(walk) == (court.lap().has(walk) and survey.stairs.is_open(walk.flight))
   }
 
   prove every walk in court.lap() { not court.lap().has(walk.reversed()) }
-  joining(answer, open_rim(board, earlier), sides)
-  links_are_shared_flights(board, earlier, last)
+  joining(answer, open_rim(survey, earlier), sides)
+  links_are_shared_flights(survey, earlier, last)
   count_same(
     sides,
-    walk => open_rim(board, earlier).has(walk.reversed()),
-    walk => is_side(courts_at(board, earlier), walk.reversed()),
+    walk => open_rim(survey, earlier).has(walk.reversed()),
+    walk => is_side(courts_at(survey, earlier), walk.reversed()),
   )
-  gain_splits(board.stairs, answer, court.lap())
+  gain_splits(survey.stairs, answer, court.lap())
 }
 
-proof fn forcing_means_taut(board: Board, answer: Stairs, members: [Int]) {
-  require is_surveyed(board) and is_finished_by(board, answer) and is_set_of(board.cells, members)
-  claim forces(board.cells, members) == is_taut(board.stairs, answer, courts_at(board, members))
-  claim open_round(board.cells, members) >= 0
+proof fn forcing_means_taut(survey: Survey, answer: Stairs, members: [Int]) {
+  require is_accurate(survey)
+    and is_finished_by(survey, answer)
+    and is_set_of(survey.cells, members)
+  claim forces(survey.cells, members) == is_taut(survey.stairs, answer, courts_at(survey, members))
+  claim open_round(survey.cells, members) >= 0
 
-  sums_are_the_rims(board, answer, members)
-  taut_means_one_choice(board.stairs, answer, courts_at(board, members), open_rim(board, members))
+  sums_are_the_rims(survey, answer, members)
+  taut_means_one_choice(
+    survey.stairs,
+    answer,
+    courts_at(survey, members),
+    open_rim(survey, members),
+  )
 }

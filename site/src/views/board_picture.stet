@@ -21,9 +21,9 @@ import ./targets { Targets }
 const largest_scale = 2.3
 
 // Give it the level as its key, since what it remembers suits only one grid.
-pub view Board() {
+pub view BoardPicture() {
   live gentle = Layout.of(current.plan.grid, game.stairs)
-  live settled = if finale.is_on_show { @gentle.in_high_relief() } else { @gentle }
+  live destination = if finale.is_on_show { @gentle.in_high_relief() } else { @gentle }
   live camera = Camera { grid: current.plan.grid, tilt: finale.tilt }
   live is_playable = not game.is_solved and finale.tilt == 0.0
 
@@ -36,12 +36,12 @@ pub view Board() {
   var holds_focus = false
 
   // When a flight is set, the landings slide to where they have to be.
-  task settle {
-    restart on @settled
+  task slide {
+    restart on @destination
 
     from = copy @layout
-    if from != @settled {
-      await ease(220ms, share => @layout = from.toward(@settled, share))
+    if from != @destination {
+      await ease(220ms, share => @layout = from.toward(@destination, share))
     }
   }
 
