@@ -12,11 +12,18 @@ const keys: List<Text> = [
   "enter", "space", "escape", "h", "s", "ctrl+z", "ctrl+shift+z", "down", "shift+right", "p",
 ]
 
-const controls: List<Text> = [
-  "aside .primary", "aside .primary", "aside .primary", ".reckoning .icon", ".choices :first-child",
-  ".tools :nth-child(1)", ".tools :nth-child(2)", ".tools :nth-child(3)", ".tools :nth-child(4)",
-  ".tools :nth-child(5)",
-]
+fn controls() -> List<Text> {
+  in_the_notes = [
+    "aside .primary",
+    "aside .primary",
+    "aside .primary",
+    ".reckoning .icon",
+    ".choices :first-child",
+  ]
+
+  in_the_notes.map(selector => css(selector))
+    + ["Hint", "Undo", "Redo", "Start over", "Pencil"].map(name => css(".tools button", text: name))
+}
 
 test "no key leaves the focus nowhere, whichever control it's pressed in" {
   set_time_limit(120s)
@@ -27,7 +34,7 @@ test "no key leaves the focus nowhere, whichever control it's pressed in" {
   for _ in 0..60 {
     // Hints are asked for often, so that there are wins.
     if rng.chance(0.5) { tab.press("h") }
-    control = css(controls[rng.below(controls.size)])
+    control = controls()[rng.below(controls().size)]
     if tab.count(control) == 1 and tab.is_enabled(control) { tab.focus(control) }
     tab.press(if rng.chance(0.5) { "enter" } else { keys[rng.below(keys.size)] })
     expect has_a_place(tab)
