@@ -79,7 +79,8 @@ aside { grid-area: panel; display: flex; flex-direction: column; gap: 0.75rem; o
    A phone's side   beside the board  beside it         short and much wider than tall
 
    A screen is always wide or narrow, so those two blocks must have the same limit, and so must
-   `narrow_screen` in steady_board.stet. A phone's side is one of them too, and overrides its rules. */
+   `narrow_screen` in steady_board.stet. A phone's side is also one or the other, and the last
+   block overrides them. */
 
 /* Wide. The rules above have already laid it out. */
 @media (width > 56rem) {
@@ -94,7 +95,8 @@ aside { grid-area: panel; display: flex; flex-direction: column; gap: 0.75rem; o
 }
 
 /* Narrow. The page scrolls, and as the notes come and go, the board mustn't be moved by a scroll
-   bar, by the browser's following a note, or by a shorter page. steady_board.stet sets --least-height. */
+   bar, by the browser's following a note, or by a shorter page. steady_board.stet sets
+   --least-height. */
 @media (max-width: 56rem) {
   html { overflow-y: scroll; overflow-anchor: none }
   .page { height: auto; min-height: max(34rem, var(--least-height)) }

@@ -143,13 +143,14 @@ pub fn open(chosen: Level) {
   show(chosen)
 }
 
+// Progress has come from another tab, or has come back after a crash.
 task catch_up {
   restart on saves.arrivals
 
   show(current.level_to_resume())
 }
 
-// Undo starts afresh unless nothing has changed. Otherwise it could erase another tab's work.
+// If the board comes from anywhere else, Undo starts afresh, so it can't erase another tab's work.
 fn show(level: Level) {
   if level != current.level {
     drop_lasso()
