@@ -33,6 +33,8 @@ pub fn verdict_of(plan: Plan, board: Board, lasso: Lasso) -> Verdict {
     is_played(Stairs {}, move, result.offered())
   }
 
+  // A slack rope says what its jottings do, and offers all that they settle.
+  claim if outlook_of(plan, board, lasso) is some(:settles(flights)) { result.offered() == flights }
   claim match outlook_of(plan, board, lasso) {
     some(outlook) => result == :jotted(outlook)
     none => result is not :jotted(_)
